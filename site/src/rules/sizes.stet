@@ -1,0 +1,43 @@
+// How big a teacher is, and how that changes with time and soup.
+
+pub const smallest = 1
+pub const full_height = 5
+pub const minutes_to_grow = 30
+
+pub type Stature = Int where smallest <= it <= full_height
+
+pub table size_name(size: Stature) -> Str {
+  1    => "thimble"
+  2    => "teacup"
+  3    => "satchel"
+  4    => "desk"
+  else => "full height"
+}
+
+// Someone who became `size` at the minute `since`, and has been growing back from then on. Minutes
+// count from the end of lunch, so `since` is negative for soup that was eaten at the table.
+pub data Body { size: Stature, since: Int }
+
+pub fn Body.size_at(self, minute: Int) -> Stature {
+  min(@size + max(minute - @since, 0) / minutes_to_grow, full_height)
+}
+
+// The first minute from `minute` on at which they're at least `size`.
+pub fn Body.reaches(self, size: Stature, minute: Int) -> Int {
+  claim result >= minute and @size_at(result) >= size
+  claim result == minute or @size_at(result - 1) < size
+
+  if @size_at(minute) >= size { minute } else { @since + (size - @size) * minutes_to_grow }
+}
+
+// When they next go up a size, which is never for someone at full height.
+pub fn Body.next_growth(self, minute: Int) -> Int? {
+  Stature.of(@size_at(minute) + 1).map(size => @reaches(size, minute))
+}
+
+pub proof fn everyone_slowly_grows_back(body: Body, earlier: Int, later: Int) {
+  require earlier <= later
+  claim body.size_at(earlier) <= body.size_at(later)
+  claim if later - earlier <= 30 { body.size_at(later) <= body.size_at(earlier) + 1 }
+  claim if later - body.since >= 120 { body.size_at(later) == full_height }
+}
