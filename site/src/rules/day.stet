@@ -1,8 +1,9 @@
-// One afternoon, as it's played. Only `serve`, `give` and `tick` can change it.
+// One afternoon, as it's played. It only changes by a spoonful, an order or a minute passing.
 import ./cast { Who }
 import ./mishaps { Mishap, Trouble }
 import ./school { Passage, Place }
 import ./sizes { Body, Stature }
+import ./steps { Duty, Step }
 
 pub const final_bell = 150
 pub const staff_count = 6
@@ -17,17 +18,43 @@ pub data Teacher { body: Body, bound_for: Place = :staff_room, free_at: Int = 0 
 // A spoonful, and the size that it left someone.
 pub data Serving { who: Who, minute: Int, size: Stature }
 
+// A job that's been finished, and how big the teacher was by then.
+pub data Fix { who: Who, mishap: Mishap, minute: Int, size: Stature }
+
+pub type Refusal =
+  | too_tight(passage: Passage, size: Stature, minute: Int)
+  | wrong_size(size: Stature)
+  | too_late(minute: Int)
+  | too_heavy
+  | elsewhere
+  | not_needed
+
 pub type Spill = pot_empty | not_at_the_pot | small_enough | school_is_out
 
 pub type Day {
   pub readonly setup: Setup,
   pub readonly now: Int = 0,
   pub readonly staff: List<Teacher>,
+  // Every step that has been ordered, whether it's past or to come.
+  pub readonly agenda: List<Step> = [],
   pub readonly servings: List<Serving> = [],
+  pub readonly fixes: List<Fix> = [],
 }
   claim 0 <= @now <= final_bell and @staff.size == staff_count
   // No more soup is ever served than there was to begin with.
   claim @servings.size <= @setup.spoonfuls
+  // Every step that's still to be finished suits the sizes that people will be at the time.
+  claim every step in @agenda { step.ends <= @now or is_sound(step, @staff) }
+  claim every step in @agenda { step.starts < step.ends and is_booked(step, @staff) }
+  claim every fix in @fixes { fix.mishap.least <= fix.size <= fix.mishap.most }
+
+fn is_sound(step: Step, staff: [Teacher]) -> Bool {
+  step.is_sound(staff[Int(step.who)].body, staff[Int(step.companion())].body)
+}
+
+spec fn is_booked(step: Step, staff: [Teacher]) -> Bool {
+  step.ends <= staff[Int(step.who)].free_at and step.ends <= staff[Int(step.companion())].free_at
+}
 
 pub fn Day.new(take setup: Setup) -> Day {
   staff = setup.lunch.map(body => Teacher { body })
@@ -72,11 +99,118 @@ pub fn Day.serve(edit self, who: Who) {
   @servings.push(Serving { who, minute: @now, size })
 }
 
-// Lets a minute pass.
+// The trouble, if it has come to light and nobody has been sent to it yet, and there's still time.
+pub fn Day.unclaimed(self, mishap: Mishap) -> Trouble? {
+  if @agenda.any(step => step.task == :work(mishap)) { return none }
+  @setup.troubles.first_where(it => it.mishap == mishap and it.begins <= @now < it.due)
+}
+
+// Works out when and where a duty would be done, after whatever its teachers already have to do.
+// Someone who's too small for a job waits beside it until they've grown.
+fn Day.schedule(self, duty: Duty) -> Step {
+  (teacher, companion) = (@teacher(duty.who), @teacher(duty.task.rider() else duty.who))
+  from = teacher.bound_for
+  if companion.bound_for != from { fail Refusal.elsewhere }
+  ready = max(@now, max(teacher.free_at, companion.free_at))
+  (to, starts, minutes) = match duty.task {
+    :walk(passage) | :carry(passage, _) => {
+      (
+        passage.leads_from(from) else fail Refusal.elsewhere,
+        ready,
+        passage.minutes(teacher.body, ready),
+      )
+    }
+    :work(mishap) => (from, teacher.body.reaches(mishap.least, ready), mishap.minutes)
+  }
+
+  Step { who: duty.who, task: duty.task, from, to, starts, ends: starts + minutes }
+}
+
+// Fails with the reason, if this step can't be taken.
+fn Day.check(self, step: Step) {
+  body = @teacher(step.who).body
+  last_size = body.size_at(step.ends)
+  if step.task.passage() is some(passage) and not passage.fits(last_size) {
+    minute = body.reaches(passage.kind.limit + 1, step.starts)
+    fail Refusal.too_tight(passage, body.size_at(minute), minute)
+  }
+
+  if step.task.rider() is some(rider) {
+    rider_size = @teacher(rider).body.size_at(step.ends)
+    if rider_size + steps.carrying_gap > body.size_at(step.starts) { fail Refusal.too_heavy }
+  }
+
+  if step.task is :work(mishap) {
+    if step.from != mishap.place { fail Refusal.elsewhere }
+    trouble = @unclaimed(mishap) else fail Refusal.not_needed
+    if last_size > mishap.most { fail Refusal.wrong_size(last_size) }
+    if step.ends > trouble.due { fail Refusal.too_late(step.ends) }
+  }
+
+  if step.ends > final_bell { fail Refusal.too_late(step.ends) }
+}
+
+fn Day.book(edit self, duty: Duty) {
+  // A step carries on from where its teachers were, so nobody skips a passage or does two things at
+  // once.
+  claim if succeeds {
+    spec step = @agenda[@agenda.size - 1]
+    @agenda == old @agenda + [step] and step.starts >= @now and every who: Who {
+      if step.involves(who) {
+        step.from == old @teacher(who).bound_for
+          and step.starts >= old @teacher(who).free_at
+          and @teacher(who)
+            == Teacher { body: old @teacher(who).body, bound_for: step.to, free_at: step.ends }
+      } else {
+        @teacher(who) == old @teacher(who)
+      }
+    }
+  }
+
+  step = @schedule(duty)
+  @check(step)
+  @staff[Int(step.who)].bound_for = step.to
+  @staff[Int(step.who)].free_at = step.ends
+  @staff[Int(step.companion())].bound_for = step.to
+  @staff[Int(step.companion())].free_at = step.ends
+  @agenda.push(step)
+}
+
+// The afternoon as it would be with this order given. It fails if any duty has to be refused.
+pub fn Day.after(self, order: [Duty]) -> Day {
+  claim if succeeds {
+    result.now == @now
+      and result.pot() == @pot()
+      and result.fixes == @fixes
+      and every who: Who { result.teacher(who).body == @teacher(who).body }
+  }
+
+  claim if succeeds {
+    result.agenda.size == @agenda.size + order.size
+      and result.agenda[..@agenda.size] == @agenda
+      and every step in result.agenda[@agenda.size..] { step.starts >= @now }
+  }
+
+  var next = self
+  for duty in order { next.book(duty) }
+  next
+}
+
+// Lets a minute pass, and finishes the jobs that end with it.
 pub fn Day.tick(edit self) {
   claim @now == min(old @now + 1, final_bell)
-  claim @pot() == old @pot() and @staff == old @staff
+  claim @pot() == old @pot() and @staff == old @staff and @agenda == old @agenda
+  claim every fix in @fixes {
+    old @fixes.has(fix) or (fix.minute == @now and fix.size == @size_of(fix.who))
+  }
 
   if @is_over() { return }
+  @fixes.append(@agenda.filter_map(step => @fix_from(step, @now + 1)))
   @now += 1
+}
+
+fn Day.fix_from(self, step: Step, minute: Int) -> Fix? {
+  :work(mishap) = step.task else return none
+  if step.ends != minute { return none }
+  Fix { who: step.who, mishap, minute, size: @teacher(step.who).body.size_at(minute) }
 }
