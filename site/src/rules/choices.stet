@@ -1,0 +1,118 @@
+// The ways in which a teacher could be sent somewhere, for the player to choose from.
+import ./cast { Who }
+import ./day { Day, Refusal, final_bell }
+import ./mishaps { Mishap }
+import ./routes
+import ./school { Passage, Place }
+import ./sizes { Body, Stature }
+import ./steps { Duty, Step }
+
+const most_lifts = 2
+
+pub type Goal = go(Place) | fix(Mishap)
+
+pub fn Goal.place(self) -> Place {
+  match self {
+    :go(place) => place
+    :fix(mishap) => mishap.place
+  }
+}
+
+// An order that the rules accept, with the steps that it would add to the agenda.
+pub data Choice { order: List<Duty>, carrier: Who?, steps: List<Step>, ends: Int }
+
+// A route that looks tempting, and why it's refused.
+pub data DeadEnd { passages: List<Passage>, reason: Refusal }
+
+// The choices are in order of when they end.
+pub data Advice { choices: List<Choice> = [], dead_end: DeadEnd? = none }
+
+pub fn advise(day: Day, who: Who, goal: Goal) -> Advice {
+  teacher = day.teacher(who)
+  size = teacher.body.size_at(ready_at(day, who))
+  if goal == :go(teacher.bound_for) { return Advice {} }
+  if goal is :fix(mishap) and size > mishap.most {
+    return Advice { dead_end: DeadEnd { passages: [], reason: :wrong_size(size) } }
+  }
+
+  var choices = on_foot(day, who, goal)
+  to_beat = choices.first()?.ends else Int.max_value()
+  var lifts = Who.all.filter_map(carrier => best_lift(day, carrier, who, goal))
+  lifts.retain(lift => lift.ends < to_beat)
+  lifts.sort_by(lift => lift.ends)
+  lifts.truncate(most_lifts)
+  choices.append(lifts)
+  Advice {
+    choices: choices.sorted_by(choice => choice.ends),
+    dead_end: dead_end(day, who, goal, size),
+  }
+}
+
+fn ready_at(day: Day, who: Who) -> Int { max(day.now, day.teacher(who).free_at) }
+
+// The duties that take someone along these passages, and then do the job if there is one.
+fn errand(who: Who, passages: [Passage], goal: Goal) -> List<Duty> {
+  var order = passages.map(passage => Duty { who, task: :walk(passage) })
+  if goal is :fix(mishap) { order.push(Duty { who, task: :work(mishap) }) }
+  order
+}
+
+fn accepted(day: Day, order: [Duty], carrier: Who?) -> Choice? {
+  next = day.after(order) catch _ { return none }
+  added = next.agenda[day.agenda.size..]
+  Choice { order, carrier, steps: added, ends: (try added.last()).ends }
+}
+
+// The quickest route, and then the quickest that keep to roomier and roomier passages.
+fn on_foot(day: Day, who: Who, goal: Goal) -> List<Choice> {
+  teacher = day.teacher(who)
+  var choices = List<Choice>()
+  for clearance in 1..=4 {
+    found =
+      routes.quickest(teacher.body, teacher.bound_for, ready_at(day, who), clearance: clearance)
+    route = found.get(goal.place()) else break
+    choice = accepted(day, errand(who, route.passages, goal), none) else break
+    if not choices.has(choice) { choices.push(choice) }
+  }
+
+  choices
+}
+
+// The carrier fetches the rider, and sets them down in whichever room gets them there soonest.
+fn best_lift(day: Day, carrier: Who, rider: Who, goal: Goal) -> Choice? {
+  (big, small) = (day.teacher(carrier), day.teacher(rider))
+  if carrier == rider { return none }
+  approaches = routes.quickest(big.body, big.bound_for, ready_at(day, carrier))
+  fetch = try approaches.get(small.bound_for)
+  sets_off = max(fetch.arrives, ready_at(day, rider))
+  if small.body.size_at(sets_off) + steps.carrying_gap > big.body.size_at(sets_off) { return none }
+
+  var lifts = List<Choice>()
+  for place, ride in routes.quickest(big.body, small.bound_for, sets_off) {
+    if place.is_nook or ride.passages.is_empty() { continue }
+    onward = routes.quickest(small.body, place, ride.arrives)
+    rest = onward.get(goal.place()) else continue
+    order = errand(carrier, fetch.passages, :go(small.bound_for))
+      + ride.passages.map(passage => Duty { who: carrier, task: :carry(passage, rider) })
+      + errand(rider, rest.passages, goal)
+    lifts.push(accepted(day, order, carrier) else continue)
+  }
+
+  lifts.min_by(lift => (lift.ends, lift.order.size))
+}
+
+// The route that someone would take if they never grew, or failing that if they were smaller.
+fn dead_end(day: Day, who: Who, goal: Goal, size: Stature) -> DeadEnd? {
+  for pretended in reverse 1..=size {
+    frozen = Body { size: pretended, since: final_bell * 2 }
+    found = routes.quickest(frozen, day.teacher(who).bound_for, day.now)
+    route = found.get(goal.place()) else continue
+    _ = day.after(errand(who, route.passages, goal)) catch reason {
+      return DeadEnd { passages: route.passages, reason }
+    }
+
+    return none
+  }
+
+  none
+}
