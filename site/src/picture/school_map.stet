@@ -1,0 +1,13 @@
+// The whole picture, in layers from the back to the front.
+import ../rules/school { Passage, Place }
+import ./building
+import ./layout
+
+pub view SchoolMap() {
+  <svg viewBox="0 0 {layout.width} {layout.height}" role="group" aria-label="The school">
+    <building.Outside/>
+    for place in Place.all { <building.Walls place={place}/> }
+    for passage in Passage.all { <building.Way passage={passage}/> }
+    for place in Place.all { <building.Nameplate place={place}/> }
+  </svg>
+}
