@@ -1,12 +1,16 @@
 // The whole picture, in layers from the back to the front.
 import ../rules/school { Passage, Place }
 import ./building
+import ./furniture { Furniture }
 import ./layout
 
 pub view SchoolMap() {
   <svg viewBox="0 0 {layout.width} {layout.height}" role="group" aria-label="The school">
     <building.Outside/>
-    for place in Place.all { <building.Walls place={place}/> }
+    for place in Place.all {
+      <building.Walls place={place}/>
+      <Furniture place={place}/>
+    }
     for passage in Passage.all { <building.Way passage={passage}/> }
     for place in Place.all { <building.Nameplate place={place}/> }
   </svg>
