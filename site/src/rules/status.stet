@@ -1,0 +1,86 @@
+// How things stand in an afternoon: who's where, what's been fixed, and what has just happened.
+import ./cast { Who }
+import ./day { Day, Fix, final_bell }
+import ./mishaps { Mishap, Trouble }
+import ./routes
+import ./school { Place }
+import ./steps { Step }
+
+pub fn current_step(day: Day, who: Who) -> Step? {
+  day.agenda.first_where(step => step.involves(who) and step.starts <= day.now < step.ends)
+}
+
+pub fn steps_to_come(day: Day, who: Who) -> List<Step> {
+  day.agenda.filter(step => step.involves(who) and step.ends > day.now)
+}
+
+// The last place that they arrived in.
+pub fn place_of(day: Day, who: Who) -> Place {
+  day.agenda.last_where(step => step.involves(who) and step.ends <= day.now)?.to else :staff_room
+}
+
+// When they'd have to leave the place that they're bound for, if they're going to outgrow it.
+pub fn leave_by(day: Day, who: Who) -> Int? {
+  teacher = day.teacher(who)
+  routes.last_exit(teacher.body, teacher.bound_for, final_bell)
+}
+
+// Whether it will be too late to get out, by the time that their orders are done.
+pub fn is_doomed(day: Day, who: Who) -> Bool {
+  leave_by(day, who) is some(minute) and minute < max(day.now, day.teacher(who).free_at)
+}
+
+pub fn is_stuck(day: Day, who: Who) -> Bool { day.is_free(who) and is_doomed(day, who) }
+
+pub type Standing = to_come | open | claimed(Step) | fixed(Fix) | missed
+
+pub fn standing(day: Day, trouble: Trouble) -> Standing {
+  if day.fixes.first_where(fix => fix.mishap == trouble.mishap) is some(fix) { return :fixed(fix) }
+  work = day.agenda.first_where(step => step.task == :work(trouble.mishap))
+  if work is some(step) { return :claimed(step) }
+  if day.now < trouble.begins { :to_come } else if day.now < trouble.due { :open } else { :missed }
+}
+
+// The troubles that are going on now, with the most urgent first.
+pub fn ongoing(day: Day) -> List<Trouble> {
+  day.setup.troubles
+    .filter(trouble => standing(day, trouble) is :open | :claimed(_))
+    .sorted_by(trouble => trouble.due)
+}
+
+pub fn most_urgent(day: Day) -> Trouble? {
+  ongoing(day).first_where(trouble => standing(day, trouble) == :open)
+}
+
+pub fn missed_count(day: Day) -> Int {
+  day.setup.troubles.count(trouble => standing(day, trouble) == :missed)
+}
+
+pub type News = began(Mishap) | fixed(Fix) | missed(Mishap) | last_call(Who) | stuck(Who)
+
+// What has happened in this very minute.
+pub fn news(day: Day) -> List<News> {
+  var found = day.fixes.filter(fix => fix.minute == day.now).map(fix => News.fixed(fix))
+  for trouble in day.setup.troubles {
+    if trouble.begins == day.now { found.push(:began(trouble.mishap)) }
+    if trouble.due == day.now and standing(day, trouble) == :missed {
+      found.push(:missed(trouble.mishap))
+    }
+  }
+
+  for who in Who.all {
+    last = leave_by(day, who) else continue
+    free_at = day.teacher(who).free_at
+    if free_at <= day.now and day.now == last { found.push(:last_call(who)) }
+    if day.now == max(last + 1, free_at) { found.push(:stuck(who)) }
+  }
+
+  found
+}
+
+// The clock stops whenever there's something new to decide.
+pub fn needs_a_decision(day: Day) -> Bool {
+  has_come_free = day.staff.any(teacher => teacher.free_at == day.now)
+  news(day).any(item => item is :began(_) | :last_call(_))
+    or (has_come_free and most_urgent(day) is not none)
+}
