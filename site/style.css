@@ -6,11 +6,31 @@
   --radius: 10px;
   --font-heading: Rockwell, "Roboto Slab", Georgia, "DejaVu Serif", serif;
   --ink: #33261f;
+  --faded: #6f6054;
   --paper: #fffaf0;
-  --sky: #bfe3f2;
+  --board: #24483a;
+  --custard: #f7cd55;
+  --alarm: #c2362b;
+  --success: #2a7446;
   --hatch: #b4bfc9;
   --pipe: #5db3a4;
-  --mouse-hole: #e2a9a0;
+  --mouse-hole: #6b4630;
 }
 
-body { background: var(--sky); color: var(--ink) }
+.soup-monday { --soup: #8fc743 }
+.soup-tuesday { --soup: #ee6a4a }
+.soup-wednesday { --soup: #f59f2f }
+.soup-thursday { --soup: #d4558f }
+.soup-friday { --soup: #b99a5a }
+.soup-pot_luck { --soup: #5fc9e0 }
+
+.who-pomfret { --coat: #7446a8; --skin: #f6d2b8; --hair: #d5d5dc }
+.who-okafor { --coat: #cc3a2c; --skin: #96603c; --hair: #2a211d }
+.who-lin { --coat: #2368c4; --skin: #f1cfa3; --hair: #24222b }
+.who-quill { --coat: #2c7d3e; --skin: #fadcc4; --hair: #d2672b }
+.who-singh { --coat: #b85c00; --skin: #c68f5f; --hair: #3a2e28 }
+.who-tuttle { --coat: #c72f83; --skin: #eebf9a; --hair: #f0cb5e }
+
+@media (prefers-reduced-motion: reduce) {
+  * { animation: none !important; transition: none !important }
+}

@@ -1,4 +1,4 @@
-import test_tabs { css, open_tab }
+import test_tabs { css, open_tab, wait }
 
 with test_tabs
 
@@ -8,4 +8,29 @@ test "the picture names every place, and marks each tight passage with its limit
   expect tab.texts(css(".hatch .limit")) == List.filled(3, "≤3")
   expect tab.texts(css(".pipe .limit")) == List.filled(6, "≤2")
   expect tab.texts(css(".mouse_hole .limit")) == List.filled(7, "≤1")
+}
+
+test "a spoonful takes one size off one teacher, and one spoonful out of the pot" {
+  tab = open_tab("/")
+  expect tab.texts(css(".tag")) == ["5", "4", "4", "3", "2", "1"]
+  expect tab.texts(css(".spoonfuls")) == ["9 spoonfuls"]
+  tab.click("Spoonful for Dr Lin")
+  expect tab.texts(css(".tag")) == ["5", "4", "3", "3", "2", "1"]
+  expect tab.texts(css(".who-lin .size")) == ["3 satchel"]
+  expect tab.texts(css(".who-lin .growth")) == ["Size 4 at 1:30"]
+  expect tab.texts(css(".spoonfuls")) == ["8 spoonfuls"]
+  expect tab.is_disabled("Spoonful for Miss Tuttle")
+}
+
+test "the clock waits to be run, stops itself for new trouble, and people grow as it goes" {
+  tab = open_tab("/")
+  wait(5s)
+  expect tab.texts(css("time")) == ["1:00"]
+  tab.click("Run the clock")
+  wait(20s)
+  expect tab.texts(css("time")) == ["1:20"]
+  tab.click("Run the clock")
+  wait(20s)
+  expect tab.texts(css("time")) == ["1:36"]
+  expect tab.texts(css(".tag")) == ["5", "5", "5", "4", "3", "2"]
 }

@@ -26,7 +26,7 @@
 .bore { stroke: var(--metal); stroke-width: var(--bore) }
 .ribs { stroke: rgb(0 0 0 / 0.2); stroke-width: var(--bore); stroke-dasharray: 3 26 }
 .hatch .ribs { stroke-dasharray: 2 10 }
-.mouse_hole .ribs { stroke-width: 3; stroke-dasharray: 2 7 }
+.mouse_hole .ribs { stroke: #f3dcae; stroke-width: 3; stroke-dasharray: 0 8; stroke-linecap: round }
 .mouth { r: calc(var(--bore) / 2 - 1px); fill: #2b201a; stroke: var(--metal); stroke-width: 4 }
 
 .limit rect { fill: var(--paper); stroke: var(--ink); stroke-width: 1.5 }

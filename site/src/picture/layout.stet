@@ -51,7 +51,7 @@ table corners(passage: Passage) -> List<(Int, Int)> {
   :radiator_pipe => [(268, 523), (268, 360)]
   :stovepipe     => [(222, 360), (222, 197)]
   :speaking_tube => [(668, 523), (668, 360)]
-  :tank_pipe     => [(832, 360), (832, 228), (900, 212), (900, 197)]
+  :tank_pipe     => [(832, 360), (832, 242), (880, 242), (880, 197)]
   :crumb_run     => [(440, 523), (425, 562), (372, 574), (330, 596), (316, 672)]
   :chalk_run     => [(462, 360), (470, 305), (462, 255), (462, 222), (396, 212), (388, 197)]
   :west_rafter   => [(420, 197), (442, 166), (468, 170), (494, 197)]

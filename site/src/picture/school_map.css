@@ -1,1 +1,2 @@
 svg { display: block; width: 100%; height: 100%; overflow: visible; user-select: none }
+.running { --motion: running }

@@ -1,11 +1,19 @@
 // The whole picture, in layers from the back to the front.
+import ../game
+import ../rules/cast { Who }
 import ../rules/school { Passage, Place }
 import ./building
 import ./furniture { Furniture }
 import ./layout
+import ./people { Person }
 
 pub view SchoolMap() {
-  <svg viewBox="0 0 {layout.width} {layout.height}" role="group" aria-label="The school">
+  <svg
+    viewBox="0 0 {layout.width} {layout.height}"
+    class.running={game.is_running}
+    role="group"
+    aria-label="The school"
+  >
     <building.Outside/>
     for place in Place.all {
       <building.Walls place={place}/>
@@ -13,5 +21,6 @@ pub view SchoolMap() {
     }
     for passage in Passage.all { <building.Way passage={passage}/> }
     for place in Place.all { <building.Nameplate place={place}/> }
+    for who in Who.all { <Person who={who}/> }
   </svg>
 }

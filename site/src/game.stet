@@ -1,0 +1,44 @@
+// The afternoon that's being played, and its clock.
+import ./rules/cast { Who }
+import ./rules/day { Day }
+import ./rules/status
+import ./rules/week { Weekday }
+
+const milliseconds_a_minute = 330.0
+
+pub var weekday = Weekday.monday
+pub var today = Day(Weekday.monday.setup(0))
+pub var is_running = false
+
+// How much of the current minute has gone. Only the picture uses this, to move people smoothly.
+pub var fraction = 0.0
+
+pub fn toggle_clock() { @is_running = not @is_running and not @today.is_over() }
+
+pub fn serve(who: Who) {
+  @is_running = false
+  @today.serve(who) catch _ { return }
+}
+
+task run_clock {
+  run while @is_running
+
+  var last_frame = await Window.next_frame()
+  loop {
+    now = await Window.next_frame()
+
+    // A hidden tab gets no frames, so a long gap counts as a short one.
+    @fraction += min(now - last_frame, 250.0) / milliseconds_a_minute
+    last_frame = now
+    if @fraction >= 1.0 { pass_minute() }
+  }
+}
+
+fn pass_minute() {
+  @today.tick()
+  @fraction -= 1.0
+  if @today.is_over() or status.needs_a_decision(@today) {
+    @is_running = false
+    @fraction = 0.0
+  }
+}

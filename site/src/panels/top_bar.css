@@ -1,0 +1,29 @@
+header {
+  display: flex;
+  align-items: center;
+  gap: 6px 24px;
+  padding: 8px 16px;
+  background: var(--board);
+  border-bottom: 4px solid #a5733f;
+  color: var(--paper);
+}
+
+h1 { font-size: 1.25rem; line-height: 1.15; white-space: nowrap }
+hgroup p { margin: 0; color: #c9dfd0; font-size: 0.85rem }
+
+.clock, .pot, .bell { display: flex; align-items: center; gap: 10px; white-space: nowrap }
+.clock { flex: 1; min-width: 0 }
+time { font: 700 1.7rem var(--font-heading); font-variant-numeric: tabular-nums }
+progress { flex: 1; min-width: 0; height: 8px; appearance: none; border-radius: 4px; overflow: hidden; background: #ffffff30 }
+progress::-webkit-progress-bar { background: none }
+progress::-webkit-progress-value { background: var(--custard) }
+progress::-moz-progress-bar { background: var(--custard) }
+.bell { gap: 4px; color: #c9dfd0; font-size: 0.85rem }
+
+.pot { gap: 6px; font-weight: 700 }
+.pot svg { width: 44px; height: 32px }
+.pot path { fill: none; stroke: var(--paper); stroke-width: 2.5; stroke-linecap: round; stroke-linejoin: round }
+.soup { fill: var(--soup); transition: y 0.4s, height 0.4s }
+
+.run { min-width: 10.5rem; min-height: 42px; background: var(--custard); border: 0; color: var(--ink); font-weight: 700 }
+.run:focus-visible { outline-color: white }

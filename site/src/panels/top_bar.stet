@@ -1,0 +1,43 @@
+// The bar along the top: the day, the time, the pot and the button that runs the clock.
+import icons { Icon }
+import ../game
+import ../rules/day { final_bell }
+import ../words
+
+pub view TopBar() {
+  <header>
+    <hgroup>
+      <h1>"Soup in the Staff Room"</h1>
+      <p>"{game.weekday.label}: {game.weekday.soup} soup"</p>
+    </hgroup>
+    <div class="clock">
+      <time>{words.clock_time(game.today.now)}</time>
+      <progress
+        aria-label="The afternoon so far"
+        max={final_bell}
+        value={game.today.now}
+      ></progress>
+      <span class="bell"><Icon name={icons.bell}/>{words.clock_time(final_bell)}</span>
+    </div>
+    <Pot/>
+    <button id="run" class="run" disabled={game.today.is_over()} on.click={game.toggle_clock()}>
+      if game.is_running {
+        <Icon name={icons.pause}/>"Stop the clock"
+      } else {
+        <Icon name={icons.play}/>"Run the clock"
+      }
+    </button>
+  </header>
+}
+
+view Pot() {
+  live level = 22.0 * F64(game.today.pot()) / F64(max(game.today.setup.spoonfuls, 1))
+
+  <div class="pot">
+    <svg viewBox="0 0 44 32" aria-hidden="true">
+      <rect class="soup" x="8" y={29.0 - @level} width="28" height={@level}/>
+      <path d="M4 4h36M7 4v22q0 4 4 4h22q4 0 4-4V4M7 10H2v6h5M37 10h5v6h-5"/>
+    </svg>
+    <span class="spoonfuls">{game.today.pot().with_noun("spoonful", "spoonfuls")}</span>
+  </div>
+}

@@ -1,0 +1,34 @@
+// How the page puts times, sizes and doings into words.
+import ./rules/cast { Who }
+import ./rules/day { Day, Spill }
+import ./rules/status
+
+// Lunch ends at one o'clock.
+pub fn clock_time(minute: Int) -> Text { "{1 + minute / 60}:{(minute % 60).zero_pad(2)}" }
+
+pub fn growth(day: Day, who: Who) -> Text {
+  minute = day.teacher(who).body.next_growth(day.now) else return "Fully grown"
+  "Size {day.size_of(who) + 1} at {clock_time(minute)}"
+}
+
+pub fn doing(day: Day, who: Who) -> Text {
+  teacher = day.teacher(who)
+  place = teacher.bound_for.label
+  if not day.is_free(who) {
+    return "Free at {clock_time(teacher.free_at)}, in the {place}"
+  }
+
+  if status.is_stuck(day, who) { return "Stuck in the {place}" }
+  if status.leave_by(day, who) is some(minute) {
+    return "Must leave the {place} by {clock_time(minute)}"
+  }
+
+  "In the {place}"
+}
+
+pub table spill(reason: Spill) -> Str {
+  :pot_empty      => "The pot is empty"
+  :not_at_the_pot => "Soup is only for someone who's free in the staff room"
+  :small_enough   => "Any smaller and we'd lose them"
+  :school_is_out  => "School is over"
+}
