@@ -9,3 +9,5 @@ main {
 .top { grid-area: top }
 .staff { grid-area: staff }
 .stage { grid-area: stage; position: relative; overflow: hidden; background: linear-gradient(#9fd4ee, #e6f4f7 75%) }
+.news { grid-area: stage; z-index: 1; place-self: start; max-width: 42%; margin: 8px; pointer-events: none }
+.side { grid-area: side; display: flex; flex-direction: column; gap: 16px; padding: 14px; overflow-y: auto; border-inline-start: 4px solid #5b3d2a }

@@ -1,12 +1,16 @@
 import ./game
+import ./panels/bulletin { Bulletin }
 import ./panels/roster { Roster }
 import ./panels/top_bar { TopBar }
+import ./panels/troubles { Troubles }
 import ./picture/school_map { SchoolMap }
 
 view Page() {
   <main class="light soup-{game.weekday.name}">
     <div class="top"><TopBar/></div>
     <div class="stage"><SchoolMap/></div>
+    <div class="news"><Bulletin/></div>
+    <div class="side"><div class="agenda"><Troubles/></div></div>
     <div class="staff"><Roster/></div>
   </main>
 }

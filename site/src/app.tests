@@ -34,3 +34,24 @@ test "the clock waits to be run, stops itself for new trouble, and people grow a
   expect tab.texts(css("time")) == ["1:36"]
   expect tab.texts(css(".tag")) == ["5", "5", "5", "4", "3", "2"]
 }
+
+test "each trouble shows its place, its deadline and its size range, most urgent first" {
+  tab = open_tab("/")
+  expect tab.texts(css(".trouble strong")) == ["Key down the drain", "Noisy class"]
+  expect tab.texts(css(".when")) == ["In the drain, by 1:25", "In the classroom, by 1:30"]
+  expect tab.texts(css(".range .fits")) == ["1", "2", "4", "5"]
+  expect tab.texts(css(".marker")) == ["1–2", "4–5"]
+}
+
+test "trouble that's left alone is missed, and the news says what came of it" {
+  tab = open_tab("/")
+  tab.click("Run the clock")
+  wait(20s)
+  expect tab.texts(css(".bulletin p"))
+    == ["Jammed bell! If it doesn't ring, nobody can ever go home."]
+  tab.click("Run the clock")
+  wait(2s)
+  expect tab.texts(css(".bulletin p")) == ["The key is on its way to the sea."]
+  expect tab.texts(css(".tally")) == ["0 fixed, 1 missed"]
+  expect tab.texts(css(".trouble strong")) == ["Noisy class", "Jammed bell"]
+}

@@ -1,7 +1,7 @@
 // The afternoon that's being played, and its clock.
 import ./rules/cast { Who }
 import ./rules/day { Day }
-import ./rules/status
+import ./rules/status { News }
 import ./rules/week { Weekday }
 
 const milliseconds_a_minute = 330.0
@@ -12,6 +12,9 @@ pub var is_running = false
 
 // How much of the current minute has gone. Only the picture uses this, to move people smoothly.
 pub var fraction = 0.0
+
+// The latest things to have happened. They stay up until there's more.
+pub var bulletin: List<News> = status.news(@today)
 
 pub fn toggle_clock() { @is_running = not @is_running and not @today.is_over() }
 
@@ -37,6 +40,8 @@ task run_clock {
 fn pass_minute() {
   @today.tick()
   @fraction -= 1.0
+  news = status.news(@today)
+  if not news.is_empty() { @bulletin = news }
   if @today.is_over() or status.needs_a_decision(@today) {
     @is_running = false
     @fraction = 0.0

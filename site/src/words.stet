@@ -1,7 +1,9 @@
 // How the page puts times, sizes and doings into words.
 import ./rules/cast { Who }
 import ./rules/day { Day, Spill }
-import ./rules/status
+import ./rules/mishaps { Mishap }
+import ./rules/status { News }
+import ./stories
 
 // Lunch ends at one o'clock.
 pub fn clock_time(minute: Int) -> Text { "{1 + minute / 60}:{(minute % 60).zero_pad(2)}" }
@@ -31,4 +33,19 @@ pub table spill(reason: Spill) -> Str {
   :not_at_the_pot => "Soup is only for someone who's free in the staff room"
   :small_enough   => "Any smaller and we'd lose them"
   :school_is_out  => "School is over"
+}
+
+pub fn size_range(mishap: Mishap) -> Text {
+  if mishap.least == mishap.most { "{mishap.least}" } else { "{mishap.least}–{mishap.most}" }
+}
+
+pub fn headline(day: Day, item: News) -> Text {
+  match item {
+    :began(mishap) => "{mishap.title}! {stories.story(mishap).alarm}"
+    :fixed(fix) => stories.triumph(fix)
+    :missed(mishap) => stories.story(mishap).disaster
+    :last_call(who) =>
+      "{who.full_name()} is outgrowing the {day.teacher(who).bound_for.label}. Leave now!"
+    :stuck(who) => "{who.full_name()} is stuck in the {day.teacher(who).bound_for.label} for good."
+  }
 }

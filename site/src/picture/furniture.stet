@@ -57,7 +57,7 @@ view StaffRoom() {
   <path class="white" d="M46-116h15v20H46zM66-113h16v14H66z"/>
   <Desk x={92} width={64}/>
   <path class="white" d="M168-46h42V0h-42zM165-54h48v8h-48zM175-32h28M175-18h28"/>
-  <Pane x={168}/>
+  <Pane x={104}/>
 }
 
 view Hall() {

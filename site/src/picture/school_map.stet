@@ -2,9 +2,11 @@
 import ../game
 import ../rules/cast { Who }
 import ../rules/school { Passage, Place }
+import ../rules/status
 import ./building
 import ./furniture { Furniture }
 import ./layout
+import ./markers
 import ./people { Person }
 
 pub view SchoolMap() {
@@ -21,6 +23,10 @@ pub view SchoolMap() {
     }
     for passage in Passage.all { <building.Way passage={passage}/> }
     for place in Place.all { <building.Nameplate place={place}/> }
+    <markers.Cauldron/>
     for who in Who.all { <Person who={who}/> }
+    for trouble in status.ongoing(game.today) key trouble.mishap {
+      <markers.Marker trouble={trouble}/>
+    }
   </svg>
 }

@@ -1,0 +1,13 @@
+// The latest news, which a screen reader hears too.
+import ../game
+import ../words
+
+pub view Bulletin() {
+  <div class="bulletin" role="status">
+    for item in game.bulletin key item {
+      <p class.good={item is :fixed(_)} class.bad={item is :missed(_) | :last_call(_) | :stuck(_)}>
+        {words.headline(game.today, item)}
+      </p>
+    }
+  </div>
+}

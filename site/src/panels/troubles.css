@@ -1,0 +1,29 @@
+header { display: flex; align-items: baseline; justify-content: space-between; margin-bottom: 6px }
+h2 { font-size: 1.1rem }
+.tally, .quiet { margin: 0; color: var(--faded); font-size: 0.85rem }
+.quiet { font-style: italic }
+ul { display: grid; gap: 6px; margin: 0; padding: 0; list-style: none }
+li { margin: 0 }
+
+.trouble {
+  --tone: var(--success);
+  display: grid;
+  grid-template-columns: auto minmax(0, 1fr) auto;
+  align-items: center;
+  gap: 0 8px;
+  width: 100%;
+  padding: 6px 8px;
+  border: 2px solid #e5d9c2;
+  border-radius: var(--radius);
+  font-size: 0.88rem;
+  line-height: 1.25;
+  text-align: start;
+}
+
+.trouble.open { --tone: var(--alarm); background: white }
+.symbol { grid-row: span 2; width: 24px; height: 24px; color: var(--tone) }
+.when { grid-area: 2 / 2; color: var(--faded); font-size: 0.78rem }
+
+.range { grid-area: 1 / 3 / span 2; display: flex; align-items: end; gap: 1px }
+.range i { display: grid; place-items: end center; width: 12px; border-radius: 6px 6px 1px 1px; background: #ece3d1; color: transparent; font-size: 11px; font-style: normal; font-weight: 700 }
+.range .fits { background: var(--tone); color: white }
