@@ -1,5 +1,6 @@
 import ./game
 import ./panels/bulletin { Bulletin }
+import ./panels/orders { Orders }
 import ./panels/roster { Roster }
 import ./panels/top_bar { TopBar }
 import ./panels/troubles { Troubles }
@@ -10,7 +11,7 @@ view Page() {
     <div class="top"><TopBar/></div>
     <div class="stage"><SchoolMap/></div>
     <div class="news"><Bulletin/></div>
-    <div class="side"><div class="agenda"><Troubles/></div></div>
+    <div class="side"><div class="agenda"><Troubles/></div><div class="orders"><Orders/></div></div>
     <div class="staff"><Roster/></div>
   </main>
 }

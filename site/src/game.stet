@@ -1,7 +1,9 @@
 // The afternoon that's being played, and its clock.
+import ./picks
 import ./rules/cast { Who }
 import ./rules/day { Day }
 import ./rules/status { News }
+import ./rules/steps { Duty }
 import ./rules/week { Weekday }
 
 const milliseconds_a_minute = 330.0
@@ -16,10 +18,20 @@ pub var fraction = 0.0
 // The latest things to have happened. They stay up until there's more.
 pub var bulletin: List<News> = status.news(@today)
 
-pub fn toggle_clock() { @is_running = not @is_running and not @today.is_over() }
+pub fn toggle_clock() {
+  @is_running = not @is_running and not @today.is_over()
+  if @is_running { picks.clear() }
+}
+
+pub fn stop_clock() { @is_running = false }
+
+pub fn give(order: [Duty]) {
+  stop_clock()
+  @today = @today.after(order) catch _ { return }
+}
 
 pub fn serve(who: Who) {
-  @is_running = false
+  stop_clock()
   @today.serve(who) catch _ { return }
 }
 
@@ -43,7 +55,10 @@ fn pass_minute() {
   news = status.news(@today)
   if not news.is_empty() { @bulletin = news }
   if @today.is_over() or status.needs_a_decision(@today) {
-    @is_running = false
+    stop_clock()
     @fraction = 0.0
+    for item in news {
+      if item is :last_call(who) { picks.suggest_leaving(who) }
+    }
   }
 }

@@ -24,3 +24,8 @@ strong { font-size: 0.9rem; white-space: nowrap }
 .spoon:hover:enabled { background: color-mix(in srgb, var(--soup) 70%, white) }
 .spoon:disabled { background: #eee6d6 }
 .spoon:focus-visible { outline-offset: -3px }
+
+.pick { border-radius: 0; color: inherit }
+.pick:focus-visible { outline-offset: -3px }
+.teacher:has(.pick:hover) { background: white }
+.teacher:has([aria-pressed=true]) { background: white; box-shadow: 0 0 0 4px var(--custard) }

@@ -1,6 +1,7 @@
 // A card for each teacher.
 import icons { Icon }
 import ../game
+import ../picks
 import ../picture/figure { Figure }
 import ../rules/cast { Who }
 import ../rules/sizes
@@ -17,13 +18,17 @@ view Card(who: Who) {
   live spill = game.today.why_no_soup(who)
 
   <li class="teacher who-{who.name}">
-    <div class="pick">
+    <button
+      class="plain pick"
+      aria-pressed={picks.teacher == who}
+      on.click={picks.choose_teacher(who)}
+    >
       <svg viewBox="-24 -94 48 96" aria-hidden="true"><Figure who={who} size={@size}/></svg>
       <strong>{who.full_name()}</strong>
       <span class="size"><b>"{@size}"</b>" {sizes.size_name(@size)}"</span>
       <span class="growth">{words.growth(game.today, who)}</span>
       <span class="doing">{words.doing(game.today, who)}</span>
-    </div>
+    </button>
     <button
       class="spoon"
       aria-label="Spoonful for {who.full_name()}"

@@ -27,3 +27,7 @@ li { margin: 0 }
 .range { grid-area: 1 / 3 / span 2; display: flex; align-items: end; gap: 1px }
 .range i { display: grid; place-items: end center; width: 12px; border-radius: 6px 6px 1px 1px; background: #ece3d1; color: transparent; font-size: 11px; font-style: normal; font-weight: 700 }
 .range .fits { background: var(--tone); color: white }
+
+.trouble:disabled { opacity: 1 }
+.trouble.open:hover { border-color: var(--alarm) }
+.trouble[aria-pressed=true] { border-color: var(--alarm); box-shadow: 0 0 0 3px var(--custard) }

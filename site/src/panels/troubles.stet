@@ -1,6 +1,7 @@
 // The list of what's going wrong now.
 import icons { Icon }
 import ../game
+import ../picks
 import ../picture/symbols { symbol }
 import ../rules/mishaps { Mishap, Trouble }
 import ../rules/sizes
@@ -27,7 +28,13 @@ view Row(trouble: Trouble) {
   live standing = status.standing(game.today, trouble)
 
   <li>
-    <div class="trouble" class.open={@standing == :open}>
+    <button
+      class="plain trouble"
+      class.open={@standing == :open}
+      disabled={@standing != :open}
+      aria-pressed={picks.goal == :fix(@mishap)}
+      on.click={picks.choose_trouble(@mishap)}
+    >
       <Icon name={symbol(@mishap)} class="symbol"/>
       <strong>{@mishap.title}</strong>
       <span class="when">
@@ -38,7 +45,7 @@ view Row(trouble: Trouble) {
         }
       </span>
       <SizeRange mishap={@mishap}/>
-    </div>
+    </button>
   </li>
 }
 

@@ -1,5 +1,5 @@
 .marker { color: var(--success) }
-.marker.open { color: var(--alarm) }
+.marker.open { color: var(--alarm); cursor: pointer }
 .bubble { animation: pop 0.45s cubic-bezier(0.3, 2, 0.5, 1) }
 .urgent .bubble { animation: shake 0.35s ease-in-out infinite alternate }
 .plate { fill: var(--paper); stroke: currentColor; stroke-width: 3; filter: drop-shadow(0 2px 2px rgb(0 0 0 / 0.35)) }

@@ -1,6 +1,7 @@
 // The things in the picture that show how the afternoon is going: the troubles, and the pot.
 import icons { Icon }
 import ../game
+import ../picks
 import ../rules/mishaps { Mishap, Trouble }
 import ../rules/status
 import ../words
@@ -27,6 +28,8 @@ pub view Marker(trouble: Trouble) {
     class.open={@is_open}
     class.urgent={@is_open and @left <= urgent_minutes}
     transform="translate({@at.0} {@at.1})"
+    role="presentation"
+    on.click={picks.choose_trouble(trouble.mishap)}
   >
     <g class="bubble">
       <rect class="plate" x="-36" y="-19" width="72" height="38" rx="11"/>

@@ -1,5 +1,6 @@
 // The teachers in the picture, each with their size over their head.
 import ../game
+import ../picks
 import ../rules/cast { Who }
 import ../rules/status
 import ./figure { Figure }
@@ -19,7 +20,13 @@ pub view Person(who: Who) {
   live tag_x = if @pose == :carrying { 26.0 } else { 0.0 }
   live tag_y = (if @pose == :carrying { 12.0 } else { -12.0 }) - figure.height(@size) * @squash
 
-  <g class="person who-{who.name}" style.translate="{@at.x}px {@at.y}px">
+  <g
+    class="person who-{who.name}"
+    class.picked={picks.teacher == who}
+    style.translate="{@at.x}px {@at.y}px"
+    role="presentation"
+    on.click={picks.choose_teacher(who)}
+  >
     <g transform="scale({1.0 / @squash} {@squash})">
       <Figure who={who} size={@size} pose={@pose}/>
     </g>

@@ -1,5 +1,6 @@
 // The whole picture, in layers from the back to the front.
 import ../game
+import ../picks
 import ../rules/cast { Who }
 import ../rules/school { Passage, Place }
 import ../rules/status
@@ -24,9 +25,29 @@ pub view SchoolMap() {
     for passage in Passage.all { <building.Way passage={passage}/> }
     for place in Place.all { <building.Nameplate place={place}/> }
     <markers.Cauldron/>
+    for place in Place.all { <Target place={place}/> }
     for who in Who.all { <Person who={who}/> }
     for trouble in status.ongoing(game.today) key trouble.mishap {
       <markers.Marker trouble={trouble}/>
     }
   </svg>
+}
+
+view Target(place: Place) {
+  live room = layout.room(place)
+
+  <rect
+    class="target"
+    x={@room.left}
+    y={@room.top()}
+    width={@room.width}
+    height={@room.height + 18}
+    rx="4"
+    role="button"
+    tabindex="0"
+    aria-label="The {place.label}"
+    aria-pressed={picks.goal?.place() == place}
+    on.click={picks.choose_place(place)}
+    on.keydown.enter={picks.choose_place(place)}
+  />
 }

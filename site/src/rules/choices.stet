@@ -5,6 +5,7 @@ import ./mishaps { Mishap }
 import ./routes
 import ./school { Passage, Place }
 import ./sizes { Body, Stature }
+import ./status
 import ./steps { Duty, Step }
 
 const most_lifts = 2
@@ -18,8 +19,9 @@ pub fn Goal.place(self) -> Place {
   }
 }
 
-// An order that the rules accept, with the steps that it would add to the agenda.
-pub data Choice { order: List<Duty>, carrier: Who?, steps: List<Step>, ends: Int }
+// An order that the rules accept, with the steps that it would add to the agenda. `strands` says
+// whether it would leave the teacher stuck.
+pub data Choice { order: List<Duty>, carrier: Who?, steps: List<Step>, ends: Int, strands: Bool }
 
 // A route that looks tempting, and why it's refused.
 pub data DeadEnd { passages: List<Passage>, reason: Refusal }
@@ -60,7 +62,14 @@ fn errand(who: Who, passages: [Passage], goal: Goal) -> List<Duty> {
 fn accepted(day: Day, order: [Duty], carrier: Who?) -> Choice? {
   next = day.after(order) catch _ { return none }
   added = next.agenda[day.agenda.size..]
-  Choice { order, carrier, steps: added, ends: (try added.last()).ends }
+  last = try added.last()
+  Choice {
+    order,
+    carrier,
+    steps: added,
+    ends: last.ends,
+    strands: status.is_doomed(next, last.who),
+  }
 }
 
 // The quickest route, and then the quickest that keep to roomier and roomier passages.

@@ -191,7 +191,7 @@ pub fn Day.after(self, order: [Duty]) -> Day {
       and every step in result.agenda[@agenda.size..] { step.starts >= @now }
   }
 
-  var next = self
+  var next = copy self
   for duty in order { next.book(duty) }
   next
 }

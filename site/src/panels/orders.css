@@ -1,0 +1,33 @@
+section { display: grid; gap: 8px; padding: 12px; background: var(--board); border: 4px solid #a5733f; border-radius: var(--radius); color: var(--paper) }
+h2 { font-size: 1.02rem; line-height: 1.45 }
+h2 b { padding: 2px 7px; background: var(--coat); border-radius: 6px; color: white; white-space: nowrap }
+p { margin: 0; font-size: 0.86rem; line-height: 1.35 }
+.prompt { color: #d5e7da }
+
+ol { display: grid; gap: 6px; margin: 0; padding: 0; list-style: none }
+ol:empty { display: none }
+li { margin: 0 }
+
+.choice {
+  display: grid;
+  grid-template-columns: minmax(0, 1fr) auto;
+  align-items: center;
+  gap: 0 8px;
+  width: 100%;
+  padding: 7px 10px;
+  background: var(--paper);
+  border-radius: 8px;
+  color: var(--ink);
+  font-size: 0.88rem;
+  line-height: 1.25;
+  text-align: start;
+}
+
+.choice:hover { background: var(--custard) }
+.choice:focus-visible { outline-color: white }
+.ends { grid-area: 1 / 2 / span 2; font-size: 1.05rem; font-weight: 700; text-align: end }
+.ends small { display: block; color: inherit; font-size: 0.7rem; font-weight: 400 }
+.directions, .caution { font-size: 0.78rem }
+.caution { grid-column: span 2; color: #9c2018; font-weight: 700 }
+
+.refusal { display: grid; grid-template-columns: auto 1fr; gap: 7px; color: #ffc9bf }

@@ -1,0 +1,89 @@
+// The panel where a route is chosen, and a teacher is sent on their way.
+import icons { Icon }
+import ../game
+import ../order_words
+import ../picks
+import ../rules/cast { Who }
+import ../rules/choices { Advice, Choice, Goal }
+import ../words
+
+pub view Orders() {
+  <section aria-label="Orders">
+    match (picks.teacher, picks.goal) {
+      (some(who), some(goal)) => {
+        <h2 class="who-{who.name}"><b>{who.full_name()}</b>" → {goal_title(goal)}"</h2>
+        if picks.advice is some(advice) { <Options who={who} goal={goal} advice={advice}/> }
+      }
+      (some(who), none) => <Prompt
+        title="Where should {who.full_name()} go?"
+        text="Pick any room in the school."
+      />
+      (none, some(:fix(mishap))) => <Prompt
+        title="Who'll see to it?"
+        text="It needs size {words.size_range(mishap)}, for {mishap.minutes} minutes. Pick a teacher."
+      />
+      (none, some(:go(place))) => <Prompt
+        title="Who should go to the {place.label}?"
+        text="Pick a teacher."
+      />
+      (none, none) => if game.is_running {
+        <Prompt title="Time passes…" text="The clock stops by itself when you're needed."/>
+      } else {
+        <Prompt title="All in hand" text="Run the clock, or pick a teacher and move them first."/>
+      }
+    }
+  </section>
+}
+
+fn goal_title(goal: Goal) -> Text {
+  match goal {
+    :go(place) => "the {place.label}"
+    :fix(mishap) => mishap.title
+  }
+}
+
+view Prompt(title: Str, text: Str) {
+  <h2>{title}</h2>
+  <p class="prompt">{text}</p>
+}
+
+view Options(who: Who, goal: Goal, advice: Advice) {
+  if not advice.choices.is_empty() {
+    <p class="prompt">"Pick a way, and off they go."</p>
+  } else if advice.dead_end is none {
+    <p class="prompt">"That's where {who.full_name()} will be anyway."</p>
+  }
+  <ol>
+    for i, choice in advice.choices key i {
+      <li><Way who={who} goal={goal} choice={choice}/></li>
+    }
+  </ol>
+  if advice.dead_end is some(dead_end) {
+    <p class="refusal">
+      <Icon name={icons.ban}/>
+      <span>
+        if not advice.choices.is_empty() { "One way is out: " }
+        {order_words.refusal(game.today, who, goal, dead_end.reason)}
+      </span>
+    </p>
+  }
+}
+
+view Way(who: Who, goal: Goal, choice: Choice) {
+  <button class="plain choice" on.click={picks.send(choice)}>
+    <strong>{order_words.title(choice)}</strong>
+    <span class="ends">
+      <small>
+        if goal is :fix(_) { "done at " } else { "there at " }
+      </small>
+      {words.clock_time(choice.ends)}
+    </span>
+    <span class="directions">{order_words.directions(choice, who)}</span>
+    if order_words.wait_to_grow(game.today, choice) is some(wait) {
+      <span class="caution">{wait}</span>
+    }
+    if choice.strands {
+      <span class="caution">"Will be too big to get out again!"</span>
+    }
+  </button>
+}

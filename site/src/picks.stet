@@ -1,0 +1,56 @@
+// The order that the player is putting together: who's to go, and where.
+import ./game
+import ./rules/cast { Who }
+import ./rules/choices { Advice, Choice, Goal }
+import ./rules/mishaps { Mishap }
+import ./rules/school { Place }
+import ./rules/status
+
+pub var teacher: Who? = none
+var chosen_goal: Goal? = none
+
+// Until the player picks something else, it's the most urgent trouble that wants an answer.
+pub live goal = current_goal()
+pub live advice = current_advice()
+
+fn current_goal() -> Goal? {
+  if game.is_running { return none }
+  @chosen_goal else :fix((try status.most_urgent(game.today)).mishap)
+}
+
+fn current_advice() -> Advice? { choices.advise(game.today, try @teacher, try @goal) }
+
+pub fn clear() {
+  @teacher = none
+  @chosen_goal = none
+}
+
+pub fn choose_teacher(who: Who) {
+  game.stop_clock()
+  @teacher = if @teacher == who { none } else { who }
+}
+
+pub fn choose_trouble(mishap: Mishap) {
+  game.stop_clock()
+  if game.today.unclaimed(mishap) is not none { @chosen_goal = :fix(mishap) }
+}
+
+// Picking a room that has trouble in it means dealing with the trouble.
+pub fn choose_place(place: Place) {
+  game.stop_clock()
+  here = status.ongoing(game.today).first_where(
+    trouble => trouble.mishap.place == place and game.today.unclaimed(trouble.mishap) is not none
+  )
+  @chosen_goal = if here is some(trouble) { :fix(trouble.mishap) } else { :go(place) }
+}
+
+pub fn suggest_leaving(who: Who) {
+  @teacher = who
+  @chosen_goal = :go(:staff_room)
+}
+
+pub fn send(choice: Choice) {
+  game.give(choice.order)
+  clear()
+  Window.focus("run")
+}

@@ -1,0 +1,82 @@
+import test_tabs { css, open_tab, wait }
+import ./playing { pick, run, dispatch }
+
+with test_tabs
+
+test "a teacher of the right size is offered routes, goes, and fixes the trouble" {
+  tab = open_tab("/")
+  pick(tab, "tuttle")
+  expect tab.texts(css(".orders h2")) == ["Miss Tuttle → Key down the drain"]
+  expect tab.texts(css(".choice strong")) == ["By mouse hole", "By corridor and pipe"]
+  expect tab.texts(css(".choice .directions")) == ["", "Via the kitchen."]
+  expect tab.texts(css(".choice .ends")) == ["done at 1:08", "done at 1:16"]
+  tab.click(css(".orders li:first-child .choice"))
+  expect tab.texts(css(".when")) == ["Miss Tuttle, done at 1:08", "In the classroom, by 1:30"]
+  expect tab.texts(css(".who-tuttle .doing")) == ["Free at 1:08, in the drain"]
+
+  // She comes free while the class is still noisy, so the clock stops.
+  expect run(tab) == "1:08"
+  expect tab.texts(css(".tally")) == ["1 fixed, 0 missed"]
+  expect tab.texts(css(".who-tuttle .doing")) == ["Must leave the drain by 1:56"]
+}
+
+test "a teacher outside the size range isn't offered the job" {
+  tab = open_tab("/")
+  pick(tab, "quill")
+  expect tab.count(css(".choice")) == 0
+  expect tab.texts(css(".refusal")) == ["Ms Quill would be size 3, and this job needs size 1–2."]
+  tab.click(css(".trouble:has(.range[aria-label='Size 4–5'])"))
+  expect tab.count(css(".choice")) == 0
+  expect tab.texts(css(".refusal")) == ["Ms Quill won't grow to size 4 in time."]
+}
+
+test "a route is refused when the teacher fits now, but won't on reaching the passage" {
+  tab = open_tab("/")
+  expect run(tab) == "1:20"
+  tab.set_frame_rate(60)
+  tab.click("Run the clock")
+  wait(800ms)
+  pick(tab, "tuttle")
+  tab.click("The burrow")
+  expect tab.texts(css("time")) == ["1:22"]
+  expect tab.texts(css(".choice strong")) == ["Carried by Mrs Pomfret"]
+  expect tab.texts(css(".choice .directions"))[0] == "To the office, then by mouse hole."
+  expect tab.texts(css(".choice .caution")) == ["Will be too big to get out again!"]
+  expect tab.texts(css(".refusal")) == [
+    "One way is out: Miss Tuttle would be size 2 at 1:30, and the mouse hole only takes up to size 1.",
+  ]
+}
+
+test "someone a size too small can be sent ahead, to wait and grow" {
+  tab = open_tab("/")
+  expect run(tab) == "1:20"
+  tab.click("The belfry")
+  pick(tab, "tuttle")
+  expect tab.texts(css(".choice .ends"))[0] == "done at 1:37"
+  expect tab.texts(css(".choice .caution"))[0] == "Waits until 1:30 to grow to size 2."
+}
+
+test "the last call stops the clock with a way out ready, and ignoring it leaves them stuck" {
+  tab = open_tab("/")
+  dispatch(tab, "singh")
+  expect [run(tab), run(tab), run(tab), run(tab)] == ["1:02", "1:10", "1:20", "1:26"]
+  expect tab.texts(css(".orders h2")) == ["Mr Singh → the staff room"]
+  expect tab.count(css(".choice")) > 0
+  expect run(tab) == "1:36"
+  expect tab.texts(css(".who-singh .doing")) == ["Stuck in the drain"]
+  expect tab.count(css(".figure.stuck")) == 1
+}
+
+test "picking someone stops the clock, and running it drops a half-made order" {
+  tab = open_tab("/")
+  tab.click("Run the clock")
+  wait(1100ms)
+  tab.click(css(".person.who-lin"))
+  wait(5s)
+  expect tab.texts(css("time")) == ["1:03"]
+  expect tab.texts(css(".orders h2")) == ["Dr Lin → Key down the drain"]
+  tab.click("Run the clock")
+  expect tab.texts(css(".orders h2")) == ["Time passes…"]
+  tab.click("Stop the clock")
+  expect tab.texts(css(".orders h2")) == ["Who'll see to it?"]
+}
