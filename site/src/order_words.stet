@@ -3,6 +3,7 @@ import ./rules/cast { Who }
 import ./rules/choices { Choice, Goal }
 import ./rules/day { Day, Refusal }
 import ./rules/mishaps { Mishap }
+import ./rules/prospects { Prospect }
 import ./rules/steps { Step }
 import ./words { clock_time }
 
@@ -50,7 +51,7 @@ pub fn wait_to_grow(day: Day, choice: Choice) -> Text? {
 }
 
 // Whether they'd still be too small at the last minute when the work could start.
-pub fn stays_too_small(day: Day, who: Who, mishap: Mishap) -> Bool {
+fn stays_too_small(day: Day, who: Who, mishap: Mishap) -> Bool {
   trouble = day.unclaimed(mishap) else return false
   day.teacher(who).body.size_at(trouble.due - mishap.minutes) < mishap.least
 }
@@ -66,5 +67,20 @@ pub fn refusal(day: Day, who: Who, goal: Goal, reason: Refusal) -> Text {
     (:too_late(_), :fix(_)) => "{name} couldn't finish it in time."
     (:too_late(_), :go(_)) => "{name} wouldn't get there before the final bell."
     else => "{name} can't do that now."
+  }
+}
+
+// A few words for a teacher's card.
+pub fn verdict(day: Day, who: Who, goal: Goal, prospect: Prospect) -> Text {
+  match (prospect, goal) {
+    (:ready(choice), _) if choice.strands => "Would get stuck"
+    (:ready(choice), :fix(_)) => "Done at {clock_time(choice.ends)}"
+    (:ready(choice), :go(_)) => "There at {clock_time(choice.ends)}"
+    (:needs_soup(count), _) => "Needs {count.with_noun("spoonful", "spoonfuls")}"
+    (:already_there, _) => "No need to move"
+    (:refused(:wrong_size(_)), _) => "Too big"
+    (:refused(:too_tight(_, _, _)), _) => "Won't fit through"
+    (:refused(_), :fix(mishap)) if stays_too_small(day, who, mishap) => "Too small"
+    (:refused(_), _) => "Too late"
   }
 }

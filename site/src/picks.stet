@@ -3,6 +3,7 @@ import ./game
 import ./rules/cast { Who }
 import ./rules/choices { Advice, Choice, Goal }
 import ./rules/mishaps { Mishap }
+import ./rules/prospects
 import ./rules/school { Place }
 import ./rules/status
 
@@ -53,4 +54,14 @@ pub fn send(choice: Choice) {
   game.give(choice.order)
   clear()
   Window.focus("run")
+}
+
+// If they can't walk back, this shows the lifts that there are, or the reason.
+pub fn send_home(who: Who) {
+  game.stop_clock()
+  if prospects.way_home(game.today, who) is some(choice) {
+    send(choice)
+  } else {
+    suggest_leaving(who)
+  }
 }

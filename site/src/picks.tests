@@ -80,3 +80,30 @@ test "picking someone stops the clock, and running it drops a half-made order" {
   tab.click("Stop the clock")
   expect tab.texts(css(".orders h2")) == ["Who'll see to it?"]
 }
+
+test "each card says how its teacher is placed for the trouble, and soup changes that" {
+  tab = open_tab("/")
+  expect tab.texts(css(".verdict")) == [
+    "Needs 3 spoonfuls", "Needs 2 spoonfuls", "Needs 2 spoonfuls", "Needs 1 spoonful",
+    "Done at 1:10", "Done at 1:08",
+  ]
+  tab.click("Spoonful for Ms Quill")
+  expect tab.texts(css(".who-quill .verdict")) == ["Done at 1:10"]
+
+  // With the key in hand, the cards turn to the noisy class.
+  dispatch(tab, "tuttle")
+  expect tab.texts(css(".verdict"))
+    == ["Done at 1:17", "Done at 1:20", "Done at 1:20", "Too small", "Too small", "Too small"]
+}
+
+test "a teacher who's called back finishes the job first, and gets no soup until they arrive" {
+  tab = open_tab("/")
+  dispatch(tab, "tuttle")
+  dispatch(tab, "pomfret")
+  tab.click("Back to the pot, Mrs Pomfret")
+  expect tab.texts(css(".who-pomfret .doing")) == ["Free at 1:24, in the staff room"]
+  expect run(tab) == "1:20"
+  expect tab.is_disabled("Spoonful for Mrs Pomfret")
+  expect run(tab) == "1:24"
+  expect not tab.is_disabled("Spoonful for Mrs Pomfret")
+}

@@ -6,7 +6,7 @@
   flex: 1;
   display: grid;
   grid-template-columns: 30px minmax(0, 1fr);
-  align-content: start;
+  grid-template-rows: auto auto auto 1fr 22px;
   gap: 1px 6px;
   padding: 6px 7px 2px;
   font-size: 0.78rem;
@@ -20,10 +20,16 @@ strong { font-size: 0.9rem; white-space: nowrap }
 .growth { color: var(--faded) }
 .doing { grid-column: span 2; min-height: 2.5em; margin-top: 3px }
 
-.spoon { min-height: 30px; border: 0; border-radius: 0; background: color-mix(in srgb, var(--soup) 45%, white); color: var(--ink); font-size: 0.8rem; font-weight: 700 }
-.spoon:hover:enabled { background: color-mix(in srgb, var(--soup) 70%, white) }
-.spoon:disabled { background: #eee6d6 }
-.spoon:focus-visible { outline-offset: -3px }
+.verdict { grid-column: span 2; align-self: center; padding: 1px 4px; background: #eee6d6; border-radius: 99px; color: var(--faded); font-weight: 700; text-align: center; white-space: nowrap }
+.verdict.ready { background: var(--success); color: white }
+.verdict.soup { background: var(--custard); color: var(--ink) }
+
+.action { gap: 4px; min-height: 30px; padding: 0; border: 0; border-radius: 0; background: color-mix(in srgb, var(--tint) 45%, white); color: var(--ink); font-size: 0.8rem; font-weight: 700 }
+.action:hover:enabled { background: color-mix(in srgb, var(--tint) 70%, white) }
+.action:disabled { background: #eee6d6 }
+.action:focus-visible { outline-offset: -3px }
+.spoon { --tint: var(--soup) }
+.recall { --tint: #a9c4d8 }
 
 .pick { border-radius: 0; color: inherit }
 .pick:focus-visible { outline-offset: -3px }

@@ -1,10 +1,14 @@
 // A card for each teacher.
 import icons { Icon }
 import ../game
+import ../order_words
 import ../picks
 import ../picture/figure { Figure }
 import ../rules/cast { Who }
+import ../rules/choices { Goal }
+import ../rules/prospects
 import ../rules/sizes
+import ../rules/status
 import ../words
 
 pub view Roster() {
@@ -15,7 +19,6 @@ pub view Roster() {
 
 view Card(who: Who) {
   live size = game.today.size_of(who)
-  live spill = game.today.why_no_soup(who)
 
   <li class="teacher who-{who.name}">
     <button
@@ -28,15 +31,49 @@ view Card(who: Who) {
       <span class="size"><b>"{@size}"</b>" {sizes.size_name(@size)}"</span>
       <span class="growth">{words.growth(game.today, who)}</span>
       <span class="doing">{words.doing(game.today, who)}</span>
+      if picks.goal is some(goal) { <Verdict who={who} goal={goal}/> }
     </button>
-    <button
-      class="spoon"
-      aria-label="Spoonful for {who.full_name()}"
-      title={@spill.map(reason => words.spill(reason))}
-      disabled={@spill is not none}
-      on.click={game.serve(who)}
-    >
-      <Icon name={icons.soup}/>"Spoonful"
-    </button>
+    if game.today.teacher(who).bound_for == :staff_room {
+      <Spoon who={who}/>
+    } else {
+      <Recall who={who}/>
+    }
   </li>
+}
+
+view Verdict(who: Who, goal: Goal) {
+  live prospect = prospects.prospect(game.today, who, goal)
+
+  <span
+    class="verdict"
+    class.ready={@prospect is :ready(choice) and not choice.strands}
+    class.soup={@prospect is :needs_soup(_)}
+  >
+    {order_words.verdict(game.today, who, goal, @prospect)}
+  </span>
+}
+
+view Spoon(who: Who) {
+  live spill = game.today.why_no_soup(who)
+
+  <button
+    class="action spoon"
+    aria-label="Spoonful for {who.full_name()}"
+    title={@spill.map(reason => words.spill(reason))}
+    disabled={@spill is not none}
+    on.click={game.serve(who)}
+  >
+    <Icon name={icons.soup}/>"Spoonful"
+  </button>
+}
+
+view Recall(who: Who) {
+  <button
+    class="action recall"
+    aria-label="Back to the pot, {who.full_name()}"
+    disabled={status.is_doomed(game.today, who) or game.today.is_over()}
+    on.click={picks.send_home(who)}
+  >
+    <Icon name={icons.corner_down_left}/>"Back to the pot"
+  </button>
 }

@@ -1,0 +1,31 @@
+// A glance at how each teacher is placed for a goal, so that the player needn't try them all.
+import ./cast { Who }
+import ./choices { Choice, Goal, advise }
+import ./day { Day, Refusal }
+
+pub type Prospect = ready(Choice) | needs_soup(spoonfuls: Int) | refused(Refusal) | already_there
+
+pub fn prospect(day: Day, who: Who, goal: Goal) -> Prospect {
+  advice = advise(day, who, goal)
+  if advice.choices.first() is some(best) { return :ready(best) }
+  reason = advice.dead_end?.reason else return :already_there
+  if spoonfuls_needed(day, who, goal) is some(count) {
+    :needs_soup(count)
+  } else {
+    :refused(reason)
+  }
+}
+
+// The fewest spoonfuls, served now, after which there would be a way.
+fn spoonfuls_needed(day: Day, who: Who, goal: Goal) -> Int? {
+  var fed = copy day
+  loop {
+    fed.serve(who) catch _ { return none }
+    if not advise(fed, who, goal).choices.is_empty() { return day.pot() - fed.pot() }
+  }
+}
+
+// The quickest way back to the pot that doesn't take up a colleague's time.
+pub fn way_home(day: Day, who: Who) -> Choice? {
+  advise(day, who, :go(:staff_room)).choices.first_where(choice => choice.carrier is none)
+}
