@@ -9,10 +9,14 @@ import ./rules/status
 
 pub var teacher: Who? = none
 var chosen_goal: Goal? = none
+var pointed_at: Choice? = none
 
 // Until the player picks something else, it's the most urgent trouble that wants an answer.
 pub live goal = current_goal()
 pub live advice = current_advice()
+
+// The route to draw, which is the best one unless the player is pointing at another.
+pub live preview = current_preview()
 
 fn current_goal() -> Goal? {
   if game.is_running { return none }
@@ -20,6 +24,13 @@ fn current_goal() -> Goal? {
 }
 
 fn current_advice() -> Advice? { choices.advise(game.today, try @teacher, try @goal) }
+
+fn current_preview() -> Choice? {
+  offered = (try @advice).choices
+  offered.first_where(choice => choice == @pointed_at) else try offered.first()
+}
+
+pub fn point_at(choice: Choice) { @pointed_at = choice }
 
 pub fn clear() {
   @teacher = none

@@ -107,3 +107,25 @@ test "a teacher who's called back finishes the job first, and gets no soup until
   expect run(tab) == "1:24"
   expect not tab.is_disabled("Spoonful for Mrs Pomfret")
 }
+
+test "the picture draws the route that's pointed at, and keeps it once it's been taken" {
+  tab = open_tab("/")
+  pick(tab, "tuttle")
+  expect tab.count(css(".leg.preview")) == 1
+  expect (tab.attribute(css(".leg.preview .dots"), "points") else "").contains("440,523 425,562")
+  tab.hover(css(".orders li:last-child .choice"))
+  expect tab.count(css(".leg.preview")) == 2
+  expect (tab.attribute(css(".leg.preview:last-child .dots"), "points") else "").contains(
+    "205,523 205,572"
+  )
+  tab.click(css(".orders li:last-child .choice"))
+  expect tab.count(css(".leg.preview")) == 0 and tab.count(css(".leg.who-tuttle")) == 2
+}
+
+test "the picture crosses out the passage that someone wouldn't fit" {
+  tab = open_tab("/")
+  pick(tab, "quill")
+  expect tab.count(css(".blocked")) == 0
+  tab.click("The loft")
+  expect tab.attribute(css(".blocked polyline"), "points") == "268,523 268,360"
+}

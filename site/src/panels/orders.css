@@ -23,7 +23,7 @@ li { margin: 0 }
   text-align: start;
 }
 
-.choice:hover { background: var(--custard) }
+.choice.previewed { background: var(--custard) }
 .choice:focus-visible { outline-color: white }
 .ends { grid-area: 1 / 2 / span 2; font-size: 1.05rem; font-weight: 700; text-align: end }
 .ends small { display: block; color: inherit; font-size: 0.7rem; font-weight: 400 }

@@ -70,7 +70,13 @@ view Options(who: Who, goal: Goal, advice: Advice) {
 }
 
 view Way(who: Who, goal: Goal, choice: Choice) {
-  <button class="plain choice" on.click={picks.send(choice)}>
+  <button
+    class="plain choice"
+    class.previewed={picks.preview == choice}
+    on.pointerenter={picks.point_at(choice)}
+    on.focus={picks.point_at(choice)}
+    on.click={picks.send(choice)}
+  >
     <strong>{order_words.title(choice)}</strong>
     <span class="ends">
       <small>

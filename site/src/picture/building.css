@@ -31,3 +31,4 @@
 
 .limit rect { fill: var(--paper); stroke: var(--ink); stroke-width: 1.5 }
 .limit text { fill: var(--ink); font-size: 13px; font-weight: 700; text-anchor: middle }
+.limit { pointer-events: none }

@@ -107,7 +107,6 @@ fn staircase(from: layout.Point, to: layout.Point) -> Text {
 view Tube(passage: Passage) {
   live course = layout.course(passage)
   live line = layout.points(@course)
-  live middle = layout.along(@course, 0.5)
 
   <g class="tube {passage.kind.name}">
     <polyline class="casing" points={@line}/>
@@ -116,9 +115,15 @@ view Tube(passage: Passage) {
     for i, mouth in [@course[0], @course[@course.size - 1]] key i {
       <circle class="mouth" cx={mouth.x} cy={mouth.y}/>
     }
-    <g class="limit" transform="translate({@middle.x} {@middle.y})">
-      <rect x="-14" y="-9" width="28" height="18" rx="9"/>
-      <text y="4.5">"≤{passage.kind.limit}"</text>
-    </g>
+  </g>
+}
+
+// The largest size that a tight passage takes.
+pub view Limit(passage: Passage) {
+  live middle = layout.along(layout.course(passage), 0.5)
+
+  <g class="limit {passage.kind.name}" transform="translate({@middle.x} {@middle.y - 7.0})">
+    <rect x="-14" y="-9" width="28" height="18" rx="9"/>
+    <text y="4.5">"≤{passage.kind.limit}"</text>
   </g>
 }

@@ -9,6 +9,7 @@ import ./furniture { Furniture }
 import ./layout
 import ./markers
 import ./people { Person }
+import ./trails { Trails }
 
 pub view SchoolMap() {
   <svg
@@ -26,6 +27,10 @@ pub view SchoolMap() {
     for place in Place.all { <building.Nameplate place={place}/> }
     <markers.Cauldron/>
     for place in Place.all { <Target place={place}/> }
+    <Trails/>
+    for passage in Passage.all {
+      if passage.is_tight() { <building.Limit passage={passage}/> }
+    }
     for who in Who.all { <Person who={who}/> }
     for trouble in status.ongoing(game.today) key trouble.mishap {
       <markers.Marker trouble={trouble}/>
