@@ -34,3 +34,12 @@
 @media (prefers-reduced-motion: reduce) {
   * { animation: none !important; transition: none !important }
 }
+
+/* Every dialog is a sheet of school paper, with its buttons kept in view. */
+.paper { --background: var(--paper); --card: var(--paper); --popover: var(--paper); width: min(56rem, 100% - 16px); max-width: none; padding: 24px 24px 0; background: var(--paper); color: var(--ink) }
+.paper[open] { display: grid; grid-template-columns: minmax(0, 1fr); grid-auto-rows: max-content; gap: 16px }
+.paper > * { margin-block: 0 }
+.paper h2 { font: 700 clamp(1.5rem, 5vw, 2.1rem) / 1.15 var(--font-heading); outline: none }
+.paper hgroup p { margin: 4px 0 0; color: var(--ink) }
+.paper .eyebrow { color: var(--faded); font-size: 0.8rem; font-weight: 700; letter-spacing: 0.08em; text-transform: uppercase }
+.paper > footer { position: sticky; bottom: 0; z-index: 5; display: flex; flex-wrap: wrap; justify-content: end; gap: 8px; padding: 12px 0 16px; background: var(--paper); border-top: 1px solid #dfd2b8 }

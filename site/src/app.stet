@@ -1,3 +1,4 @@
+import ./dialogs/report_card { ReportCard }
 import ./game
 import ./panels/bulletin { Bulletin }
 import ./panels/orders { Orders }
@@ -5,6 +6,7 @@ import ./panels/roster { Roster }
 import ./panels/top_bar { TopBar }
 import ./panels/troubles { Troubles }
 import ./picture/school_map { SchoolMap }
+import ./showing
 
 view Page() {
   <main class="light soup-{game.weekday.name}">
@@ -13,5 +15,9 @@ view Page() {
     <div class="news"><Bulletin/></div>
     <div class="side"><div class="agenda"><Troubles/></div><div class="orders"><Orders/></div></div>
     <div class="staff"><Roster/></div>
+    match showing.sheet {
+      some(:report) => <ReportCard/>
+      none => {}
+    }
   </main>
 }

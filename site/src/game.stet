@@ -5,6 +5,7 @@ import ./rules/day { Day }
 import ./rules/status { News }
 import ./rules/steps { Duty }
 import ./rules/week { Weekday }
+import ./showing
 
 const milliseconds_a_minute = 330.0
 
@@ -17,6 +18,16 @@ pub var fraction = 0.0
 
 // The latest things to have happened. They stay up until there's more.
 pub var bulletin: List<News> = status.news(@today)
+
+pub fn start(chosen: Weekday) {
+  stop_clock()
+  @weekday = chosen
+  @today = Day(chosen.setup(Random.below(1_000_000)))
+  @fraction = 0.0
+  @bulletin = status.news(@today)
+  picks.clear()
+  showing.close()
+}
 
 pub fn toggle_clock() {
   @is_running = not @is_running and not @today.is_over()
@@ -61,4 +72,6 @@ fn pass_minute() {
       if item is :last_call(who) { picks.suggest_leaving(who) }
     }
   }
+
+  if @today.is_over() { showing.open(:report) }
 }

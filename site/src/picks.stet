@@ -19,7 +19,7 @@ pub live advice = current_advice()
 pub live preview = current_preview()
 
 fn current_goal() -> Goal? {
-  if game.is_running { return none }
+  if game.is_running or game.today.is_over() { return none }
   @chosen_goal else :fix((try status.most_urgent(game.today)).mishap)
 }
 

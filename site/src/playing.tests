@@ -16,3 +16,37 @@ pub fn run(tab: BrowserTab) -> Text {
   while tab.is_visible("Stop the clock") { wait(1s) }
   tab.texts(css("time")).join("")
 }
+
+// Runs the clock through each of its stops, until the one at `time`.
+pub fn run_to(tab: BrowserTab, time: Str) {
+  while run(tab) < time {}
+  expect tab.texts(css("time")) == [time]
+}
+
+// Plays Monday with nothing missed, on two spoonfuls.
+pub fn win_monday(tab: BrowserTab) {
+  there_and_back(tab, "tuttle")
+  there_and_back(tab, "pomfret")
+  run_to(tab, "1:20")
+  there_and_back(tab, "singh")
+  run_to(tab, "1:36")
+  there_and_back(tab, "pomfret")
+  run_to(tab, "1:50")
+  tab.click("Spoonful for Miss Tuttle")
+  there_and_back(tab, "tuttle")
+  run_to(tab, "2:08")
+  there_and_back(tab, "pomfret")
+  run_to(tab, "2:22")
+  there_and_back(tab, "tuttle")
+  run_to(tab, "2:40")
+  there_and_back(tab, "okafor")
+  run_to(tab, "2:54")
+  tab.click("Spoonful for Miss Tuttle")
+  there_and_back(tab, "tuttle")
+  run_to(tab, "3:30")
+}
+
+fn there_and_back(tab: BrowserTab, surname: Str) {
+  dispatch(tab, surname)
+  tab.click(css(".who-{surname} .recall"))
+}

@@ -10,6 +10,7 @@ import ../words
 pub view Orders() {
   <section aria-label="Orders">
     match (picks.teacher, picks.goal) {
+      _ if game.today.is_over() => <Prompt title="School's out" text="The report has the details."/>
       (some(who), some(goal)) => {
         <h2 class="who-{who.name}"><b>{who.full_name()}</b>" → {goal_title(goal)}"</h2>
         if picks.advice is some(advice) { <Options who={who} goal={goal} advice={advice}/> }

@@ -2,6 +2,7 @@
 import icons { Icon }
 import ../game
 import ../rules/day { final_bell }
+import ../showing
 import ../words
 
 pub view TopBar() {
@@ -20,14 +21,24 @@ pub view TopBar() {
       <span class="bell"><Icon name={icons.bell}/>{words.clock_time(final_bell)}</span>
     </div>
     <Pot/>
-    <button id="run" class="run" disabled={game.today.is_over()} on.click={game.toggle_clock()}>
-      if game.is_running {
-        <Icon name={icons.pause}/>"Stop the clock"
-      } else {
-        <Icon name={icons.play}/>"Run the clock"
-      }
-    </button>
+    <RunButton/>
   </header>
+}
+
+view RunButton() {
+  <button
+    id="run"
+    class="run"
+    on.click={if game.today.is_over() { showing.open(:report) } else { game.toggle_clock() }}
+  >
+    if game.today.is_over() {
+      <Icon name={icons.scroll_text}/>"Read the report"
+    } else if game.is_running {
+      <Icon name={icons.pause}/>"Stop the clock"
+    } else {
+      <Icon name={icons.play}/>"Run the clock"
+    }
+  </button>
 }
 
 view Pot() {
