@@ -1,4 +1,6 @@
+import widgets/tooltips
 import ./dialogs/report_card { ReportCard }
+import ./dialogs/timetable { Timetable }
 import ./game
 import ./panels/bulletin { Bulletin }
 import ./panels/orders { Orders }
@@ -17,7 +19,9 @@ view Page() {
     <div class="staff"><Roster/></div>
     match showing.sheet {
       some(:report) => <ReportCard/>
+      some(:timetable) => <Timetable/>
       none => {}
     }
+    <tooltips.Tooltips/>
   </main>
 }

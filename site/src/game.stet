@@ -2,15 +2,17 @@
 import ./picks
 import ./rules/cast { Who }
 import ./rules/day { Day }
+import ./rules/report
 import ./rules/status { News }
 import ./rules/steps { Duty }
 import ./rules/week { Weekday }
+import ./saves
 import ./showing
 
 const milliseconds_a_minute = 330.0
 
-pub var weekday = Weekday.monday
-pub var today = Day(Weekday.monday.setup(0))
+pub var weekday = saves.bookmark()?.weekday else Weekday.monday
+pub var today = saves.bookmark()?.day else Day(Weekday.monday.setup(0))
 pub var is_running = false
 
 // How much of the current minute has gone. Only the picture uses this, to move people smoothly.
@@ -25,25 +27,33 @@ pub fn start(chosen: Weekday) {
   @today = Day(chosen.setup(Random.below(1_000_000)))
   @fraction = 0.0
   @bulletin = status.news(@today)
+  save()
   picks.clear()
   showing.close()
 }
 
 pub fn toggle_clock() {
-  @is_running = not @is_running and not @today.is_over()
-  if @is_running { picks.clear() }
+  if @is_running or @today.is_over() { return stop_clock() }
+  @is_running = true
+  picks.clear()
 }
 
-pub fn stop_clock() { @is_running = false }
+// Nothing is decided while the clock runs, so it's enough to save each time that it stops.
+pub fn stop_clock() {
+  if @is_running { save() }
+  @is_running = false
+}
 
 pub fn give(order: [Duty]) {
   stop_clock()
   @today = @today.after(order) catch _ { return }
+  save()
 }
 
 pub fn serve(who: Who) {
   stop_clock()
   @today.serve(who) catch _ { return }
+  save()
 }
 
 task run_clock {
@@ -73,5 +83,12 @@ fn pass_minute() {
     }
   }
 
-  if @today.is_over() { showing.open(:report) }
+  if @today.is_over() { ring_final_bell() }
 }
+
+fn ring_final_bell() {
+  saves.note_stars(@weekday, report.grade(@today).stars)
+  showing.open(:report)
+}
+
+fn save() { saves.keep(@weekday, @today) }

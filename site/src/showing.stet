@@ -1,7 +1,7 @@
 // Which dialog is open. The clock never runs behind one.
 import ./game
 
-pub type Sheet = report
+pub type Sheet = report | timetable
 
 pub var sheet: Sheet? = none
 

@@ -27,3 +27,8 @@ progress::-moz-progress-bar { background: var(--custard) }
 
 .run { min-width: 10.5rem; min-height: 42px; background: var(--custard); border: 0; color: var(--ink); font-weight: 700 }
 .run:focus-visible { outline-color: white }
+
+nav { display: flex; gap: 2px }
+nav button { color: var(--paper) }
+nav button:hover { background: #ffffff24 }
+nav button:focus-visible { outline-color: white }

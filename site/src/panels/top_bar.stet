@@ -21,6 +21,16 @@ pub view TopBar() {
       <span class="bell"><Icon name={icons.bell}/>{words.clock_time(final_bell)}</span>
     </div>
     <Pot/>
+    <nav aria-label="Game">
+      <button
+        class="ghost icon"
+        aria-label="Choose a day"
+        data-tip="Choose a day"
+        on.click={showing.open(:timetable)}
+      >
+        <Icon name={icons.calendar_days}/>
+      </button>
+    </nav>
     <RunButton/>
   </header>
 }

@@ -1,4 +1,5 @@
 // One afternoon, as it's played. It only changes by a spoonful, an order or a minute passing.
+import json { Json }
 import ./cast { Who }
 import ./mishaps { Mishap, Trouble }
 import ./school { Passage, Place }
@@ -47,6 +48,9 @@ pub type Day {
   claim every step in @agenda { step.ends <= @now or is_sound(step, @staff) }
   claim every step in @agenda { step.starts < step.ends and is_booked(step, @staff) }
   claim every fix in @fixes { fix.mishap.least <= fix.size <= fix.mishap.most }
+
+// A saved afternoon is checked against those claims as it's read back.
+pub Day is Json
 
 fn is_sound(step: Step, staff: [Teacher]) -> Bool {
   step.is_sound(staff[Int(step.who)].body, staff[Int(step.companion())].body)
