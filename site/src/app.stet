@@ -2,6 +2,7 @@ import widgets/tooltips
 import ./dialogs/report_card { ReportCard }
 import ./dialogs/timetable { Timetable }
 import ./game
+import ./keys
 import ./panels/bulletin { Bulletin }
 import ./panels/orders { Orders }
 import ./panels/roster { Roster }
@@ -11,7 +12,7 @@ import ./picture/school_map { SchoolMap }
 import ./showing
 
 view Page() {
-  <main class="light soup-{game.weekday.name}">
+  <main class="light soup-{game.weekday.name}" on.keydown={keys.press(event)}>
     <div class="top"><TopBar/></div>
     <div class="stage"><SchoolMap/></div>
     <div class="news"><Bulletin/></div>

@@ -1,4 +1,5 @@
 // The afternoon that's being played, and its clock.
+import extra/undo
 import ./picks
 import ./rules/cast { Who }
 import ./rules/day { Day }
@@ -21,10 +22,17 @@ pub var fraction = 0.0
 // The latest things to have happened. They stay up until there's more.
 pub var bulletin: List<News> = status.news(@today)
 
+// The afternoon before each of the latest orders. Time and soup both wipe this, so taking back an
+// order never rewinds the clock or refills the pot.
+var history = undo.History<Day>.new()
+
+pub live can_take_back = @history.can_undo()
+
 pub fn start(chosen: Weekday) {
   stop_clock()
   @weekday = chosen
   @today = Day(chosen.setup(Random.below(1_000_000)))
+  @history.clear()
   @fraction = 0.0
   @bulletin = status.news(@today)
   save()
@@ -35,6 +43,7 @@ pub fn start(chosen: Weekday) {
 pub fn toggle_clock() {
   if @is_running or @today.is_over() { return stop_clock() }
   @is_running = true
+  @history.clear()
   picks.clear()
 }
 
@@ -46,13 +55,21 @@ pub fn stop_clock() {
 
 pub fn give(order: [Duty]) {
   stop_clock()
-  @today = @today.after(order) catch _ { return }
+  next = @today.after(order) catch _ { return }
+  @history.record(replace(edit @today, next))
   save()
+}
+
+pub fn take_back() {
+  if not @history.undo(edit @today) { return }
+  save()
+  picks.clear()
 }
 
 pub fn serve(who: Who) {
   stop_clock()
   @today.serve(who) catch _ { return }
+  @history.clear()
   save()
 }
 

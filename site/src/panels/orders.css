@@ -31,3 +31,5 @@ li { margin: 0 }
 .caution { grid-column: span 2; color: #9c2018; font-weight: 700 }
 
 .refusal { display: grid; grid-template-columns: auto 1fr; gap: 7px; color: #ffc9bf }
+
+.take-back { justify-self: start; display: flex; align-items: center; gap: 5px; color: var(--custard); font-size: 0.85rem }

@@ -33,6 +33,11 @@ pub view Orders() {
         <Prompt title="All in hand" text="Run the clock, or pick a teacher and move them first."/>
       }
     }
+    if game.can_take_back {
+      <button class="link take-back" on.click={game.take_back()}>
+        <Icon name={icons.undo_2}/>"Take back the last order"
+      </button>
+    }
   </section>
 }
 

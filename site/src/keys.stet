@@ -1,0 +1,29 @@
+// The keyboard's shortcuts.
+import widgets/shortcuts
+import ./game
+import ./picks
+import ./rules/cast { Who }
+
+pub type Action = run | take_back | pick(Who) | cancel
+
+pub live commands: List<shortcuts.Command<Action>> = [
+  command(:run, "Run or stop the clock", "r"),
+  command(:take_back, "Take back the last order", "z"),
+  command(:cancel, "Drop what's picked", "escape"),
+] + Who.all.map(who => command(:pick(who), "Pick {who.full_name()}", "{Int(who) + 1}"))
+
+var listener = shortcuts.Listener()
+
+fn command(id: Action, label: Str, keys: shortcuts.Keys) -> shortcuts.Command<Action> {
+  shortcuts.Command { id, label, keys }
+}
+
+pub fn press(event: KeyEvent) {
+  pressed = @listener.press(event, @commands) else return
+  match pressed {
+    :run => game.toggle_clock()
+    :take_back => game.take_back()
+    :pick(who) => picks.choose_teacher(who)
+    :cancel => picks.clear()
+  }
+}

@@ -1,0 +1,54 @@
+import test_tabs { css, open_tab }
+import ./playing { dispatch, run }
+
+with test_tabs
+
+test "an order can be taken back, with its lift, and given to someone else" {
+  tab = open_tab("/")
+  dispatch(tab, "singh")
+  expect tab.texts(css(".who-pomfret .doing")) == ["Free at 1:02, in the kitchen"]
+  tab.click("Take back the last order")
+  expect tab.texts(css(".doing")) == List.filled(6, "In the staff room")
+  tab.reload()
+  dispatch(tab, "tuttle")
+  expect tab.texts(css(".when"))[0] == "Miss Tuttle, done at 1:08"
+}
+
+test "taking back never refills the pot, rewinds the clock or reaches another day" {
+  tab = open_tab("/")
+  dispatch(tab, "tuttle")
+  tab.click("Spoonful for Dr Lin")
+  tab.press("z")
+  expect tab.texts(css(".spoonfuls")) == ["8 spoonfuls"]
+
+  dispatch(tab, "pomfret")
+  expect tab.is_visible("Take back the last order")
+  expect run(tab) == "1:20"
+  expect not tab.is_visible("Take back the last order")
+  tab.press("z")
+  expect tab.texts(css("time")) == ["1:20"]
+
+  dispatch(tab, "singh")
+  tab.click("Choose a day")
+  tab.click(css(".tile.soup-friday"))
+  tab.press("z")
+  expect tab.texts(css("time")) == ["1:00"]
+}
+
+test "the keys pick a teacher, drop the pick, and run the clock" {
+  tab = open_tab("/")
+  tab.press("6")
+  expect tab.texts(css(".orders h2")) == ["Miss Tuttle → Key down the drain"]
+  tab.press("escape")
+  expect tab.texts(css(".orders h2")) == ["Who'll see to it?"]
+  tab.press("r")
+  expect tab.is_visible("Stop the clock")
+}
+
+test "the keys do nothing behind a dialog, and Escape closes it" {
+  tab = open_tab("/")
+  tab.click("Choose a day")
+  tab.press("r")
+  tab.press("escape")
+  expect tab.count(css("dialog")) == 0 and tab.is_visible("Run the clock")
+}
