@@ -21,7 +21,7 @@
 .soup-tuesday { --soup: #ee6a4a }
 .soup-wednesday { --soup: #f59f2f }
 .soup-thursday { --soup: #d4558f }
-.soup-friday { --soup: #b99a5a }
+.soup-friday { --soup: #a98ae0 }
 .soup-pot_luck { --soup: #5fc9e0 }
 
 .who-pomfret { --coat: #7446a8; --skin: #f6d2b8; --hair: #d5d5dc }

@@ -1,6 +1,8 @@
+import extra/zoomable { Zoomable }
 import widgets/tooltips
 import ./dialogs/report_card { ReportCard }
 import ./dialogs/timetable { Timetable }
+import ./dialogs/welcome { Welcome }
 import ./game
 import ./keys
 import ./panels/bulletin { Bulletin }
@@ -14,13 +16,16 @@ import ./showing
 view Page() {
   <main class="light soup-{game.weekday.name}" on.keydown={keys.press(event)}>
     <div class="top"><TopBar/></div>
-    <div class="stage"><SchoolMap/></div>
+    <div class="stage">
+      <Zoomable label="The school" fills={true} most={4.0}><SchoolMap/></Zoomable>
+    </div>
     <div class="news"><Bulletin/></div>
     <div class="side"><div class="agenda"><Troubles/></div><div class="orders"><Orders/></div></div>
     <div class="staff"><Roster/></div>
     match showing.sheet {
       some(:report) => <ReportCard/>
       some(:timetable) => <Timetable/>
+      some(:welcome) => <Welcome/>
       none => {}
     }
     <tooltips.Tooltips/>

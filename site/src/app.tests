@@ -1,9 +1,10 @@
 import test_tabs { css, open_tab, wait }
+import ./playing { open_game }
 
 with test_tabs
 
 test "the picture names every place, and marks each tight passage with its limit" {
-  tab = open_tab("/")
+  tab = open_game()
   expect tab.count(css(".nameplate")) == 16
   expect tab.texts(css(".hatch.limit")) == List.filled(3, "≤3")
   expect tab.texts(css(".pipe.limit")) == List.filled(6, "≤2")
@@ -11,7 +12,7 @@ test "the picture names every place, and marks each tight passage with its limit
 }
 
 test "a spoonful takes one size off one teacher, and one spoonful out of the pot" {
-  tab = open_tab("/")
+  tab = open_game()
   expect tab.texts(css(".tag")) == ["5", "4", "4", "3", "2", "1"]
   expect tab.texts(css(".spoonfuls")) == ["9 spoonfuls"]
   tab.click("Spoonful for Dr Lin")
@@ -23,7 +24,7 @@ test "a spoonful takes one size off one teacher, and one spoonful out of the pot
 }
 
 test "the clock waits to be run, stops itself for new trouble, and people grow as it goes" {
-  tab = open_tab("/")
+  tab = open_game()
   wait(5s)
   expect tab.texts(css("time")) == ["1:00"]
   tab.click("Run the clock")
@@ -36,7 +37,7 @@ test "the clock waits to be run, stops itself for new trouble, and people grow a
 }
 
 test "each trouble shows its place, its deadline and its size range, most urgent first" {
-  tab = open_tab("/")
+  tab = open_game()
   expect tab.texts(css(".trouble strong")) == ["Key down the drain", "Noisy class"]
   expect tab.texts(css(".when")) == ["In the drain, by 1:25", "In the classroom, by 1:30"]
   expect tab.texts(css(".range .fits")) == ["1", "2", "4", "5"]
@@ -44,7 +45,7 @@ test "each trouble shows its place, its deadline and its size range, most urgent
 }
 
 test "trouble that's left alone is missed, and the news says what came of it" {
-  tab = open_tab("/")
+  tab = open_game()
   tab.click("Run the clock")
   wait(20s)
   expect tab.texts(css(".bulletin p"))
@@ -54,4 +55,27 @@ test "trouble that's left alone is missed, and the news says what came of it" {
   expect tab.texts(css(".bulletin p")) == ["The key is on its way to the sea."]
   expect tab.texts(css(".tally")) == ["0 fixed, 1 missed"]
   expect tab.texts(css(".trouble strong")) == ["Noisy class", "Jammed bell"]
+}
+
+test "a new player is told how to play, and one who's back goes straight to their game" {
+  tab = open_tab("/")
+  expect tab.is_visible("Something got into the soup")
+  expect tab.texts(css(".lineup small"))
+    == ["corridors only", "corridors only", "fits a hatch", "fits a pipe", "fits a mouse hole"]
+  tab.click("To the staff room")
+  tab.click("Spoonful for Dr Lin")
+  tab.reload()
+  expect not tab.is_visible("Something got into the soup")
+  tab.click("How to play")
+  expect tab.is_visible("Something got into the soup")
+}
+
+test "on a phone nothing runs off the side, and a teacher can be sent by touching the picture" {
+  tab = open_game()
+  tab.resize(360, 740)
+  tab.click(css(".person.who-pomfret .tag"))
+  tab.click("The kitchen")
+  expect not tab.overflows_horizontally(css("html"))
+  tab.click(css(".choice"))
+  expect tab.texts(css(".who-pomfret .doing")) == ["Free at 1:02, in the kitchen"]
 }

@@ -3,13 +3,15 @@ import widgets/shortcuts
 import ./game
 import ./picks
 import ./rules/cast { Who }
+import ./showing
 
-pub type Action = run | take_back | pick(Who) | cancel
+pub type Action = run | take_back | pick(Who) | cancel | help
 
 pub live commands: List<shortcuts.Command<Action>> = [
   command(:run, "Run or stop the clock", "r"),
   command(:take_back, "Take back the last order", "z"),
   command(:cancel, "Drop what's picked", "escape"),
+  command(:help, "How to play", "?"),
 ] + Who.all.map(who => command(:pick(who), "Pick {who.full_name()}", "{Int(who) + 1}"))
 
 var listener = shortcuts.Listener()
@@ -25,5 +27,6 @@ pub fn press(event: KeyEvent) {
     :take_back => game.take_back()
     :pick(who) => picks.choose_teacher(who)
     :cancel => picks.clear()
+    :help => showing.open(:welcome)
   }
 }

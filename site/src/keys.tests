@@ -1,10 +1,10 @@
-import test_tabs { css, open_tab }
-import ./playing { dispatch, run }
+import test_tabs { css }
+import ./playing { dispatch, open_game, run }
 
 with test_tabs
 
 test "an order can be taken back, with its lift, and given to someone else" {
-  tab = open_tab("/")
+  tab = open_game()
   dispatch(tab, "singh")
   expect tab.texts(css(".who-pomfret .doing")) == ["Free at 1:02, in the kitchen"]
   tab.click("Take back the last order")
@@ -15,7 +15,7 @@ test "an order can be taken back, with its lift, and given to someone else" {
 }
 
 test "taking back never refills the pot, rewinds the clock or reaches another day" {
-  tab = open_tab("/")
+  tab = open_game()
   dispatch(tab, "tuttle")
   tab.click("Spoonful for Dr Lin")
   tab.press("z")
@@ -36,7 +36,7 @@ test "taking back never refills the pot, rewinds the clock or reaches another da
 }
 
 test "the keys pick a teacher, drop the pick, and run the clock" {
-  tab = open_tab("/")
+  tab = open_game()
   tab.press("6")
   expect tab.texts(css(".orders h2")) == ["Miss Tuttle → Key down the drain"]
   tab.press("escape")
@@ -46,7 +46,7 @@ test "the keys pick a teacher, drop the pick, and run the clock" {
 }
 
 test "the keys do nothing behind a dialog, and Escape closes it" {
-  tab = open_tab("/")
+  tab = open_game()
   tab.click("Choose a day")
   tab.press("r")
   tab.press("escape")

@@ -1,10 +1,10 @@
-import test_tabs { css, open_tab, wait }
-import ./playing { pick, run, dispatch }
+import test_tabs { css, wait }
+import ./playing { dispatch, open_game, pick, run }
 
 with test_tabs
 
 test "a teacher of the right size is offered routes, goes, and fixes the trouble" {
-  tab = open_tab("/")
+  tab = open_game()
   pick(tab, "tuttle")
   expect tab.texts(css(".orders h2")) == ["Miss Tuttle → Key down the drain"]
   expect tab.texts(css(".choice strong")) == ["By mouse hole", "By corridor and pipe"]
@@ -21,7 +21,7 @@ test "a teacher of the right size is offered routes, goes, and fixes the trouble
 }
 
 test "a teacher outside the size range isn't offered the job" {
-  tab = open_tab("/")
+  tab = open_game()
   pick(tab, "quill")
   expect tab.count(css(".choice")) == 0
   expect tab.texts(css(".refusal")) == ["Ms Quill would be size 3, and this job needs size 1–2."]
@@ -31,7 +31,7 @@ test "a teacher outside the size range isn't offered the job" {
 }
 
 test "a route is refused when the teacher fits now, but won't on reaching the passage" {
-  tab = open_tab("/")
+  tab = open_game()
   expect run(tab) == "1:20"
   tab.set_frame_rate(60)
   tab.click("Run the clock")
@@ -48,7 +48,7 @@ test "a route is refused when the teacher fits now, but won't on reaching the pa
 }
 
 test "someone a size too small can be sent ahead, to wait and grow" {
-  tab = open_tab("/")
+  tab = open_game()
   expect run(tab) == "1:20"
   tab.click("The belfry")
   pick(tab, "tuttle")
@@ -57,7 +57,7 @@ test "someone a size too small can be sent ahead, to wait and grow" {
 }
 
 test "the last call stops the clock with a way out ready, and ignoring it leaves them stuck" {
-  tab = open_tab("/")
+  tab = open_game()
   dispatch(tab, "singh")
   expect [run(tab), run(tab), run(tab), run(tab)] == ["1:02", "1:10", "1:20", "1:26"]
   expect tab.texts(css(".orders h2")) == ["Mr Singh → the staff room"]
@@ -68,7 +68,7 @@ test "the last call stops the clock with a way out ready, and ignoring it leaves
 }
 
 test "picking someone stops the clock, and running it drops a half-made order" {
-  tab = open_tab("/")
+  tab = open_game()
   tab.click("Run the clock")
   wait(1100ms)
   tab.click(css(".person.who-lin"))
@@ -82,7 +82,7 @@ test "picking someone stops the clock, and running it drops a half-made order" {
 }
 
 test "each card says how its teacher is placed for the trouble, and soup changes that" {
-  tab = open_tab("/")
+  tab = open_game()
   expect tab.texts(css(".verdict")) == [
     "Needs 3 spoonfuls", "Needs 2 spoonfuls", "Needs 2 spoonfuls", "Needs 1 spoonful",
     "Done at 1:10", "Done at 1:08",
@@ -97,7 +97,7 @@ test "each card says how its teacher is placed for the trouble, and soup changes
 }
 
 test "a teacher who's called back finishes the job first, and gets no soup until they arrive" {
-  tab = open_tab("/")
+  tab = open_game()
   dispatch(tab, "tuttle")
   dispatch(tab, "pomfret")
   tab.click("Back to the pot, Mrs Pomfret")
@@ -109,7 +109,7 @@ test "a teacher who's called back finishes the job first, and gets no soup until
 }
 
 test "the picture draws the route that's pointed at, and keeps it once it's been taken" {
-  tab = open_tab("/")
+  tab = open_game()
   pick(tab, "tuttle")
   expect tab.count(css(".leg.preview")) == 1
   expect (tab.attribute(css(".leg.preview .dots"), "points") else "").contains("440,523 425,562")
@@ -123,9 +123,18 @@ test "the picture draws the route that's pointed at, and keeps it once it's been
 }
 
 test "the picture crosses out the passage that someone wouldn't fit" {
-  tab = open_tab("/")
+  tab = open_game()
   pick(tab, "quill")
   expect tab.count(css(".blocked")) == 0
   tab.click("The loft")
   expect tab.attribute(css(".blocked polyline"), "points") == "268,523 268,360"
+}
+
+test "Never mind drops the picks, and sends nobody" {
+  tab = open_game()
+  pick(tab, "lin")
+  tab.click("The gym")
+  tab.click("Never mind")
+  expect tab.texts(css(".orders h2")) == ["Who'll see to it?"]
+  expect tab.texts(css(".doing")) == List.filled(6, "In the staff room")
 }

@@ -1,5 +1,11 @@
 // What a player does, for the page tests.
-import test_tabs { BrowserTab, css, wait }
+import test_tabs { BrowserTab, css, open_tab, wait }
+
+pub fn open_game() -> BrowserTab {
+  tab = open_tab("/")
+  tab.click("To the staff room")
+  tab
+}
 
 pub fn pick(tab: BrowserTab, surname: Str) { tab.click(css(".who-{surname} .pick")) }
 

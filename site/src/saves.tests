@@ -1,10 +1,10 @@
-import test_tabs { css, open_tab, wait }
-import ./playing { dispatch, run, run_to, win_monday }
+import test_tabs { css, wait }
+import ./playing { dispatch, open_game, run, run_to, win_monday }
 
 with test_tabs
 
 test "a reload carries on with the same orders, and doesn't refill the pot" {
-  tab = open_tab("/")
+  tab = open_game()
   tab.click("Spoonful for Dr Lin")
   tab.reload()
   expect tab.texts(css(".spoonfuls")) == ["8 spoonfuls"]
@@ -17,7 +17,7 @@ test "a reload carries on with the same orders, and doesn't refill the pot" {
 }
 
 test "pot luck is the same afternoon after a reload, and another when it's chosen again" {
-  tab = open_tab("/")
+  tab = open_game()
   tab.click("Choose a day")
   tab.click(css(".tile.soup-pot_luck"))
   troubles = tab.texts(css(".trouble"))
@@ -30,7 +30,7 @@ test "pot luck is the same afternoon after a reload, and another when it's chose
 
 test "a worse try doesn't take away a day's stars" {
   set_time_limit(120s)
-  tab = open_tab("/")
+  tab = open_game()
   win_monday(tab)
   tab.click("Try Monday again")
   run_to(tab, "3:30")
@@ -40,7 +40,7 @@ test "a worse try doesn't take away a day's stars" {
 }
 
 test "a save that breaks the rules is set aside, and Monday starts afresh" {
-  tab = open_tab("/")
+  tab = open_game()
   dispatch(tab, "tuttle")
   saved = tab.stored(:local, "soup.afternoon") else panic("nothing was saved")
 
@@ -51,7 +51,7 @@ test "a save that breaks the rules is set aside, and Monday starts afresh" {
 }
 
 test "the clock doesn't run while a day is being chosen" {
-  tab = open_tab("/")
+  tab = open_game()
   tab.click("Run the clock")
   tab.click("Choose a day")
   wait(5s)
@@ -60,7 +60,7 @@ test "the clock doesn't run while a day is being chosen" {
 }
 
 test "the game goes on when the browser has no room to save it" {
-  tab = open_tab("/")
+  tab = open_game()
   tab.set_storage_full(true)
   dispatch(tab, "tuttle")
   expect run(tab) == "1:08"

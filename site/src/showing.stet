@@ -1,9 +1,10 @@
 // Which dialog is open. The clock never runs behind one.
 import ./game
+import ./saves
 
-pub type Sheet = report | timetable
+pub type Sheet = welcome | timetable | report
 
-pub var sheet: Sheet? = none
+pub var sheet: Sheet? = if saves.bookmark() is none { :welcome } else { none }
 
 pub fn open(wanted: Sheet) {
   game.stop_clock()

@@ -1,10 +1,10 @@
-import test_tabs { css, open_tab }
-import ../playing { dispatch, run_to, win_monday }
+import test_tabs { css }
+import ../playing { dispatch, open_game, run_to, win_monday }
 
 with test_tabs
 
 test "a perfect Monday is outstanding, and leads on to Tuesday" {
-  tab = open_tab("/")
+  tab = open_game()
   win_monday(tab)
   expect tab.texts(css(".stamp")) == ["Outstanding"]
   expect tab.count(css(".stamp .won")) == 3
@@ -24,7 +24,7 @@ test "a perfect Monday is outstanding, and leads on to Tuesday" {
 }
 
 test "a bad day's report names what was missed and who was left in the drain" {
-  tab = open_tab("/")
+  tab = open_game()
   dispatch(tab, "tuttle")
   run_to(tab, "3:30")
   expect tab.texts(css(".stamp")) == ["Special measures"]
@@ -40,7 +40,7 @@ test "a bad day's report names what was missed and who was left in the drain" {
 }
 
 test "after the bell there's only the report, which can be closed and read again" {
-  tab = open_tab("/")
+  tab = open_game()
   run_to(tab, "3:30")
   tab.click("Look at the school")
   expect tab.is_disabled("Spoonful for Dr Lin")

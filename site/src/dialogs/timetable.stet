@@ -12,7 +12,7 @@ pub view Timetable() {
       <p class="eyebrow">"This week's menu"</p>
       <h2>"Choose a day"</h2>
       <p>
-        "Each is busier than the last, and each can be got through with nothing missed. Choosing one ends the afternoon that you're in."
+        "The week gets busier, but every day can be won with nothing missed. Choosing one ends the afternoon that you're in."
       </p>
     </hgroup>
     <ul>

@@ -1,5 +1,5 @@
-section { display: grid; gap: 8px; padding: 12px; background: var(--board); border: 4px solid #a5733f; border-radius: var(--radius); color: var(--paper) }
-h2 { font-size: 1.02rem; line-height: 1.45 }
+section { position: relative; display: grid; gap: 8px; padding: 12px; background: var(--board); border: 4px solid #a5733f; border-radius: var(--radius); color: var(--paper) }
+h2 { padding-inline-end: 24px; font-size: 1.02rem; line-height: 1.45 }
 h2 b { padding: 2px 7px; background: var(--coat); border-radius: 6px; color: white; white-space: nowrap }
 p { margin: 0; font-size: 0.86rem; line-height: 1.35 }
 .prompt { color: #d5e7da }
@@ -33,3 +33,5 @@ li { margin: 0 }
 .refusal { display: grid; grid-template-columns: auto 1fr; gap: 7px; color: #ffc9bf }
 
 .take-back { justify-self: start; display: flex; align-items: center; gap: 5px; color: var(--custard); font-size: 0.85rem }
+.dismiss { position: absolute; top: 6px; right: 6px; color: var(--paper) }
+.dismiss:hover { background: #ffffff24 }

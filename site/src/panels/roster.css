@@ -35,3 +35,25 @@ strong { font-size: 0.9rem; white-space: nowrap }
 .pick:focus-visible { outline-offset: -3px }
 .teacher:has(.pick:hover) { background: white }
 .teacher:has([aria-pressed=true]) { background: white; box-shadow: 0 0 0 4px var(--custard) }
+
+/* As a column beside the school, each card has its button in the corner. */
+@media (min-width: 1280px) and (min-height: 620px) and (max-height: 760px), (min-width: 1750px) and (min-height: 620px) {
+  .roster { grid-template-columns: minmax(0, 1fr); grid-auto-rows: 1fr; gap: 6px }
+  .teacher { position: relative; border-top: 0; border-inline-start: 5px solid var(--coat) }
+  .pick { grid-template: auto auto 1fr 24px / 30px auto minmax(0, 1fr); gap: 0 5px; padding: 4px 4px 0 5px; font-size: 0.75rem }
+  strong, .doing { grid-column: 2 / span 2 }
+  .doing { min-height: 0; margin: 0 }
+  .growth { align-self: center; text-align: end; white-space: nowrap }
+  .verdict { grid-column: 1 / -1; width: 110px; padding-inline: 0; font-size: 0.72rem }
+  .action { position: absolute; right: 0; bottom: 0; width: 106px; min-height: 24px; height: 24px; border-start-start-radius: 8px; font-size: 0.72rem }
+}
+
+@media (max-width: 820px) {
+  .roster { grid-template-columns: repeat(3, minmax(0, 1fr)); gap: 6px; padding: 6px }
+}
+
+@media (max-width: 460px) {
+  .pick { grid-template-columns: 18px minmax(0, 1fr); gap: 1px 4px; padding-inline: 4px; font-size: 0.72rem }
+  .pick svg { width: 18px; height: 44px }
+  strong { font-size: 0.8rem }
+}

@@ -15,8 +15,8 @@ hgroup p { margin: 0; color: #c9dfd0; font-size: 0.85rem }
 .clock { flex: 1; min-width: 0 }
 time { font: 700 1.7rem var(--font-heading); font-variant-numeric: tabular-nums }
 progress { flex: 1; min-width: 0; height: 8px; appearance: none; border-radius: 4px; overflow: hidden; background: #ffffff30 }
-progress::-webkit-progress-bar { background: none }
-progress::-webkit-progress-value { background: var(--custard) }
+progress::-webkit-progress-bar { height: 8px; background: none }
+progress::-webkit-progress-value { height: 8px; background: var(--custard) }
 progress::-moz-progress-bar { background: var(--custard) }
 .bell { gap: 4px; color: #c9dfd0; font-size: 0.85rem }
 
@@ -32,3 +32,19 @@ nav { display: flex; gap: 2px }
 nav button { color: var(--paper) }
 nav button:hover { background: #ffffff24 }
 nav button:focus-visible { outline-color: white }
+
+@media (max-width: 900px) {
+  header { gap: 4px 12px; padding: 6px 10px }
+  progress, .bell { display: none }
+}
+
+@media (max-width: 720px) {
+  header { display: grid; grid-template-columns: auto 1fr auto; gap: 2px 8px }
+  hgroup { grid-column: span 2 }
+  h1 { font-size: 1.05rem }
+  nav { grid-area: 1 / 3; justify-self: end }
+  time { font-size: 1.4rem }
+  .pot { font-size: 0.85rem }
+  .pot svg { width: 30px }
+  .run { min-width: 9.2rem; padding-inline: 8px }
+}

@@ -22,17 +22,21 @@ pub view TopBar() {
     </div>
     <Pot/>
     <nav aria-label="Game">
-      <button
-        class="ghost icon"
-        aria-label="Choose a day"
-        data-tip="Choose a day"
-        on.click={showing.open(:timetable)}
-      >
-        <Icon name={icons.calendar_days}/>
-      </button>
+      <Tool label="Choose a day" icon={icons.calendar_days} on.press={showing.open(:timetable)}/>
+      <Tool
+        label="How to play"
+        icon={icons.circle_question_mark}
+        on.press={showing.open(:welcome)}
+      />
     </nav>
     <RunButton/>
   </header>
+}
+
+view Tool(label: Str, icon: icons.Drawing, on.press) {
+  <button class="ghost icon" aria-label={label} data-tip={label} on.click={on.press()}>
+    <Icon name={icon}/>
+  </button>
 }
 
 view RunButton() {

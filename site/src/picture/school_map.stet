@@ -16,7 +16,7 @@ pub view SchoolMap() {
     viewBox="0 0 {layout.width} {layout.height}"
     class.running={game.is_running}
     role="group"
-    aria-label="The school"
+    aria-label="Rooms"
   >
     <building.Outside/>
     for place in Place.all {

@@ -11,7 +11,7 @@ test "a spoonful takes off one size, which lasts for half an hour" {
   expect day.size_of(:quill) == 3 and day.pot() == 2
 }
 
-test "a thimble gets no soup, and none is wasted on the attempt" {
+test "a crouton gets no soup, and none is wasted on the attempt" {
   var day = sample_day()
   expect day.serve(:tuttle) fails Spill.small_enough
   expect day.pot() == 3

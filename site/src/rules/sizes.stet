@@ -7,7 +7,7 @@ pub const minutes_to_grow = 30
 pub type Stature = Int where smallest <= it <= full_height
 
 pub table size_name(size: Stature) -> Str {
-  1    => "thimble"
+  1    => "crouton"
   2    => "teacup"
   3    => "satchel"
   4    => "desk"

@@ -1,4 +1,4 @@
-test "a thimble goes up a size every half hour, and stops at full height" {
+test "a crouton goes up a size every half hour, and stops at full height" {
   body = Body { size: 1, since: -10 }
   expect [0, 19, 20, 49, 50, 109, 110, 500].map(minute => body.size_at(minute))
     == [1, 1, 2, 2, 3, 4, 5, 5]

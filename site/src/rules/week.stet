@@ -9,7 +9,7 @@ pub table Weekday | label: Str  | soup: Str      | blurb: Str {
   tuesday         | "Tuesday"   | "Tomato"       | "The children have noticed."
   wednesday       | "Wednesday" | "Pumpkin"      | "Why did everyone have it again?"
   thursday        | "Thursday"  | "Beetroot"     | "The mice are getting organized."
-  friday          | "Friday"    | "Leftovers"    | "All the week's soups, in one pot."
+  friday          | "Friday"    | "Leftover"     | "All the week's soups, in one pot."
   pot_luck        | "Pot luck"  | "Unidentified" | "A new afternoon every time."
 }
 
