@@ -20,7 +20,7 @@ pub live preview = current_preview()
 
 fn current_goal() -> Goal? {
   if game.is_running or game.today.is_over() { return none }
-  @chosen_goal else :fix((try status.most_urgent(game.today)).mishap)
+  @chosen_goal else :fix((try prospects.most_pressing(game.today)).mishap)
 }
 
 fn current_advice() -> Advice? { choices.advise(game.today, try @teacher, try @goal) }
@@ -50,9 +50,7 @@ pub fn choose_trouble(mishap: Mishap) {
 // Picking a room that has trouble in it means dealing with the trouble.
 pub fn choose_place(place: Place) {
   game.stop_clock()
-  here = status.ongoing(game.today).first_where(
-    trouble => trouble.mishap.place == place and game.today.unclaimed(trouble.mishap) is not none
-  )
+  here = status.waiting(game.today).first_where(trouble => trouble.mishap.place == place)
   @chosen_goal = if here is some(trouble) { :fix(trouble.mishap) } else { :go(place) }
 }
 

@@ -43,7 +43,7 @@ test "a route is refused when the teacher fits now, but won't on reaching the pa
   expect tab.texts(css(".choice .directions"))[0] == "To the office, then by mouse hole."
   expect tab.texts(css(".choice .caution")) == ["Will be too big to get out again!"]
   expect tab.texts(css(".refusal")) == [
-    "One way is out: Miss Tuttle would be size 2 at 1:30, and the mouse hole only takes up to size 1.",
+    "Another way is ruled out: Miss Tuttle would be size 2 at 1:30, and the mouse hole only takes up to size 1.",
   ]
 }
 
@@ -137,4 +137,11 @@ test "Never mind drops the picks, and sends nobody" {
   tab.click("Never mind")
   expect tab.texts(css(".orders h2")) == ["Who'll see to it?"]
   expect tab.texts(css(".doing")) == List.filled(6, "In the staff room")
+}
+
+test "a trouble that's past saving gives way to one that isn't" {
+  tab = open_game()
+  expect run(tab) == "1:20"
+  expect tab.texts(css(".trouble strong")) == ["Key down the drain", "Noisy class", "Jammed bell"]
+  expect tab.texts(css(".trouble[aria-pressed=true] strong")) == ["Jammed bell"]
 }

@@ -67,12 +67,12 @@ view Options(who: Who, goal: Goal, advice: Advice) {
       <li><Way who={who} goal={goal} choice={choice}/></li>
     }
   </ol>
-  if advice.dead_end is some(dead_end) {
+  if advice.dead_end is some(reason) {
     <p class="refusal">
       <Icon name={icons.ban}/>
       <span>
-        if not advice.choices.is_empty() { "One way is out: " }
-        {order_words.refusal(game.today, who, goal, dead_end.reason)}
+        if not advice.choices.is_empty() { "Another way is ruled out: " }
+        {order_words.refusal(game.today, who, goal, reason)}
       </span>
     </p>
   }

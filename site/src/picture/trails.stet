@@ -1,7 +1,7 @@
 // Routes, drawn over the school: those that people are on, and the one that's being considered.
 import ../game
 import ../picks
-import ../rules/choices { DeadEnd }
+import ../rules/school { Passage }
 import ../rules/steps { Step }
 import ./layout
 import ./motion
@@ -11,7 +11,7 @@ pub view Trails() {
     for i, step in game.today.agenda key i {
       if step.ends > game.today.now { <Leg step={step} is_preview={false}/> }
     }
-    if picks.advice?.dead_end is some(dead_end) { <Blocked dead_end={dead_end}/> }
+    if picks.advice?.dead_end is some(:too_tight(passage, _, _)) { <Blocked passage={passage}/> }
     if picks.preview is some(choice) {
       for i, step in choice.steps key i { <Leg step={step} is_preview={true}/> }
     }
@@ -30,13 +30,12 @@ view Leg(step: Step, is_preview: Bool) {
 }
 
 // A cross on the passage that they wouldn't fit.
-view Blocked(dead_end: DeadEnd) {
-  if dead_end.reason is :too_tight(passage, _, _) {
-    course = layout.course(passage)
-    at = layout.along(course, 0.25)
-    <g class="blocked">
-      <polyline points={layout.points(course)}/>
-      <g transform="translate({at.x} {at.y})"><circle r="13"/><path d="M-5-5 5 5M5-5-5 5"/></g>
-    </g>
-  }
+view Blocked(passage: Passage) {
+  live course = layout.course(passage)
+  live at = layout.along(@course, 0.25)
+
+  <g class="blocked">
+    <polyline points={layout.points(@course)}/>
+    <g transform="translate({@at.x} {@at.y})"><circle r="13"/><path d="M-5-5 5 5M5-5-5 5"/></g>
+  </g>
 }

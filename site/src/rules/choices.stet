@@ -2,7 +2,7 @@
 import ./cast { Who }
 import ./day { Day, Refusal, final_bell }
 import ./mishaps { Mishap }
-import ./routes
+import ./routes { Route }
 import ./school { Passage, Place }
 import ./sizes { Body, Stature }
 import ./status
@@ -23,19 +23,14 @@ pub fn Goal.place(self) -> Place {
 // whether it would leave the teacher stuck.
 pub data Choice { order: List<Duty>, carrier: Who?, steps: List<Step>, ends: Int, strands: Bool }
 
-// A route that looks tempting, and why it's refused.
-pub data DeadEnd { passages: List<Passage>, reason: Refusal }
-
-// The choices are in order of when they end.
-pub data Advice { choices: List<Choice> = [], dead_end: DeadEnd? = none }
+// The choices are in order of when they end. `dead_end` is why a tempting route isn't among them.
+pub data Advice { choices: List<Choice> = [], dead_end: Refusal? = none }
 
 pub fn advise(day: Day, who: Who, goal: Goal) -> Advice {
   teacher = day.teacher(who)
   size = teacher.body.size_at(ready_at(day, who))
   if goal == :go(teacher.bound_for) { return Advice {} }
-  if goal is :fix(mishap) and size > mishap.most {
-    return Advice { dead_end: DeadEnd { passages: [], reason: :wrong_size(size) } }
-  }
+  if goal is :fix(mishap) and size > mishap.most { return Advice { dead_end: :wrong_size(size) } }
 
   var choices = on_foot(day, who, goal)
   to_beat = choices.first()?.ends else Int.max_value()
@@ -110,18 +105,26 @@ fn best_lift(day: Day, carrier: Who, rider: Who, goal: Goal) -> Choice? {
   lifts.min_by(lift => (lift.ends, lift.order.size))
 }
 
-// The route that someone would take if they never grew, or failing that if they were smaller.
-fn dead_end(day: Day, who: Who, goal: Goal, size: Stature) -> DeadEnd? {
-  for pretended in reverse 1..=size {
-    frozen = Body { size: pretended, since: final_bell * 2 }
-    found = routes.quickest(frozen, day.teacher(who).bound_for, day.now)
-    route = found.get(goal.place()) else continue
-    _ = day.after(errand(who, route.passages, goal)) catch reason {
-      return DeadEnd { passages: route.passages, reason }
-    }
-
-    return none
+// Why walking won't do. If there's a route that they fit, then the fault is with the job at the end
+// of it. Failing that, it's the route that they'd take if they never grew, or if they were smaller.
+fn dead_end(day: Day, who: Who, goal: Goal, size: Stature) -> Refusal? {
+  if route_for(day, who, day.teacher(who).body, goal) is some(route) {
+    if refusal_of(day, who, route, goal) is some(found) { return found }
   }
 
+  for pretended in reverse 1..=size {
+    never_grows = Body { size: pretended, since: final_bell }
+    return refusal_of(day, who, route_for(day, who, never_grows, goal) else continue, goal)
+  }
+
+  none
+}
+
+fn route_for(day: Day, who: Who, body: Body, goal: Goal) -> Route? {
+  routes.quickest(body, day.teacher(who).bound_for, ready_at(day, who)).get(goal.place())
+}
+
+fn refusal_of(day: Day, who: Who, route: Route, goal: Goal) -> Refusal? {
+  _ = day.after(errand(who, route.passages, goal)) catch reason { return reason }
   none
 }

@@ -27,7 +27,7 @@ test "a lift can be the only way to get there before growing" {
   run_until(edit day, 22)
   advice = advise(day, :tuttle, :go(:burrow))
   expect summary(advice) == [(Who.pomfret, 29), (Who.okafor, 29)]
-  expect advice.dead_end?.reason is some(:too_tight(:warm_run, 2, 30))
+  expect advice.dead_end is some(:too_tight(:warm_run, 2, 30))
 }
 
 test "a carrier who's elsewhere comes to fetch the rider" {
@@ -37,11 +37,9 @@ test "a carrier who's elsewhere comes to fetch the rider" {
 }
 
 test "someone who can't go is told why" {
-  expect advise(day_with(:keys), :lin, :fix(:keys)).dead_end?.reason == Refusal.wrong_size(4)
-  expect advise(sample_day(), :quill, :go(:drain)).dead_end?.reason
-    == Refusal.too_tight(:sink_pipe, 3, 4)
-  expect advise(day_with(:noise, due: 16), :okafor, :fix(:noise)).dead_end?.reason
-    == Refusal.too_late(17)
+  expect advise(day_with(:keys), :lin, :fix(:keys)).dead_end == Refusal.wrong_size(4)
+  expect advise(sample_day(), :quill, :go(:drain)).dead_end == Refusal.too_tight(:sink_pipe, 3, 4)
+  expect advise(day_with(:noise, due: 16), :okafor, :fix(:noise)).dead_end == Refusal.too_late(17)
 }
 
 type Start = Int where 0 <= it < 150
@@ -56,4 +54,10 @@ test "there's always a choice or a reason" (who: Who, mishap: Mishap, minute: St
     run_until(edit next, choice.ends)
     expect next.fixes.map(fix => (fix.who, fix.mishap, fix.minute)) == [(who, mishap, choice.ends)]
   }
+}
+
+test "someone who could walk there, but too slowly, is told that and not about a shortcut" {
+  var day = day_with(:tuba, due: 35)
+  run_until(edit day, 22)
+  expect advise(day, :singh, :fix(:tuba)).dead_end is some(:too_late(_))
 }

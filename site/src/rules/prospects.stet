@@ -2,13 +2,15 @@
 import ./cast { Who }
 import ./choices { Choice, Goal, advise }
 import ./day { Day, Refusal }
+import ./mishaps { Trouble }
+import ./status
 
 pub type Prospect = ready(Choice) | needs_soup(spoonfuls: Int) | refused(Refusal) | already_there
 
 pub fn prospect(day: Day, who: Who, goal: Goal) -> Prospect {
   advice = advise(day, who, goal)
   if advice.choices.first() is some(best) { return :ready(best) }
-  reason = advice.dead_end?.reason else return :already_there
+  reason = advice.dead_end else return :already_there
   if spoonfuls_needed(day, who, goal) is some(count) {
     :needs_soup(count)
   } else {
@@ -28,4 +30,14 @@ fn spoonfuls_needed(day: Day, who: Who, goal: Goal) -> Int? {
 // The quickest way back to the pot that doesn't take up a colleague's time.
 pub fn way_home(day: Day, who: Who) -> Choice? {
   advise(day, who, :go(:staff_room)).choices.first_where(choice => choice.carrier is none)
+}
+
+// The most urgent trouble that someone could still fix, or else simply the most urgent.
+pub fn most_pressing(day: Day) -> Trouble? {
+  waiting = status.waiting(day)
+  waiting.first_where(trouble => has_hope(day, trouble)) else try waiting.first()
+}
+
+fn has_hope(day: Day, trouble: Trouble) -> Bool {
+  Who.all.any(who => prospect(day, who, :fix(trouble.mishap)) is :ready(_) | :needs_soup(_))
 }

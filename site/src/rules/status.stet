@@ -48,8 +48,9 @@ pub fn ongoing(day: Day) -> List<Trouble> {
     .sorted_by(trouble => trouble.due)
 }
 
-pub fn most_urgent(day: Day) -> Trouble? {
-  ongoing(day).first_where(trouble => standing(day, trouble) == :open)
+// Those of them that nobody has been sent to.
+pub fn waiting(day: Day) -> List<Trouble> {
+  ongoing(day).filter(trouble => standing(day, trouble) == :open)
 }
 
 pub fn missed_count(day: Day) -> Int {
@@ -82,5 +83,5 @@ pub fn news(day: Day) -> List<News> {
 pub fn needs_a_decision(day: Day) -> Bool {
   has_come_free = day.staff.any(teacher => teacher.free_at == day.now)
   news(day).any(item => item is :began(_) | :last_call(_))
-    or (has_come_free and most_urgent(day) is not none)
+    or (has_come_free and not waiting(day).is_empty())
 }

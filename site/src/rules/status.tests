@@ -27,7 +27,7 @@ test "a trouble is open from when it begins until it's due, and then it's missed
 test "a job that ends just as it's due is fixed, and not missed" {
   var day = sample_day(troubles: [Trouble { mishap: :copier, begins: 0, due: 8 }])
     .after([Duty { who: :quill, task: :work(:copier) }])
-  expect ongoing(day).size == 1 and most_urgent(day) is none
+  expect ongoing(day).size == 1 and waiting(day).is_empty()
   run_until(edit day, 8)
   expect news(day) is [:fixed(_)] and missed_count(day) == 0
 }
