@@ -11,8 +11,9 @@ import ./steps { Duty }
 const last_trouble_begins = 124
 const longest_errand = 24
 
-// `slack` is how many minutes the player gets for a trouble, beyond what the dealer needed.
-pub data Recipe { troubles: Size, spoonfuls: Size, slack: Int }
+// The dealer may use up to `spoonfuls`. Beyond what it turns out to need, the player gets `spare`
+// spoonfuls, and `slack` minutes for each trouble.
+pub data Recipe { troubles: Size, spoonfuls: Size, spare: Size, slack: Int }
 
 // How the dealer met a trouble: some spoonfuls for one teacher, and then an order.
 pub data Answer { minute: Int, who: Who, spoonfuls: Int, order: List<Duty>, fixed_at: Int }
@@ -35,16 +36,17 @@ pub fn deal(recipe: Recipe, seed: Int) -> Deal {
     // The soup is rationed, so that the end of the afternoon has small jobs too.
     ration = recipe.spoonfuls * (rehearsal.now + 45) / final_bell - rehearsal.servings.size
     for card in deck {
-      answer = find_answer(rehearsal, card.mishap, ration) else continue
+      answer = rng.choice(thriftiest_answers(rehearsal, card.mishap, ration)) else continue
       play(edit rehearsal, answer)
-      due = min((answer.fixed_at + recipe.slack).ceil_div(5) * 5, final_bell)
+      due = min(answer.fixed_at + recipe.slack, final_bell)
       troubles.push(Trouble { mishap: card.mishap, begins: rehearsal.now, due })
       answers.push(answer)
       break
     }
   }
 
-  Deal { setup: Setup { lunch, spoonfuls: recipe.spoonfuls, troubles }, answers }
+  spoonfuls = rehearsal.servings.size + recipe.spare
+  Deal { setup: Setup { lunch, spoonfuls, troubles }, answers }
 }
 
 pub fn play(edit day: Day, answer: Answer) {
@@ -62,15 +64,16 @@ fn serve_lunch(edit rng: random.Rng) -> List<Body> {
   helpings.map(size => Body { size, since: -rng.below(10) })
 }
 
-// The answer that takes the least soup, and after that the least time.
-fn find_answer(day: Day, mishap: Mishap, ration: Int) -> Answer? {
-  if day.unclaimed(mishap) is none { return none }
+// The answers that take the least soup. The dealer takes any one of them, and not the quickest, so
+// that a player can't win by always sending whoever's nearest.
+fn thriftiest_answers(day: Day, mishap: Mishap, ration: Int) -> List<Answer> {
+  if day.unclaimed(mishap) is none { return [] }
   for spoonfuls in 0..=ration.clamp(0, 3) {
     answers = Who.all.filter_map(who => try_answer(day, mishap, who, spoonfuls))
-    if answers.min_by(answer => answer.fixed_at) is some(best) { return best }
+    if not answers.is_empty() { return answers }
   }
 
-  none
+  []
 }
 
 fn try_answer(day: Day, mishap: Mishap, who: Who, spoonfuls: Int) -> Answer? {

@@ -21,13 +21,14 @@ pub fn Weekday.setup(self, luck: Int) -> Setup {
   dealer.deal(recipe, seed).setup
 }
 
+// The seeds were picked so that from Wednesday on, hasty play misses more each day.
 table Weekday.recipe(self, luck: Int) -> (Recipe, Int)? {
   :monday    | _ => none
-  :tuesday   | _ => (Recipe { troubles: 12, spoonfuls: 10, slack: 14 }, 2)
-  :wednesday | _ => (Recipe { troubles: 15, spoonfuls: 10, slack: 11 }, 3)
-  :thursday  | _ => (Recipe { troubles: 18, spoonfuls: 9, slack: 8 }, 4)
-  :friday    | _ => (Recipe { troubles: 22, spoonfuls: 9, slack: 6 }, 5)
-  :pot_luck  | _ => (Recipe { troubles: 17, spoonfuls: 10, slack: 9 }, luck)
+  :tuesday   | _ => (Recipe { troubles: 12, spoonfuls: 8, spare: 3, slack: 10 }, 4)
+  :wednesday | _ => (Recipe { troubles: 15, spoonfuls: 10, spare: 2, slack: 7 }, 7)
+  :thursday  | _ => (Recipe { troubles: 18, spoonfuls: 10, spare: 1, slack: 5 }, 19)
+  :friday    | _ => (Recipe { troubles: 22, spoonfuls: 12, spare: 0, slack: 3 }, 20)
+  :pot_luck  | _ => (Recipe { troubles: 17, spoonfuls: 10, spare: 1, slack: 5 }, luck)
 }
 
 // Monday is written by hand, to bring in one idea at a time: corridors, pipes, soup and lifts.

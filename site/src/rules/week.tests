@@ -1,6 +1,9 @@
 import ./cast { Who }
+import ./choices
 import ./day { Day, final_bell }
+import ./prospects
 import ./samples { run_until }
+import ./status
 
 fn expect_winnable(recipe: Recipe, seed: Int) {
   dealt = dealer.deal(recipe, seed)
@@ -35,4 +38,41 @@ test "only pot luck changes from one game to the next" {
 test "the week leads on to pot luck" {
   expect Weekday.all.map(weekday => weekday.next())
     == [Weekday.tuesday, :wednesday, :thursday, :friday, :pot_luck, :pot_luck]
+}
+
+// Plays as a hasty newcomer might: whoever's quickest goes, and nobody plans ahead.
+fn play_greedily(setup: Setup) -> Day {
+  var day = Day(setup)
+  while not day.is_over() {
+    for trouble in status.waiting(day) { answer_greedily(edit day, :fix(trouble.mishap)) }
+    for who in Who.all {
+      if not day.is_free(who) { continue }
+      day = day.after(prospects.way_home(day, who)?.order else continue)
+    }
+
+    day.tick()
+  }
+
+  day
+}
+
+fn answer_greedily(edit day: Day, goal: choices.Goal) {
+  if quickest_choice(day, goal) is none {
+    for who in Who.all {
+      :needs_soup(count) = prospects.prospect(day, who, goal) else continue
+      for _ in 0..count { day.serve(who) }
+      break
+    }
+  }
+
+  day = day.after(quickest_choice(day, goal)?.order else return)
+}
+
+fn quickest_choice(day: Day, goal: choices.Goal) -> choices.Choice? {
+  Who.all.filter_map(who => choices.advise(day, who, goal).choices.first()).min_by(it => it.ends)
+}
+
+test "hasty play wins Monday and Tuesday, and after that it takes thought" {
+  days = Weekday.all[..5].map(weekday => play_greedily(weekday.setup(0)))
+  expect days.map(day => status.missed_count(day)) == [0, 0, 1, 2, 4]
 }
