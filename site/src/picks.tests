@@ -145,3 +145,17 @@ test "a trouble that's past saving gives way to one that isn't" {
   expect tab.texts(css(".trouble strong")) == ["Key down the drain", "Noisy class", "Jammed bell"]
   expect tab.texts(css(".trouble[aria-pressed=true] strong")) == ["Jammed bell"]
 }
+
+test "trouble is seen brewing twenty minutes ahead, and someone can be sent to wait for it" {
+  tab = open_game()
+  expect tab.texts(css(".rumor > *")) == ["Something in the belfry, at 1:20", "size 2–3"]
+  expect tab.texts(css(".rumble")) == ["2–3 soon"]
+  tab.click(css(".rumor"))
+  dispatch(tab, "quill")
+  playing.run_to(tab, "1:20")
+  expect tab.texts(css(".rumor span")) == ["Something in the kitchen, at 1:36"]
+  pick(tab, "quill")
+  expect tab.texts(css(".choice strong")) == ["Right here"]
+  expect tab.texts(css(".choice .ends")) == ["done at 1:27"]
+  expect tab.texts(css(".choice .caution")) == ["Will be too big to get out again!"]
+}

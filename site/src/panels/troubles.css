@@ -31,3 +31,8 @@ li { margin: 0 }
 .trouble:disabled { opacity: 1 }
 .trouble.open:hover { border-color: var(--alarm) }
 .trouble[aria-pressed=true] { border-color: var(--alarm); box-shadow: 0 0 0 3px var(--custard) }
+
+h3 { margin: 10px 0 4px; color: var(--faded); font: 700 0.75rem var(--font-sans); letter-spacing: 0.08em; text-transform: uppercase }
+.rumor { display: flex; justify-content: space-between; gap: 8px; width: 100%; padding: 4px 8px; border: 2px dashed #d9c9ad; border-radius: var(--radius); font-size: 0.78rem; text-align: start }
+.rumor:hover { background: white }
+.rumor b { white-space: nowrap }

@@ -10,6 +10,7 @@ import ../words
 
 pub view Troubles() {
   live ongoing = status.ongoing(game.today)
+  live brewing = status.brewing(game.today)
 
   <section>
     <header>
@@ -20,6 +21,12 @@ pub view Troubles() {
     <ul>
       for trouble in @ongoing key trouble.mishap { <Row trouble={trouble}/> }
     </ul>
+    if not @brewing.is_empty() {
+      <h3>"Brewing"</h3>
+      <ul>
+        for trouble in @brewing key trouble.mishap { <Rumor trouble={trouble}/> }
+      </ul>
+    }
   </section>
 }
 
@@ -45,6 +52,17 @@ view Row(trouble: Trouble) {
         }
       </span>
       <SizeRange mishap={@mishap}/>
+    </button>
+  </li>
+}
+
+view Rumor(trouble: Trouble) {
+  <li>
+    <button class="plain rumor" on.click={picks.choose_place(trouble.mishap.place)}>
+      <span>
+        "Something in the {trouble.mishap.place.label}, at {words.clock_time(trouble.begins)}"
+      </span>
+      <b>"size {words.size_range(trouble.mishap)}"</b>
     </button>
   </li>
 }

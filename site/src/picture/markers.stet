@@ -40,6 +40,15 @@ pub view Marker(trouble: Trouble) {
   </g>
 }
 
+pub view Rumble(mishap: Mishap) {
+  live at = perch(mishap)
+
+  <g class="rumble" transform="translate({@at.0} {@at.1})">
+    <rect x="-36" y="-14" width="72" height="28" rx="14"/>
+    <text y="5">"{words.size_range(mishap)} soon"</text>
+  </g>
+}
+
 pub view Cauldron() {
   <g class="cauldron" transform="translate(439 469)">
     if game.today.pot() > 0 {

@@ -32,6 +32,9 @@ pub view SchoolMap() {
       if passage.is_tight() { <building.Limit passage={passage}/> }
     }
     for who in Who.all { <Person who={who}/> }
+    for trouble in status.brewing(game.today) key trouble.mishap {
+      <markers.Rumble mishap={trouble.mishap}/>
+    }
     for trouble in status.ongoing(game.today) key trouble.mishap {
       <markers.Marker trouble={trouble}/>
     }

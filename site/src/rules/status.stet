@@ -6,6 +6,8 @@ import ./routes
 import ./school { Place }
 import ./steps { Step }
 
+const warning_minutes = 20
+
 pub fn current_step(day: Day, who: Who) -> Step? {
   day.agenda.first_where(step => step.involves(who) and step.starts <= day.now < step.ends)
 }
@@ -51,6 +53,11 @@ pub fn ongoing(day: Day) -> List<Trouble> {
 // Those of them that nobody has been sent to.
 pub fn waiting(day: Day) -> List<Trouble> {
   ongoing(day).filter(trouble => standing(day, trouble) == :open)
+}
+
+// Trouble rumbles for a while before it breaks out, which gives time to get someone into place.
+pub fn brewing(day: Day) -> List<Trouble> {
+  day.setup.troubles.filter(trouble => day.now < trouble.begins <= day.now + warning_minutes)
 }
 
 pub fn missed_count(day: Day) -> Int {
