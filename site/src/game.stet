@@ -9,6 +9,7 @@ import ./rules/steps { Duty }
 import ./rules/week { Weekday }
 import ./saves
 import ./showing
+import ./sound
 
 const milliseconds_a_minute = 330.0
 
@@ -69,6 +70,7 @@ pub fn take_back() {
 pub fn serve(who: Who) {
   stop_clock()
   @today.serve(who) catch _ { return }
+  sound.play(:slurp)
   @history.clear()
   save()
 }
@@ -90,21 +92,34 @@ task run_clock {
 fn pass_minute() {
   @today.tick()
   @fraction -= 1.0
-  news = status.news(@today)
-  if not news.is_empty() { @bulletin = news }
+  announce(status.news(@today))
   if @today.is_over() or status.needs_a_decision(@today) {
     stop_clock()
     @fraction = 0.0
-    for item in news {
-      if item is :last_call(who) { picks.suggest_leaving(who) }
-    }
   }
 
   if @today.is_over() { ring_final_bell() }
 }
 
+fn announce(news: List<News>) {
+  if not news.is_empty() { @bulletin = news }
+  for item in news {
+    sound.play(noise_of(item))
+    if item is :last_call(who) { picks.suggest_leaving(who) }
+  }
+}
+
+fn noise_of(item: News) -> sound.Noise {
+  match item {
+    :began(_) | :last_call(_) => :alarm
+    :fixed(_) => :success
+    :missed(_) | :stuck(_) => :failure
+  }
+}
+
 fn ring_final_bell() {
   saves.note_stars(@weekday, report.grade(@today).stars)
+  sound.play(:bell)
   showing.open(:report)
 }
 

@@ -3,6 +3,7 @@ import icons { Icon }
 import ../game
 import ../rules/day { final_bell }
 import ../showing
+import ../sound
 import ../words
 
 pub view TopBar() {
@@ -27,6 +28,11 @@ pub view TopBar() {
         label="How to play"
         icon={icons.circle_question_mark}
         on.press={showing.open(:welcome)}
+      />
+      <Tool
+        label={if sound.is_on { "Turn sound off" } else { "Turn sound on" }}
+        icon={if sound.is_on { icons.volume_2 } else { icons.volume_x }}
+        on.press={sound.toggle()}
       />
     </nav>
     <RunButton/>
