@@ -79,3 +79,10 @@ test "on a phone nothing runs off the side, and a teacher can be sent by touchin
   tab.click(css(".choice"))
   expect tab.texts(css(".who-pomfret .doing")) == ["Free at 1:02, in the kitchen"]
 }
+
+test "clicking about at random breaks nothing" {
+  set_time_limit(120s)
+  tab = open_game()
+  tab.set_frame_rate(5)
+  tab.run_random_steps(120)
+}

@@ -105,15 +105,15 @@ fn announce(news: List<News>) {
   if not news.is_empty() { @bulletin = news }
   for item in news {
     sound.play(noise_of(item))
-    if item is :last_call(who) { picks.suggest_leaving(who) }
+    if item is :last_call(who, _) { picks.suggest_leaving(who) }
   }
 }
 
 fn noise_of(item: News) -> sound.Noise {
   match item {
-    :began(_) | :last_call(_) => :alarm
+    :began(_) | :last_call(_, _) => :alarm
     :fixed(_) => :success
-    :missed(_) | :stuck(_) => :failure
+    :missed(_) | :stuck(_, _) => :failure
   }
 }
 

@@ -56,7 +56,7 @@ pub fn choose_place(place: Place) {
 
 pub fn suggest_leaving(who: Who) {
   @teacher = who
-  @chosen_goal = :go(:staff_room)
+  @chosen_goal = :go(prospects.refuge(game.today, who))
 }
 
 pub fn send(choice: Choice) {

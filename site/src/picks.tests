@@ -159,3 +159,13 @@ test "trouble is seen brewing twenty minutes ahead, and someone can be sent to w
   expect tab.texts(css(".choice .ends")) == ["done at 1:27"]
   expect tab.texts(css(".choice .caution")) == ["Will be too big to get out again!"]
 }
+
+test "answering the last call gets them out, and the news still names the nook" {
+  tab = open_game()
+  dispatch(tab, "singh")
+  playing.run_to(tab, "1:26")
+  tab.click(css(".orders li:first-child .choice"))
+  expect tab.texts(css(".bulletin p")) == ["Mr Singh is outgrowing the drain. It's now or never!"]
+  playing.run_to(tab, "1:36")
+  expect tab.texts(css(".who-singh .doing")) == ["In the staff room"]
+}

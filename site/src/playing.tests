@@ -1,9 +1,11 @@
 // What a player does, for the page tests.
 import test_tabs { BrowserTab, css, open_tab, wait }
 
+// The sound goes off, since the simulated browser has none, and Chromium is slower.
 pub fn open_game() -> BrowserTab {
   tab = open_tab("/")
   tab.click("To the staff room")
+  tab.store(:local, "soup.muted", "true")
   tab
 }
 

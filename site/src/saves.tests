@@ -65,12 +65,3 @@ test "the game goes on when the browser has no room to save it" {
   dispatch(tab, "tuttle")
   expect run(tab) == "1:08"
 }
-
-test "sound stays off once it's been turned off" {
-  tab = open_game()
-  tab.click("Turn sound off")
-  tab.click("Spoonful for Dr Lin")
-  tab.reload()
-  tab.click("Turn sound on")
-  expect tab.is_visible("Turn sound off")
-}

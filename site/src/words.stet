@@ -39,13 +39,12 @@ pub fn size_range(mishap: Mishap) -> Text {
   if mishap.least == mishap.most { "{mishap.least}" } else { "{mishap.least}–{mishap.most}" }
 }
 
-pub fn headline(day: Day, item: News) -> Text {
+pub fn headline(item: News) -> Text {
   match item {
     :began(mishap) => "{mishap.title}! {stories.story(mishap).alarm}"
     :fixed(fix) => stories.triumph(fix)
     :missed(mishap) => stories.story(mishap).disaster
-    :last_call(who) =>
-      "{who.full_name()} is outgrowing the {day.teacher(who).bound_for.label}. Leave now!"
-    :stuck(who) => "{who.full_name()} is stuck in the {day.teacher(who).bound_for.label} for good."
+    :last_call(who, nook) => "{who.full_name()} is outgrowing the {nook.label}. It's now or never!"
+    :stuck(who, nook) => "{who.full_name()} is stuck in the {nook.label} for good."
   }
 }

@@ -5,8 +5,11 @@ import ../words
 pub view Bulletin() {
   <div class="bulletin" role="status">
     for item in game.bulletin key item {
-      <p class.good={item is :fixed(_)} class.bad={item is :missed(_) | :last_call(_) | :stuck(_)}>
-        {words.headline(game.today, item)}
+      <p
+        class.good={item is :fixed(_)}
+        class.bad={item is :missed(_) | :last_call(_, _) | :stuck(_, _)}
+      >
+        {words.headline(item)}
       </p>
     }
   </div>

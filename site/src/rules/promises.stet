@@ -3,7 +3,7 @@
 import ./cast { Who }
 import ./day { Day }
 import ./school { Kind }
-import ./steps { Duty, Step }
+import ./steps { Step }
 
 spec fn headroom(kind: Kind) -> Int {
   match kind {

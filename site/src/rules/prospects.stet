@@ -3,6 +3,7 @@ import ./cast { Who }
 import ./choices { Choice, Goal, advise }
 import ./day { Day, Refusal }
 import ./mishaps { Trouble }
+import ./school { Place }
 import ./status
 
 pub type Prospect = ready(Choice) | needs_soup(spoonfuls: Int) | refused(Refusal) | already_there
@@ -30,6 +31,15 @@ fn spoonfuls_needed(day: Day, who: Who, goal: Goal) -> Int? {
 // The quickest way back to the pot that doesn't take up a colleague's time.
 pub fn way_home(day: Day, who: Who) -> Choice? {
   advise(day, who, :go(:staff_room)).choices.first_where(choice => choice.carrier is none)
+}
+
+// Where to send someone who has to leave a nook. That's the staff room, unless the final bell is so
+// near that they can only reach the nearest proper room.
+pub fn refuge(day: Day, who: Who) -> Place {
+  if not day.teacher(who).bound_for.is_nook or way_home(day, who) is not none { return :staff_room }
+  rooms = Place.all.filter(place => not place.is_nook)
+  escapes = rooms.filter_map(room => (room, (try advise(day, who, :go(room)).choices.first()).ends))
+  escapes.min_by(((_, ends)) => ends).map(((room, _)) => room) else :staff_room
 }
 
 // The most urgent trouble that someone could still fix, or else simply the most urgent.

@@ -1,5 +1,6 @@
 import ./mishaps { Trouble }
-import ./samples { sample_day }
+import ./samples { run_until, sample_day }
+import ./steps { Duty }
 
 const keys: List<Trouble> = [Trouble { mishap: :keys, begins: 0, due: 40 }]
 
@@ -12,4 +13,18 @@ test "soup is only suggested if there's enough in the pot" {
 test "the way home from the pot is no way at all" {
   expect prospect(sample_day(), :lin, :go(:staff_room)) == :already_there
   expect way_home(sample_day(), :lin) is none
+}
+
+test "just before the bell, the way out of a nook only goes as far as the nearest room" {
+  var day = sample_day()
+  run_until(edit day, 120)
+  for _ in 0..3 { day.serve(:lin) }
+  day = day.after([
+    Duty { who: :lin, task: :walk(:kitchen_door) },
+    Duty { who: :lin, task: :walk(:sink_pipe) },
+  ])
+  expect refuge(day, :lin) == :staff_room
+  run_until(edit day, 146)
+  expect status.news(day) == [status.News.last_call(:lin, :drain)]
+  expect refuge(day, :lin) == :kitchen
 }

@@ -12,10 +12,6 @@ pub fn current_step(day: Day, who: Who) -> Step? {
   day.agenda.first_where(step => step.involves(who) and step.starts <= day.now < step.ends)
 }
 
-pub fn steps_to_come(day: Day, who: Who) -> List<Step> {
-  day.agenda.filter(step => step.involves(who) and step.ends > day.now)
-}
-
 // The last place that they arrived in.
 pub fn place_of(day: Day, who: Who) -> Place {
   day.agenda.last_where(step => step.involves(who) and step.ends <= day.now)?.to else :staff_room
@@ -64,7 +60,12 @@ pub fn missed_count(day: Day) -> Int {
   day.setup.troubles.count(trouble => standing(day, trouble) == :missed)
 }
 
-pub type News = began(Mishap) | fixed(Fix) | missed(Mishap) | last_call(Who) | stuck(Who)
+pub type News =
+  | began(Mishap)
+  | fixed(Fix)
+  | missed(Mishap)
+  | last_call(Who, Place)
+  | stuck(Who, Place)
 
 // What has happened in this very minute.
 pub fn news(day: Day) -> List<News> {
@@ -78,9 +79,9 @@ pub fn news(day: Day) -> List<News> {
 
   for who in Who.all {
     last = leave_by(day, who) else continue
-    free_at = day.teacher(who).free_at
-    if free_at <= day.now and day.now == last { found.push(:last_call(who)) }
-    if day.now == max(last + 1, free_at) { found.push(:stuck(who)) }
+    (free_at, nook) = (day.teacher(who).free_at, day.teacher(who).bound_for)
+    if free_at <= day.now and day.now == last { found.push(:last_call(who, nook)) }
+    if day.now == max(last + 1, free_at) { found.push(:stuck(who, nook)) }
   }
 
   found
@@ -89,6 +90,6 @@ pub fn news(day: Day) -> List<News> {
 // The clock stops whenever there's something new to decide.
 pub fn needs_a_decision(day: Day) -> Bool {
   has_come_free = day.staff.any(teacher => teacher.free_at == day.now)
-  news(day).any(item => item is :began(_) | :last_call(_))
+  news(day).any(item => item is :began(_) | :last_call(_, _))
     or (has_come_free and not waiting(day).is_empty())
 }

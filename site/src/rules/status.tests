@@ -36,10 +36,10 @@ test "a teacher in a nook gets a last call, and is stuck a minute later" {
   var day = sample_day().after([Duty { who: :tuttle, task: :walk(:crumb_run) }])
   expect stops(day) == [56]
   run_until(edit day, 56)
-  expect news(day) == [News.last_call(:tuttle)] and not is_stuck(day, :tuttle)
+  expect news(day) == [News.last_call(:tuttle, :drain)] and not is_stuck(day, :tuttle)
   _ = day.after([Duty { who: :tuttle, task: :walk(:sink_pipe) }])
   day.tick()
-  expect news(day) == [News.stuck(:tuttle)] and is_stuck(day, :tuttle)
+  expect news(day) == [News.stuck(:tuttle, :drain)] and is_stuck(day, :tuttle)
 }
 
 test "someone coming free only stops the clock while there's trouble waiting" {
