@@ -11,7 +11,7 @@
   --board: #24483a;
   --custard: #f7cd55;
   --alarm: #c2362b;
-  --success: #2a7446;
+  --all-clear: #2a7446;
   --hatch: #b4bfc9;
   --pipe: #5db3a4;
   --mouse-hole: #6b4630;

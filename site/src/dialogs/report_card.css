@@ -8,7 +8,7 @@ hgroup { flex: 1 1 16rem }
   padding: 6px 16px;
   border: 5px double currentColor;
   border-radius: 10px;
-  color: var(--success);
+  color: var(--all-clear);
   font: 700 1.4rem var(--font-heading);
   text-transform: uppercase;
   rotate: -5deg;

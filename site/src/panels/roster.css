@@ -21,7 +21,7 @@ strong { font-size: 0.9rem; white-space: nowrap }
 .doing { grid-column: span 2; min-height: 2.5em; margin-top: 3px }
 
 .verdict { grid-column: span 2; align-self: center; padding: 1px 4px; background: #eee6d6; border-radius: 99px; color: var(--faded); font-weight: 700; text-align: center; white-space: nowrap }
-.verdict.ready { background: var(--success); color: white }
+.verdict.ready { background: var(--all-clear); color: white }
 .verdict.soup { background: var(--custard); color: var(--ink) }
 
 .action { gap: 4px; min-height: 30px; padding: 0; border: 0; border-radius: 0; background: color-mix(in srgb, var(--tint) 45%, white); color: var(--ink); font-size: 0.8rem; font-weight: 700 }

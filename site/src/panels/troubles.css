@@ -6,7 +6,7 @@ ul { display: grid; gap: 6px; margin: 0; padding: 0; list-style: none }
 li { margin: 0 }
 
 .trouble {
-  --tone: var(--success);
+  --tone: var(--all-clear);
   display: grid;
   grid-template-columns: auto minmax(0, 1fr) auto;
   align-items: center;

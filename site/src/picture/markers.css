@@ -1,4 +1,4 @@
-.marker { color: var(--success) }
+.marker { color: var(--all-clear) }
 .marker.open { color: var(--alarm); cursor: pointer }
 .bubble { animation: pop 0.45s cubic-bezier(0.3, 2, 0.5, 1) }
 .urgent .bubble { animation: shake 0.35s ease-in-out infinite alternate }

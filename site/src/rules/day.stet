@@ -181,6 +181,7 @@ fn Day.book(edit self, duty: Duty) {
 }
 
 // The afternoon as it would be with this order given. It fails if any duty has to be refused.
+// Otherwise each duty becomes a step that's still to come, which Day's own claims then cover.
 pub fn Day.after(self, order: [Duty]) -> Day {
   claim if succeeds {
     result.now == @now
@@ -192,7 +193,10 @@ pub fn Day.after(self, order: [Duty]) -> Day {
   claim if succeeds {
     result.agenda.size == @agenda.size + order.size
       and result.agenda[..@agenda.size] == @agenda
-      and every step in result.agenda[@agenda.size..] { step.starts >= @now }
+      and every i, duty in order {
+        spec step = result.agenda[@agenda.size + i]
+        step.who == duty.who and step.task == duty.task and step.ends > step.starts >= @now
+      }
   }
 
   var next = copy self

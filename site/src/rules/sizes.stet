@@ -14,12 +14,16 @@ pub table size_name(size: Stature) -> Str {
   else => "full height"
 }
 
-// Someone who became `size` at the minute `since`, and has been growing back from then on. Minutes
-// count from the end of lunch, so `since` is negative for soup that was eaten at the table.
-pub data Body { size: Stature, since: Int }
+// Minutes count from the end of lunch, and the whole story takes place within a day of it.
+pub type Minute = Int where -1440 <= it <= 1440
+
+// Someone who became `size` at the minute `since`, and has been growing back from then on. That's
+// negative for soup that was eaten at the table.
+pub data Body { size: Stature, since: Minute }
 
 pub fn Body.size_at(self, minute: Int) -> Stature {
-  min(@size + max(minute - @since, 0) / minutes_to_grow, full_height)
+  fully_grown_at = @since + (full_height - @size) * minutes_to_grow
+  @size + (minute.clamp(@since, fully_grown_at) - @since) / minutes_to_grow
 }
 
 // The first minute from `minute` on at which they're at least `size`.
