@@ -29,3 +29,9 @@ ul { display: grid; grid-template-columns: repeat(auto-fit, minmax(min(22rem, 10
 li { display: grid; grid-template-columns: 34px 1fr 110px; align-items: center; gap: 10px; margin: 0 }
 li svg { overflow: visible }
 .remark { margin: 0; color: #2b3f86; font: italic 0.88rem/1.3 Georgia, serif }
+
+@media (max-width: 560px) {
+  .stamp { margin-inline: auto; font-size: 1.1rem }
+  li { grid-template-columns: 30px 1fr 80px; gap: 8px }
+  footer button { flex: 1; padding-inline: 6px; font-size: 0.82rem }
+}

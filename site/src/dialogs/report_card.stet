@@ -45,7 +45,7 @@ pub view ReportCard() {
     <h3>"The incident book"</h3>
     <IncidentBook day={game.today}/>
     <footer>
-      <button class="ghost" on.click={showing.close()}>"Look at the school"</button>
+      <button class="ghost" on.click={showing.close()}>"Close"</button>
       if game.weekday != :pot_luck {
         <button on.click={game.start(game.weekday)}>"Try {game.weekday.label} again"</button>
       }

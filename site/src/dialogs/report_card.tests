@@ -42,7 +42,7 @@ test "a bad day's report names what was missed and who was left in the drain" {
 test "after the bell there's only the report, which can be closed and read again" {
   tab = open_game()
   run_to(tab, "3:30")
-  tab.click("Look at the school")
+  tab.click("Close")
   expect tab.is_disabled("Spoonful for Dr Lin")
   playing.pick(tab, "lin")
   tab.click("The gym")

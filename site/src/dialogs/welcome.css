@@ -11,3 +11,8 @@ li { margin: 0 }
 .advice li { display: grid; grid-template-columns: 30px 1fr; align-content: start; gap: 0 10px }
 .advice :global(svg) { grid-row: span 2; width: 28px; height: 28px; color: var(--all-clear) }
 .advice p { margin: 0; font-size: 0.92rem }
+
+@media (max-width: 560px) {
+  .lineup svg { height: 105px }
+  .lineup b { display: block; margin-inline: auto }
+}

@@ -52,7 +52,9 @@ view Specimen(who: Who, size: Stature) {
     Kind.all.filter(kind => kind.limit >= size).min_by(kind => kind.limit) else :corridor
 
   <li class="who-{who.name}">
-    <svg viewBox="-30 -94 60 96" aria-hidden="true"><Figure who={who} size={size}/></svg>
+    <svg viewBox="-30 -94 60 96" preserveAspectRatio="xMidYMax" aria-hidden="true">
+      <Figure who={who} size={size}/>
+    </svg>
     <strong><b>"{size}"</b>" {sizes.size_name(size)}"</strong>
     <small>
       if @tightest == :corridor { "corridors only" } else { "fits a {@tightest.label}" }

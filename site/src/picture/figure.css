@@ -24,8 +24,8 @@
 .working .arm { animation: fiddle 0.22s ease-in-out infinite alternate var(--motion, paused) }
 .working .bob, .walking .bob { animation: bob 0.2s ease-in-out infinite alternate var(--motion, paused) }
 .figure .other { animation-direction: alternate-reverse }
-.carrying .arm, .stuck .arm { rotate: 150deg }
-.carrying .arm.other, .stuck .arm.other { rotate: -150deg }
+.carrying .arm, .stuck .arm { rotate: 125deg }
+.carrying .arm.other, .stuck .arm.other { rotate: -125deg }
 
 @keyframes stride { from { rotate: -20deg } to { rotate: 20deg } }
 @keyframes fiddle { from { rotate: -120deg } to { rotate: 120deg } }
