@@ -86,3 +86,16 @@ test "clicking about at random breaks nothing" {
   tab.set_frame_rate(5)
   tab.run_random_steps(120)
 }
+
+test "the pot's level falls to nothing, and then nobody can have any" {
+  tab = open_game()
+  expect tab.attribute(css(".pot .soup"), "height") == "22"
+  for name in ["Mrs Pomfret", "Mr Okafor", "Dr Lin"] {
+    for _ in 0..3 { tab.click("Spoonful for {name}") }
+  }
+
+  expect tab.attribute(css(".pot .soup"), "height") == "0"
+  expect tab.texts(css(".spoonfuls")) == ["0 spoonfuls"] and tab.count(css(".broth.gone")) == 1
+  expect tab.count(css(".spoon:disabled")) == 6
+  expect tab.texts(css(".who-quill .verdict")) == ["Too big"]
+}

@@ -17,6 +17,7 @@ test "a perfect Monday is outstanding, and leads on to Tuesday" {
   expect tab.attribute(css(".who-tuttle .growth-line"), "d")
     == "M0 40V33H30V26H50V33H80V26H110V19H114V26H144V19H150V40"
   expect tab.count(css("dialog .who-tuttle [role=img] circle")) == 4
+  expect tab.attribute(css("dialog .who-tuttle [role=img] circle[cx='8']"), "cy") == "33"
 
   tab.click("Play Tuesday")
   expect tab.count(css("dialog")) == 0 and tab.texts(css("time")) == ["1:00"]

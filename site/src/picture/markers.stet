@@ -35,7 +35,7 @@ pub view Marker(trouble: Trouble) {
       <rect class="plate" x="-36" y="-19" width="72" height="38" rx="11"/>
       <Icon name={symbol(trouble.mishap)} x="-30" y="-14" width="22" height="22"/>
       <text x="13" y="3">{words.size_range(trouble.mishap)}</text>
-      <rect class="fuse" x="-28" y="11" width={56.0 * @share} height="4" rx="2"/>
+      <rect class="fuse" x="-28" y="11" width="{(56.0 * @share).to_fixed(1)}" height="4" rx="2"/>
     </g>
   </g>
 }
