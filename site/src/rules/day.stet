@@ -61,6 +61,10 @@ spec fn is_booked(step: Step, staff: [Teacher]) -> Bool {
 }
 
 pub fn Day.new(take setup: Setup) -> Day {
+  claim result.setup == setup and result.now == 0 and result.pot() == setup.spoonfuls
+  claim result.agenda.is_empty() and result.fixes.is_empty()
+  claim every who: Who { result.teacher(who).body == setup.lunch[Int(who)] }
+
   staff = setup.lunch.map(body => Teacher { body })
   Day { setup, staff }
 }
@@ -94,8 +98,16 @@ pub fn Day.serve(edit self, who: Who) {
     @size_of(who) == old @size_of(who) - 1 and @pot() == old @pot() - 1
   }
 
+  // Their half hour starts now, and they stay where they are.
+  claim if succeeds {
+    @teacher(who)
+        == Teacher { ..old @teacher(who), body: Body { size: @size_of(who), since: @now } }
+      and @servings == old @servings + [Serving { who, minute: @now, size: @size_of(who) }]
+  }
+
   claim every other: Who { other == who or @teacher(other) == old @teacher(other) }
-  claim @now == old @now
+  claim @now == old @now and @setup == old @setup
+  claim @agenda == old @agenda and @fixes == old @fixes
 
   if @why_no_soup(who) is some(spill) { fail spill }
   size: Stature = @size_of(who) - 1
@@ -185,7 +197,8 @@ fn Day.book(edit self, duty: Duty) {
 pub fn Day.after(self, order: [Duty]) -> Day {
   claim if succeeds {
     result.now == @now
-      and result.pot() == @pot()
+      and result.setup == @setup
+      and result.servings == @servings
       and result.fixes == @fixes
       and every who: Who { result.teacher(who).body == @teacher(who).body }
   }

@@ -36,6 +36,13 @@ pub fn Body.reaches(self, size: Stature, minute: Int) -> Int {
 
 // When they next go up a size, which is never for someone at full height.
 pub fn Body.next_growth(self, minute: Int) -> Int? {
+  claim (result is none) == (@size_at(minute) == 5)
+  claim if result is some(then) {
+    then > minute
+      and @size_at(then - 1) == @size_at(minute)
+      and @size_at(then) == @size_at(minute) + 1
+  }
+
   Stature.of(@size_at(minute) + 1).map(size => @reaches(size, minute))
 }
 
@@ -44,4 +51,11 @@ pub proof fn everyone_slowly_grows_back(body: Body, earlier: Int, later: Int) {
   claim body.size_at(earlier) <= body.size_at(later)
   claim if later - earlier <= 30 { body.size_at(later) <= body.size_at(earlier) + 1 }
   claim if later - body.since >= 120 { body.size_at(later) == full_height }
+}
+
+// Nobody grows early or late: a size comes back as each whole half hour since the soup ends.
+pub proof fn each_size_lasts_half_an_hour(body: Body, minute: Int) {
+  require minute >= body.since
+  claim body.size_at(minute) == min(body.size + (minute - body.since) / 30, 5)
+  claim if minute - body.since < 30 { body.size_at(minute) == body.size }
 }
