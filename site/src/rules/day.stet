@@ -13,6 +13,12 @@ pub const staff_count = 6
 pub data Setup { lunch: List<Body>, spoonfuls: Size, troubles: List<Trouble> }
   where lunch.size == staff_count
 
+fn Setup.has_no_repeats(self) -> Bool {
+  every later in 0..@troubles.size {
+    every earlier in 0..later { @troubles[earlier].mishap != @troubles[later].mishap }
+  }
+}
+
 // Once their orders run out, at the minute `free_at`, a teacher will be in `bound_for`.
 pub data Teacher { body: Body, bound_for: Place = :staff_room, free_at: Int = 0 }
 
@@ -41,13 +47,44 @@ pub type Day {
   pub readonly servings: List<Serving> = [],
   pub readonly fixes: List<Fix> = [],
 }
-  claim 0 <= @now <= final_bell and @staff.size == staff_count
+  claim 0 <= @now <= final_bell and @staff.size == staff_count and @setup.has_no_repeats()
   // No more soup is ever served than there was to begin with.
   claim @servings.size <= @setup.spoonfuls
   // Every step that's still to be finished suits the sizes that people will be at the time.
   claim every step in @agenda { step.ends <= @now or is_sound(step, @staff) }
   claim every step in @agenda { step.starts < step.ends and is_booked(step, @staff) }
   claim every fix in @fixes { fix.mishap.least <= fix.size <= fix.mishap.most }
+  // Each step carries on from where its teachers' last ones ended, and no sooner. So nobody skips a
+  // passage, or does two things at once.
+  // allow(slow-guard): an afternoon has a few hundred steps at most.
+  claim every i, step in @agenda {
+    follows_on(step, step.who, @agenda[..i]) and follows_on(step, step.companion(), @agenda[..i])
+  }
+  claim every who in Who.all { @staff[Int(who)].bound_for == end_of(who, @agenda) }
+  // A job is worked at for its full time, in its own room, after it comes to light and by its
+  // deadline.
+  // allow(slow-guard): there are only 32 mishaps.
+  claim every step in @agenda { is_in_order(step, @setup.troubles) }
+  // No job is taken on twice, or recorded twice.
+  // allow(slow-guard): an afternoon has a few hundred steps at most.
+  claim every later in 0..@agenda.size {
+    every earlier in 0..later {
+      @agenda[later].task is not :work(_) or @agenda[earlier].task != @agenda[later].task
+    }
+  }
+  // allow(slow-guard): there are only 32 mishaps.
+  claim every later in 0..@fixes.size {
+    every earlier in 0..later { @fixes[earlier].mishap != @fixes[later].mishap }
+  }
+  // The fixes are exactly the work that has been finished.
+  // allow(slow-guard): there are only 32 mishaps.
+  claim every fix in @fixes {
+    fix.minute <= @now and any step in @agenda { led_to(step, fix) }
+  }
+  // allow(slow-guard): there are only 32 mishaps.
+  claim every step in @agenda {
+    step.task is not :work(_) or step.ends > @now or any fix in @fixes { led_to(step, fix) }
+  }
 
 // A saved afternoon is checked against those claims as it's read back.
 pub Day is Json
@@ -60,7 +97,31 @@ spec fn is_booked(step: Step, staff: [Teacher]) -> Bool {
   step.ends <= staff[Int(step.who)].free_at and step.ends <= staff[Int(step.companion())].free_at
 }
 
+// Where these steps leave a teacher.
+spec fn end_of(who: Who, taken: [Step]) -> Place {
+  taken.last_where(step => step.involves(who))?.to else :staff_room
+}
+
+spec fn follows_on(step: Step, who: Who, earlier: [Step]) -> Bool {
+  step.from == end_of(who, earlier)
+    and every other in earlier { not other.involves(who) or other.ends <= step.starts }
+}
+
+spec fn is_in_order(step: Step, troubles: [Trouble]) -> Bool {
+  :work(mishap) = step.task else return true
+  step.from == mishap.place
+    and step.ends == step.starts + mishap.minutes
+    and any trouble in troubles {
+      trouble.mishap == mishap and trouble.begins <= step.starts and step.ends <= trouble.due
+    }
+}
+
+pub spec fn led_to(step: Step, fix: Fix) -> Bool {
+  step.task == :work(fix.mishap) and step.who == fix.who and step.ends == fix.minute
+}
+
 pub fn Day.new(take setup: Setup) -> Day {
+  require setup.has_no_repeats()
   claim result.setup == setup and result.now == 0 and result.pot() == setup.spoonfuls
   claim result.agenda.is_empty() and result.fixes.is_empty()
   claim every who: Who { result.teacher(who).body == setup.lunch[Int(who)] }
@@ -220,7 +281,9 @@ pub fn Day.after(self, order: [Duty]) -> Day {
 // Lets a minute pass, and finishes the jobs that end with it.
 pub fn Day.tick(edit self) {
   claim @now == min(old @now + 1, final_bell)
-  claim @pot() == old @pot() and @staff == old @staff and @agenda == old @agenda
+  claim @setup == old @setup and @servings == old @servings
+  claim @staff == old @staff and @agenda == old @agenda
+  claim @fixes.starts_with(old @fixes)
   claim every fix in @fixes {
     old @fixes.has(fix) or (fix.minute == @now and fix.size == @size_of(fix.who))
   }

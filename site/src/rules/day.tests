@@ -30,3 +30,31 @@ test "the final bell stops the clock and the soup" {
   expect day.now == 150 and day.is_over()
   expect day.serve(:pomfret) fails Spill.school_is_out
 }
+
+// This was saved by the first version of the page. Mr Singh has had a lift and fixed the key, Dr
+// Lin has had a spoonful, and Mr Okafor is quieting the class.
+const first_version: Str = embed "first_version_day.json"
+
+test "an afternoon that the first version saved is still read" {
+  day = json.try_decode<Day>(first_version) else panic("it wasn't read")
+  expect day.now == 20 and day.pot() == 8 and day.fixes.size == 1
+}
+
+test "a saved afternoon isn't read if its story doesn't add up" {
+  key = `{"who":"singh","mishap":"keys","minute":10,"size":2}`
+  (original, forged) = each(
+    (key, ""),
+    (key, key + "," + key),
+    (key, key + `,{"who":"tuttle","mishap":"register","minute":10,"size":1}`),
+    (key, key.replace("singh", "tuttle")),
+    (`"due":25`, `"due":9`),
+    (`"starts":12`, `"starts":13`),
+    (`"starts":9`, `"starts":8`),
+    (`"bound_for":"drain"`, `"bound_for":"staff_room"`),
+    (`"from":"hall"`, `"from":"gym"`),
+    (`"squirrel"`, `"bell"`),
+    (`"spoonfuls":9`, `"spoonfuls":0`),
+  )
+  expect first_version.contains(original)
+  expect json.try_decode<Day>(first_version.replace(original, forged)) is none
+}

@@ -1,4 +1,5 @@
 // Plays afternoons at random, and watches them from outside, a minute at a time.
+import json
 import ./choices { Goal, advise }
 import ./mishaps { Mishap, Trouble }
 import ./samples { sample_day }
@@ -52,6 +53,7 @@ test "nobody is in two places, and each job is done once, on the spot and in tim
 
   var day = sample_day(troubles: troubles, spoonfuls: 6)
   for move in moves { make(edit day, move) }
+  expect json.try_decode<Day>(json.encode(day)) == day
   while not day.is_over() { watch_minute(edit day) }
   expect day.fixes.size + status.missed_count(day) == troubles.size
   expect day.fixes.size == day.agenda.count(step => step.task is :work(_))
