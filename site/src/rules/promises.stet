@@ -2,7 +2,10 @@
 // spell out the limits, so that they don't lean on the checks that they're judging.
 import ./cast { Who }
 import ./day { Day }
-import ./school { Kind }
+import ./mishaps { Mishap, Trouble }
+import ./report
+import ./school { Kind, Passage }
+import ./status
 import ./steps { Step }
 
 spec fn headroom(kind: Kind) -> Int {
@@ -37,4 +40,73 @@ pub proof fn nobody_is_squashed_by_their_rider(day: Day, step: Step, minute: Int
   claim if step.task is :carry(_, rider) {
     size_then(day, step.who, minute) >= size_then(day, rider, minute) + 2
   }
+}
+
+// Someone was sent to do this job, and has finished it.
+spec fn is_done(day: Day, mishap: Mishap) -> Bool {
+  any step in day.agenda { step.task == :work(mishap) and step.ends <= day.now }
+}
+
+pub proof fn each_job_that_is_done_counts_once(day: Day) {
+  claim day.fixes.size == day.setup.troubles.count(trouble => is_done(day, trouble.mishap))
+
+  // Neither list repeats a mishap, and each has all of the other's.
+  done = day.setup.troubles.filter(trouble => is_done(day, trouble.mishap))
+  pigeonhole(day.fixes, fix => fix.mishap, done.map(trouble => trouble.mishap))
+  pigeonhole(done, trouble => trouble.mishap, day.fixes.map(fix => fix.mishap))
+}
+
+spec fn is_missed(day: Day, trouble: Trouble) -> Bool {
+  max(trouble.begins, trouble.due) <= day.now and not is_done(day, trouble.mishap)
+}
+
+pub proof fn the_rest_are_missed_when_they_fall_due(day: Day) {
+  claim status.missed_count(day) == day.setup.troubles.count(trouble => is_missed(day, trouble))
+}
+
+// They have no orders, and would outgrow every way out before they were through it. A crawl takes
+// three minutes, and growing after the final bell doesn't count.
+spec fn is_trapped(day: Day, who: Who) -> Bool {
+  teacher = day.teacher(who)
+  teacher.free_at <= day.now and every passage: Passage {
+    if passage.start == teacher.bound_for or passage.end == teacher.bound_for {
+      size_then(day, who, min(day.now + 3, 150)) > headroom(passage.kind)
+    }
+  }
+}
+
+pub proof fn stuck_means_no_way_out(day: Day, who: Who) {
+  claim status.is_stuck(day, who) == is_trapped(day, who)
+}
+
+pub proof fn the_stars_are_earned(day: Day) {
+  spec troubles = day.setup.troubles
+  spec done = troubles.count(trouble => is_done(day, trouble.mishap))
+  spec stars = report.grade(day).stars
+  claim report.stuck_count(day) == Who.all.count(who => is_trapped(day, who))
+  claim (stars == 3)
+    == ((every trouble in troubles { is_done(day, trouble.mishap) })
+      and every who: Who { not is_trapped(day, who) })
+  claim (stars >= 2) == (done * 4 >= troubles.size * 3)
+  claim (stars >= 1) == (done * 2 >= troubles.size)
+
+  each_job_that_is_done_counts_once(day)
+  prove every who: Who { status.is_stuck(day, who) == is_trapped(day, who) } by {
+    stuck_means_no_way_out(day, who)
+  }
+
+  prove (done == troubles.size) == every trouble in troubles { is_done(day, trouble.mishap) }
+  prove (report.stuck_count(day) == 0) == every who: Who { not is_trapped(day, who) }
+}
+
+// Someone who's free and could still get out is never stuck a minute later without a last call
+// now, which stops the clock.
+pub proof fn a_last_call_comes_first(day: Day, next: Day, who: Who) {
+  require next.now == day.now + 1 and next.staff == day.staff
+  require day.is_free(who) and not is_trapped(day, who) and is_trapped(next, who)
+  claim status.news(day).has(:last_call(who, day.teacher(who).bound_for))
+  claim status.needs_a_decision(day)
+
+  stuck_means_no_way_out(day, who)
+  stuck_means_no_way_out(next, who)
 }

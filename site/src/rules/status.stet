@@ -69,6 +69,11 @@ pub type News =
 
 // What has happened in this very minute.
 pub fn news(day: Day) -> List<News> {
+  claim every who: Who {
+    result.has(:last_call(who, day.teacher(who).bound_for))
+      == (day.is_free(who) and leave_by(day, who) == day.now)
+  }
+
   var found = day.fixes.filter(fix => fix.minute == day.now).map(fix => News.fixed(fix))
   for trouble in day.setup.troubles {
     if trouble.begins == day.now { found.push(:began(trouble.mishap)) }
