@@ -68,4 +68,4 @@ Nobody has listened to the sounds, or tried the page with a screen reader. Two t
 | panels/, dialogs/ | The controls round it, the welcome and the report |
 | stories.stet and the words files | What the page says |
 
-It uses Stet's look, icons, dialog, tooltips, shortcuts, data_table, zoomable and undo. It leaves out toasts, which go away by themselves and would cover the routes, when the news has to stay up while the clock is stopped. It leaves out tabs too, so that the report reads as one sheet.
+It uses Stet's look, icons, dialog, tooltips, shortcuts, data_table and zoomable. It leaves out undo, so that a claim can say what a take-back may bring back. It leaves out toasts, which go away by themselves and would cover the routes, when the news has to stay up while the clock is stopped. It leaves out tabs too, so that the report reads as one sheet.

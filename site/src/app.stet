@@ -1,5 +1,6 @@
 import extra/zoomable { Zoomable }
 import widgets/tooltips
+import ./afternoon
 import ./dialogs/report_card { ReportCard }
 import ./dialogs/timetable { Timetable }
 import ./dialogs/welcome { Welcome }
@@ -11,7 +12,19 @@ import ./panels/roster { Roster }
 import ./panels/top_bar { TopBar }
 import ./panels/troubles { Troubles }
 import ./picture/school_map { SchoolMap }
+import ./rules/sitting { Sitting }
+import ./saves
 import ./showing
+import ./sound
+
+// Only the afternoon's own file makes a move, begins a day or saves one.
+claim never uses Sitting.after except [afternoon.play]
+claim never uses Sitting.new except [afternoon.start, afternoon.resumed]
+claim never uses saves.keep except [afternoon.play, afternoon.save]
+claim never uses Storage.set except [saves.keep, saves.note_stars, sound.toggle]
+
+// A new pot only comes from a button in the timetable or the report.
+claim never uses afternoon.start except [Timetable, ReportCard]
 
 view Page() {
   <main class="light soup-{game.weekday.name}" on.keydown={keys.press(event)}>

@@ -1,8 +1,7 @@
-// The afternoon that's being played, and its clock.
-import extra/undo
+// The player's moves and the clock, with the news and the noises that they bring.
+import ./afternoon
 import ./picks
 import ./rules/cast { Who }
-import ./rules/day { Day }
 import ./rules/report
 import ./rules/status { News }
 import ./rules/steps { Duty }
@@ -13,8 +12,9 @@ import ./sound
 
 const milliseconds_a_minute = 330.0
 
-pub var weekday = saves.bookmark()?.weekday else Weekday.monday
-pub var today = saves.bookmark()?.day else Day(Weekday.monday.setup(0))
+pub live weekday = afternoon.current.weekday
+pub live today = afternoon.current.day
+pub live can_take_back = afternoon.current.can_take_back()
 pub var is_running = false
 
 // How much of the current minute has gone. Only the picture uses this, to move people smoothly.
@@ -23,20 +23,11 @@ pub var fraction = 0.0
 // The latest things to have happened. They stay up until there's more.
 pub var bulletin: List<News> = status.news(@today)
 
-// The afternoon before each of the latest orders. Time and soup both wipe this, so taking back an
-// order never rewinds the clock or refills the pot.
-var history = undo.History<Day>.new()
-
-pub live can_take_back = @history.can_undo()
-
 pub fn start(chosen: Weekday) {
   stop_clock()
-  @weekday = chosen
-  @today = Day(chosen.setup(Random.below(1_000_000)))
-  @history.clear()
+  afternoon.start(chosen)
   @fraction = 0.0
   @bulletin = status.news(@today)
-  save()
   picks.clear()
   showing.close()
 }
@@ -44,35 +35,28 @@ pub fn start(chosen: Weekday) {
 pub fn toggle_clock() {
   if @is_running or @today.is_over() { return stop_clock() }
   @is_running = true
-  @history.clear()
+  _ = afternoon.play(:start_clock)
   picks.clear()
 }
 
 // Nothing is decided while the clock runs, so it's enough to save each time that it stops.
 pub fn stop_clock() {
-  if @is_running { save() }
+  if @is_running { afternoon.save() }
   @is_running = false
 }
 
 pub fn give(order: [Duty]) {
   stop_clock()
-  next = @today.after(order) catch _ { return }
-  @history.record(replace(edit @today, next))
-  save()
+  _ = afternoon.play(:order(order))
 }
 
 pub fn take_back() {
-  if not @history.undo(edit @today) { return }
-  save()
-  picks.clear()
+  if afternoon.play(:take_back) { picks.clear() }
 }
 
 pub fn serve(who: Who) {
   stop_clock()
-  @today.serve(who) catch _ { return }
-  sound.play(:slurp)
-  @history.clear()
-  save()
+  if afternoon.play(:spoonful(who)) { sound.play(:slurp) }
 }
 
 task run_clock {
@@ -90,7 +74,7 @@ task run_clock {
 }
 
 fn pass_minute() {
-  @today.tick()
+  _ = afternoon.play(:minute)
   @fraction -= 1.0
   announce(status.news(@today))
   if @today.is_over() or status.needs_a_decision(@today) {
@@ -122,5 +106,3 @@ fn ring_final_bell() {
   sound.play(:bell)
   showing.open(:report)
 }
-
-fn save() { saves.keep(@weekday, @today) }
