@@ -1,5 +1,5 @@
 // The afternoon that's being played. No other file can change it, so keep this one small: `play`
-// makes a move, and `start` begins a new day.
+// makes a move, `start` begins a new day, and `resume` takes up what another tab has saved.
 import ./rules/day { Day }
 import ./rules/sitting { Move, Sitting, is_fair }
 import ./rules/week { Weekday }
@@ -12,25 +12,40 @@ fn resumed() -> Sitting {
   Sitting(bookmark.weekday, bookmark.day)
 }
 
+pub fn resume() {
+  saves.catch_up()
+  @current = resumed()
+}
+
 pub fn start(weekday: Weekday) {
+  saves.catch_up()
   @current = Sitting(weekday, Day(weekday.setup(Random.below(1_000_000))))
   save()
 }
 
-// Returns false if the move is refused.
-pub fn play(move: Move) -> Bool {
-  claim result == ((old @current).after(move) is not none)
+// A move is `overtaken` if another tab has made one first.
+pub type Outcome = made | refused | overtaken
+
+pub fn play(move: Move) -> Outcome {
+  claim (result == :refused) == ((old @current).after(move) is none)
   claim @current.weekday == old @current.weekday
-  claim if result {
+  claim if result == :made {
     is_fair(old @current.day, move, @current.day)
   } else {
     @current == old @current
   }
 
-  next = @current.after(move) else return false
-  if move is not :start_clock | :minute { saves.keep(next.weekday, next.day) }
-  @current = next
-  true
+  before = @current
+  next = before.after(move) else return :refused
+  outcome = record(move, next)
+  @current = if outcome == :made { next } else { before }
+  outcome
 }
 
-pub fn save() { saves.keep(@current.weekday, @current.day) }
+// A move is saved before it's shown. The clock is saved when it stops.
+fn record(move: Move, next: Sitting) -> Outcome {
+  if move is :start_clock | :minute { return :made }
+  if saves.keep(next.weekday, next.day) { :made } else { :overtaken }
+}
+
+pub fn save() { _ = saves.keep(@current.weekday, @current.day) }

@@ -20,7 +20,7 @@ import ./sound
 // Only the afternoon's own file makes a move, begins a day or saves one.
 claim never uses Sitting.after except [afternoon.play]
 claim never uses Sitting.new except [afternoon.start, afternoon.resumed]
-claim never uses saves.keep except [afternoon.play, afternoon.save]
+claim never uses saves.keep except [afternoon.record, afternoon.save]
 claim never uses Storage.set except [saves.keep, saves.note_stars, sound.toggle]
 
 // A new pot only comes from a button in the timetable or the report.

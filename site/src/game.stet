@@ -26,10 +26,25 @@ pub var bulletin: List<News> = status.news(@today)
 pub fn start(chosen: Weekday) {
   stop_clock()
   afternoon.start(chosen)
+  show_afresh()
+  showing.close()
+}
+
+// All of a browser's tabs play the same afternoon, so that they share one pot.
+task follow_other_tabs {
+  loop {
+    await until saves.is_overtaken
+    @is_running = false
+    afternoon.resume()
+    show_afresh()
+    if showing.sheet is some(:report) { showing.close() }
+  }
+}
+
+fn show_afresh() {
   @fraction = 0.0
   @bulletin = status.news(@today)
   picks.clear()
-  showing.close()
 }
 
 pub fn toggle_clock() {
@@ -51,12 +66,12 @@ pub fn give(order: [Duty]) {
 }
 
 pub fn take_back() {
-  if afternoon.play(:take_back) { picks.clear() }
+  if afternoon.play(:take_back) == :made { picks.clear() }
 }
 
 pub fn serve(who: Who) {
   stop_clock()
-  if afternoon.play(:spoonful(who)) { sound.play(:slurp) }
+  if afternoon.play(:spoonful(who)) == :made { sound.play(:slurp) }
 }
 
 task run_clock {

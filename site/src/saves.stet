@@ -16,10 +16,27 @@ Record is Json
 live shelf = storage.slot("soup.afternoon", Shelf {})
 live record = storage.slot("soup.record", Record {})
 
+// What was on the shelf when this tab last read or wrote it.
+var seen = @shelf.value
+
+// Whether another tab has saved since then.
+pub live is_overtaken = @shelf.value != @seen
+
 pub fn bookmark() -> Bookmark? { @shelf.value.bookmark }
 
-pub fn keep(weekday: Weekday, day: Day) {
-  @shelf.set(Shelf { bookmark: Bookmark { weekday, day } })
+pub fn catch_up() {
+  @shelf.read_again()
+  @seen = @shelf.value
+}
+
+// Returns false, and saves nothing, if that would undo another tab's moves. It reads the shelf
+// again, since a tab that was asleep isn't told of them.
+pub fn keep(weekday: Weekday, day: Day) -> Bool {
+  @shelf.read_again()
+  if @is_overtaken { return false }
+  @seen = Shelf { bookmark: Bookmark { weekday, day } }
+  @shelf.set(@seen)
+  true
 }
 
 pub fn best_stars(weekday: Weekday) -> Int { @record.value.stars.get(weekday) else 0 }

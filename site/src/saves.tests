@@ -1,5 +1,5 @@
-import test_tabs { css, wait }
-import ./playing { dispatch, open_game, run, run_to, win_monday }
+import test_tabs { BrowserTab, css, open_tab, wait }
+import ./playing { dispatch, open_game, pick, run, run_to, win_monday }
 
 with test_tabs
 
@@ -64,4 +64,78 @@ test "the game goes on when the browser has no room to save it" {
   tab.set_storage_full(true)
   dispatch(tab, "tuttle")
   expect run(tab) == "1:08"
+}
+
+fn pot(tab: BrowserTab) -> Text { tab.texts(css(".spoonfuls")).join("") }
+
+// Two tabs that are both on Monday at 1:00, with Miss Tuttle sent for the key.
+fn open_two_tabs() -> (BrowserTab, BrowserTab) {
+  first = open_game()
+  dispatch(first, "tuttle")
+  (first, open_tab("/"))
+}
+
+test "a second tab's save doesn't put a spoonful back in the pot" {
+  (first, second) = open_two_tabs()
+  first.click("Spoonful for Dr Lin")
+  expect pot(second) == "8 spoonfuls"
+  dispatch(second, "pomfret")
+  first.reload()
+  expect pot(first) == "8 spoonfuls" and first.count(css(".trouble.open")) == 0
+}
+
+test "a tab can't take back an order once another has served soup" {
+  (first, second) = open_two_tabs()
+  expect first.is_visible("Take back the last order")
+  second.click("Spoonful for Dr Lin")
+  first.press("z")
+  first.reload()
+  expect pot(first) == "8 spoonfuls"
+  expect first.texts(css(".who-tuttle .doing")) == ["Free at 1:08, in the drain"]
+}
+
+test "a running clock stops for another tab's spoonful, and doesn't save over it" {
+  (first, second) = open_two_tabs()
+  first.click("Run the clock")
+  wait(1s)
+  second.click("Spoonful for Dr Lin")
+  expect first.is_visible("Run the clock") and first.texts(css("time")) == ["1:00"]
+  expect run(first) == "1:08"
+  second.reload()
+  expect pot(second) == "8 spoonfuls" and second.is_visible("1 fixed, 0 missed")
+}
+
+test "a tab that slept through another's spoonful catches up, and doesn't save over it" {
+  tab = open_game()
+  dispatch(tab, "tuttle")
+  before = tab.stored(:local, "soup.afternoon")
+  tab.click("Spoonful for Dr Lin")
+  after = tab.stored(:local, "soup.afternoon")
+  tab.store(:local, "soup.afternoon", before)
+  tab.reload()
+  expect pot(tab) == "9 spoonfuls"
+
+  tab.store(:local, "soup.afternoon", after, is_heard: false)
+  match each("order", "soup", "clock") {
+    "order" => dispatch(tab, "pomfret")
+    "soup" => tab.click("Spoonful for Ms Quill")
+    else => _ = run(tab)
+  }
+
+  expect pot(tab) == "8 spoonfuls" and tab.stored(:local, "soup.afternoon") == after
+}
+
+test "another tab's new day replaces this one's report and picks" {
+  set_time_limit(120s)
+  first = open_game()
+  run_to(first, "3:30")
+  second = open_tab("/")
+  second.click("Read the report")
+  second.click("Play Tuesday")
+  expect first.count(css("dialog")) == 0 and first.is_visible("Tuesday: Tomato soup")
+  expect first.texts(css(".bulletin p")) == second.texts(css(".bulletin p"))
+
+  pick(first, "lin")
+  second.click("Spoonful for {second.texts(css(".teacher:has(.spoon:enabled) strong"))[0]}")
+  expect first.texts(css(".orders h2")) == ["Who'll see to it?"]
 }
