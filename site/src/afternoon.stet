@@ -23,8 +23,9 @@ pub fn start(weekday: Weekday) {
   save()
 }
 
-// A move is `overtaken` if another tab has made one first.
-pub type Outcome = made | refused | overtaken
+// A move is `overtaken` if another tab has made one first, and a spoonful is `unsaved` if a reload
+// would put it back in the pot.
+pub type Outcome = made | refused | overtaken | unsaved
 
 pub fn play(move: Move) -> Outcome {
   claim (result == :refused) == ((old @current).after(move) is none)
@@ -45,7 +46,11 @@ pub fn play(move: Move) -> Outcome {
 // A move is saved before it's shown. The clock is saved when it stops.
 fn record(move: Move, next: Sitting) -> Outcome {
   if move is :start_clock | :minute { return :made }
-  if saves.keep(next.weekday, next.day) { :made } else { :overtaken }
+  match saves.keep(next.weekday, next.day) {
+    :kept | :forgotten => :made
+    :overtaken => :overtaken
+    :no_room => if move is :spoonful(_) { :unsaved } else { :made }
+  }
 }
 
 pub fn save() { _ = saves.keep(@current.weekday, @current.day) }

@@ -1,4 +1,5 @@
 import extra/zoomable { Zoomable }
+import widgets/dialog
 import widgets/tooltips
 import ./afternoon
 import ./dialogs/report_card { ReportCard }
@@ -26,6 +27,9 @@ claim never uses Storage.set except [saves.keep, saves.note_stars, sound.toggle]
 // A new pot only comes from a button in the timetable or the report.
 claim never uses afternoon.start except [Timetable, ReportCard]
 
+// A saved afternoon is only given up for want of room once the player has agreed.
+claim before saves.allow_forgetting() { dialog.confirm returned true }
+
 view Page() {
   <main class="light soup-{game.weekday.name}" on.keydown={keys.press(event)}>
     <div class="top"><TopBar/></div>
@@ -41,6 +45,7 @@ view Page() {
       some(:welcome) => <Welcome/>
       none => {}
     }
+    <dialog.ConfirmDialog/>
     <tooltips.Tooltips/>
   </main>
 }

@@ -1,4 +1,5 @@
 // The player's moves and the clock, with the news and the noises that they bring.
+import widgets/dialog
 import ./afternoon
 import ./picks
 import ./rules/cast { Who }
@@ -69,9 +70,26 @@ pub fn take_back() {
   if afternoon.play(:take_back) == :made { picks.clear() }
 }
 
-pub fn serve(who: Who) {
+pub action serve(who: Who) {
+  skip if running
+
   stop_clock()
-  if afternoon.play(:spoonful(who)) == :made { sound.play(:slurp) }
+  var outcome = afternoon.play(:spoonful(who))
+  if outcome == :unsaved and await agrees_to_play_unsaved() {
+    saves.allow_forgetting()
+    outcome = afternoon.play(:spoonful(who))
+  }
+
+  if outcome == :made { sound.play(:slurp) }
+}
+
+fn agrees_to_play_unsaved() -> Bool {
+  await dialog.confirm(
+    "This spoonful can't be saved",
+    detail: "The browser's storage is full or turned off. You can play on, but a reload will then lose this afternoon.",
+    accept: "Play on without saving",
+    decline: "Leave it in the pot",
+  )
 }
 
 task run_clock {

@@ -13,30 +13,54 @@ Shelf is Json
 data Record { stars: Map<Weekday, Int> = Map() }
 Record is Json
 
-live shelf = storage.slot("soup.afternoon", Shelf {})
+const shelf_key = "soup.afternoon"
+
+live shelf = storage.slot(shelf_key, Shelf {})
 live record = storage.slot("soup.record", Record {})
 
+// A slot whose save has failed no longer hears of other tabs' saves. So the shelf is written
+// through its slot, but read as text.
+live watcher = storage.watch(shelf_key, on.outside_change: look())
+
 // What was on the shelf when this tab last read or wrote it.
-var seen = @shelf.value
+var seen = stored()
 
 // Whether another tab has saved since then.
-pub live is_overtaken = @shelf.value != @seen
+pub var is_overtaken = false
 
-pub fn bookmark() -> Bookmark? { @shelf.value.bookmark }
+fn stored() -> Text? { Storage.get(:local, shelf_key) }
+
+fn look() { @is_overtaken = stored() != @seen }
 
 pub fn catch_up() {
-  @shelf.read_again()
-  @seen = @shelf.value
+  @seen = stored()
+  @is_overtaken = false
 }
 
-// Returns false, and saves nothing, if that would undo another tab's moves. It reads the shelf
-// again, since a tab that was asleep isn't told of them.
-pub fn keep(weekday: Weekday, day: Day) -> Bool {
-  @shelf.read_again()
-  if @is_overtaken { return false }
-  @seen = Shelf { bookmark: Bookmark { weekday, day } }
-  @shelf.set(@seen)
-  true
+pub fn bookmark() -> Bookmark? { json.try_decode<Shelf>(try @seen)?.bookmark }
+
+// Whether the player has agreed to play on when the browser can't save.
+var may_forget = false
+
+pub fn allow_forgetting() { @may_forget = true }
+
+// After `overtaken` or `no_room`, an earlier save is still there.
+pub type Saving = kept | forgotten | overtaken | no_room
+
+// It never saves over another tab's moves. It looks for them first, since a tab that was asleep
+// isn't told of them.
+pub fn keep(weekday: Weekday, day: Day) -> Saving {
+  look()
+  if @is_overtaken { return :overtaken }
+  @shelf.set(Shelf { bookmark: Bookmark { weekday, day } })
+  catch_up()
+  if not @shelf.has_failed { return :kept }
+  if not @may_forget { return :no_room }
+
+  // The earlier save has to go, since it may have more soup in it. Removing it takes no room.
+  _ = Storage.set(:local, shelf_key, none)
+  catch_up()
+  :forgotten
 }
 
 pub fn best_stars(weekday: Weekday) -> Int { @record.value.stars.get(weekday) else 0 }

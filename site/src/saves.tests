@@ -1,3 +1,4 @@
+import random
 import test_tabs { BrowserTab, css, open_tab, wait }
 import ./playing { dispatch, open_game, pick, run, run_to, win_monday }
 
@@ -138,4 +139,102 @@ test "another tab's new day replaces this one's report and picks" {
   pick(first, "lin")
   second.click("Spoonful for {second.texts(css(".teacher:has(.spoon:enabled) strong"))[0]}")
   expect first.texts(css(".orders h2")) == ["Who'll see to it?"]
+}
+
+test "a spoonful that can't be saved isn't served, so a reload has none to put back" {
+  tab = open_game()
+  if each(true, false) { dispatch(tab, "tuttle") }
+  tab.set_storage_full(true)
+  tab.click("Spoonful for Dr Lin")
+  expect tab.is_visible("This spoonful can't be saved")
+  tab.click("Leave it in the pot")
+  expect pot(tab) == "9 spoonfuls" and tab.texts(css(".who-lin .size")) == ["4 desk"]
+
+  // Once there's room, the next one is saved, and the one that was left isn't.
+  tab.set_storage_full(false)
+  tab.click("Spoonful for Ms Quill")
+  tab.reload()
+  expect pot(tab) == "8 spoonfuls" and tab.texts(css(".tag")) == ["5", "4", "4", "2", "2", "1"]
+}
+
+// The saved afternoon has had one spoonful, and the one on the screen has had three.
+fn play_on_without_saving(tab: BrowserTab) {
+  tab.click("Spoonful for Dr Lin")
+  tab.set_storage_full(true)
+  tab.click("Spoonful for Dr Lin")
+  tab.click("Play on without saving")
+  tab.click("Spoonful for Dr Lin")
+  expect pot(tab) == "6 spoonfuls" and tab.count(css("dialog")) == 0
+}
+
+test "playing on without saving gives up the old save, so its fuller pot can't come back" {
+  tab = open_game()
+  play_on_without_saving(tab)
+  dispatch(tab, "lin")
+  expect run(tab) == "1:08" and pot(tab) == "6 spoonfuls"
+  tab.reload()
+  expect tab.is_visible("Something got into the soup") and tab.texts(css("time")) == ["1:00"]
+}
+
+test "another tab gives up that afternoon too, and takes it up again once it's saved" {
+  (first, second) = open_two_tabs()
+  play_on_without_saving(first)
+  expect second.texts(css(".doing")) == List.filled(6, "In the staff room")
+  first.set_storage_full(false)
+  dispatch(first, "pomfret")
+  expect pot(second) == "6 spoonfuls"
+}
+
+test "a tab whose save has failed still hears of another's spoonful" {
+  (first, second) = open_two_tabs()
+  first.set_storage_full(true)
+  dispatch(first, "pomfret")
+  first.set_storage_full(false)
+  second.click("Spoonful for Dr Lin")
+  expect pot(first) == "8 spoonfuls"
+  first.hide()
+  wait(1m)
+  first.reload()
+  expect pot(first) == "8 spoonfuls" and pot(second) == "8 spoonfuls"
+}
+
+type Deed = spoonful | order | take_back | tick | reload | fill_storage | free_storage
+
+test "whatever two tabs and the storage do, the pot only falls, and by the spoonfuls served" {
+  set_time_limit(120s)
+  (first, second) = open_two_tabs()
+  var left = 9, is_full = false
+  var rng = random.new(each(0..4))
+  for _ in 0..40 {
+    tab = if rng.below(2) == 0 { first } else { second }
+    deed = Deed.all[rng.below(Deed.all.size)]
+    match deed {
+      :spoonful => if tab.count(css(".spoon:enabled")) > 0 {
+        tab.click("Spoonful for {tab.texts(css(".teacher:has(.spoon:enabled) strong"))[0]}")
+        if is_full { tab.click("Leave it in the pot") } else { left -= 1 }
+      }
+      :order => {
+        // Two clicks on a room in no time at all would zoom in, so this uses the keyboard.
+        tab.press_in("The staff room", "enter")
+        pick(tab, "tuttle")
+        if tab.count(css(".choice")) == 0 { tab.press_in("The kitchen", "enter") }
+        tab.click(css(".orders li:first-child .choice"))
+      }
+      :take_back => tab.press("z")
+      :tick => {
+        tab.press("r")
+        wait(400ms)
+        tab.press("r")
+      }
+      :reload => tab.reload()
+      :fill_storage | :free_storage => {
+        is_full = deed == :fill_storage
+        first.set_storage_full(is_full)
+        second.set_storage_full(is_full)
+      }
+    }
+
+    expected = left.with_noun("spoonful", "spoonfuls")
+    expect pot(first) == expected and pot(second) == expected
+  }
 }
