@@ -50,10 +50,11 @@ pub fn wait_to_grow(day: Day, choice: Choice) -> Text? {
   "Waits until {clock_time(work.starts)} to grow to size {mishap.least}."
 }
 
-// Whether they'd still be too small at the last minute when the work could start.
+// Whether they'd still be too small at the last minute when the work could start. If that has
+// already gone, it's their size now that counts.
 fn stays_too_small(day: Day, who: Who, mishap: Mishap) -> Bool {
   trouble = day.unclaimed(mishap) else return false
-  day.teacher(who).body.size_at(trouble.due - mishap.minutes) < mishap.least
+  day.teacher(who).body.size_at(max(day.now, trouble.due - mishap.minutes)) < mishap.least
 }
 
 pub fn refusal(day: Day, who: Who, goal: Goal, reason: Refusal) -> Text {

@@ -1,7 +1,12 @@
 // Small afternoons for the tests of the rules.
+import random
+import ./cast { Who }
+import ./choices { Choice, Goal, advise }
 import ./day { Day, Setup }
-import ./mishaps { Trouble }
+import ./mishaps { Mishap, Trouble }
+import ./school { Place }
 import ./sizes { Body }
+import ./status
 
 // Pomfret is size 5, Okafor 5, Lin 4, Quill 3, Singh 2 and Tuttle 1. They all grow at minute 30.
 pub fn sample_day(troubles: List<Trouble> = [], spoonfuls: Size = 3) -> Day {
@@ -11,4 +16,35 @@ pub fn sample_day(troubles: List<Trouble> = [], spoonfuls: Size = 3) -> Day {
 
 pub fn run_until(edit day: Day, minute: Int) {
   while day.now < minute { day.tick() }
+}
+
+// Any mix of sizes, with every mishap. Some deadlines are roomy, and some can't be met.
+pub fn random_day(edit rng: random.Rng) -> Day {
+  var lunch = List<Body>(), troubles = List<Trouble>()
+  for _ in Who.all { lunch.push(Body { size: 1 + rng.below(5), since: -rng.below(30) }) }
+  for mishap in Mishap.all {
+    begins = rng.below(145)
+    troubles.push(Trouble { mishap, begins, due: min(begins + 1 + rng.below(45), 150) })
+  }
+
+  Day(Setup { lunch, spoonfuls: rng.below(16), troubles })
+}
+
+// Something that the page would let a player pick: a trouble that's waiting, or any place.
+pub fn random_goal(day: Day, edit rng: random.Rng) -> Goal {
+  if rng.below(3) > 0 and rng.choice(status.waiting(day)) is some(trouble) {
+    return :fix(trouble.mishap)
+  }
+
+  :go(Place.all[rng.below(Place.all.size)])
+}
+
+// Perhaps gives this teacher soup, and perhaps an order, which it returns.
+pub fn meddle(edit day: Day, who: Who, edit rng: random.Rng) -> Choice? {
+  while day.why_no_soup(who) is none and rng.below(2) == 0 { day.serve(who) catch _ { break } }
+  if not day.is_free(who) and rng.below(4) > 0 { return none }
+  goal = if rng.below(4) == 0 { Goal.go(:staff_room) } else { random_goal(day, edit rng) }
+  choice = try rng.choice(advise(day, who, goal).choices)
+  day = day.after(choice.order) catch _ { panic("an order that was offered has been refused") }
+  choice
 }

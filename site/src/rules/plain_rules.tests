@@ -1,0 +1,77 @@
+// A slow, plain version of the rules, written from the README. It shares no code with the real
+// ones, and has to stay that way.
+import ./cast { Who }
+import ./day { Day }
+import ./mishaps { Mishap }
+import ./school { Kind, Passage, Place }
+
+// Their size at a minute from now on, if they have no more soup.
+pub fn size(day: Day, who: Who, minute: Int) -> Int {
+  lunch = day.setup.lunch[Int(who)]
+  serving = day.servings.last_where(it => it.who == who)
+  min((serving?.size else lunch.size) + (minute - (serving?.minute else lunch.since)) / 30, 5)
+}
+
+pub table headroom(kind: Kind) -> Int {
+  :mouse_hole => 1
+  :pipe       => 2
+  :hatch      => 3
+  else        => 5
+}
+
+// Where and when their orders run out.
+pub fn ready(day: Day, who: Who) -> (Place, Int) {
+  last = day.agenda.last_where(
+    step => step.who == who or (step.task is :carry(_, rider) and rider == who)
+  )
+  (last?.to else :staff_room, max(day.now, last?.ends else 0))
+}
+
+// When they'd come out of a passage, if they fit it all the way.
+fn crossing(day: Day, who: Who, kind: Kind, starts: Int) -> Int? {
+  if headroom(kind) < 5 {
+    return if size(day, who, starts + 3) <= headroom(kind) { starts + 3 } else { none }
+  }
+
+  var minute = starts, paces = 0
+  while paces < (if kind == :stairs { 20 } else { 16 }) {
+    paces += [2, 3, 4, 6, 8][size(day, who, minute) - 1]
+    minute += 1
+  }
+
+  minute
+}
+
+// The soonest that they could walk to each place, even if that's after the final bell.
+pub fn arrivals(day: Day, who: Who) -> Map<Place, Int> {
+  (start, minute) = ready(day, who)
+  var soonest = Map<Place, Int>()
+  soonest[start] = minute
+  loop {
+    before = copy soonest
+    for passage in Passage.all {
+      for (from, to) in [(passage.start, passage.end), (passage.end, passage.start)] {
+        out = crossing(day, who, passage.kind, soonest.get(from) else continue) else continue
+        soonest[to] = min(out, soonest.get(to) else out)
+      }
+    }
+
+    if soonest == before { return soonest }
+  }
+}
+
+// When they'd finish a job by walking there and waiting until they're big enough, whatever its
+// deadline, and even if they'd be too big by then.
+pub fn finish(day: Day, who: Who, mishap: Mishap) -> Int? {
+  var starts = try arrivals(day, who).get(mishap.place)
+  while size(day, who, starts) < mishap.least { starts += 1 }
+  starts + mishap.minutes
+}
+
+// Whether they've no orders, and will have outgrown every way out, before the bell and before they
+// could be through it.
+pub fn is_trapped(day: Day, who: Who) -> Bool {
+  (place, minute) = ready(day, who)
+  exits = Passage.all.filter(passage => passage.start == place or passage.end == place)
+  minute == day.now and exits.all(exit => size(day, who, min(minute + 3, 150)) > headroom(exit.kind))
+}
