@@ -67,6 +67,23 @@ test "the last call stops the clock with a way out ready, and ignoring it leaves
   expect tab.count(css(".figure.stuck")) == 1
 }
 
+test "two last calls in the same minute are both announced, and both can be answered" {
+  tab = open_game()
+  dispatch(tab, "singh")
+  tab.press_in("The burrow", "enter")
+  dispatch(tab, "tuttle")
+  playing.run_to(tab, "1:26")
+  expect tab.texts(css(".bulletin p")) == [
+    "Mr Singh is outgrowing the drain. It's now or never!",
+    "Miss Tuttle is outgrowing the burrow. It's now or never!",
+  ]
+  tab.click(css(".orders li:first-child .choice"))
+  tab.click("Back to the pot, Mr Singh")
+  playing.run_to(tab, "1:50")
+  expect tab.texts(css(".who-singh .doing, .who-tuttle .doing"))
+    == List.filled(2, "In the staff room")
+}
+
 test "picking someone stops the clock, and running it drops a half-made order" {
   tab = open_game()
   tab.click("Run the clock")

@@ -1,4 +1,8 @@
-import ./samples { run_until, sample_day }
+import random
+import ./choices { advise }
+import ./plain_rules { is_trapped }
+import ./prospects
+import ./samples { meddle, random_day, run_until, sample_day }
 import ./steps { Duty }
 
 // Plays to the final bell, and lists the minutes at which the clock would have stopped.
@@ -50,4 +54,65 @@ test "someone coming free only stops the clock while there's trouble waiting" {
     Trouble { mishap: :keys, begins: 40, due: 60 },
   ]
   expect stops(sample_day(troubles: troubles).after(stroll)) == [2, 40]
+}
+
+// The way out that the page has ready at a last call has to lead somewhere safe.
+fn expect_a_way_out(day: Day, who: Who) {
+  refuge = prospects.refuge(day, who)
+  way = advise(day, who, :go(refuge)).choices.first() else panic("there's no way out")
+  var saved = day.after(way.order)
+  run_until(edit saved, final_bell)
+  expect not is_trapped(saved, who)
+}
+
+fn is_called(day: Day, who: Who) -> Bool {
+  news(day).has(:last_call(who, plain_rules.ready(day, who).0))
+}
+
+test "nobody gets stuck without a last call or a warning on their route, and both come true" (
+  seed: u32,
+) {
+  set_time_limit(120s)
+  var rng = random.new(Int(seed))
+  var day = random_day(edit rng)
+
+  // Those whose latest route said that it would strand them.
+  var warned = Set<Who>()
+  while not day.is_over() {
+    for who in Who.all {
+      if is_called(day, who) {
+        expect needs_a_decision(day)
+        expect_a_way_out(day, who)
+      }
+
+      if rng.below(12) == 0 and meddle(edit day, who, edit rng) is some(choice) {
+        // Someone who can't get out can still do the other job in their nook.
+        stays_put = choice.steps.all(step => step.from == step.to)
+        expect not warned.has(who) or (choice.strands and stays_put)
+        if choice.strands { warned.add(who) }
+      }
+    }
+
+    before = copy day
+    day.tick()
+    for who in Who.all {
+      was_told = is_called(before, who) or (warned.has(who) and day.is_free(who))
+      expect is_trapped(day, who) == (is_trapped(before, who) or was_told)
+      expect news(day).has(:stuck(who, plain_rules.ready(day, who).0))
+        == (is_trapped(day, who) and not is_trapped(before, who))
+    }
+  }
+}
+
+test "someone who's stuck can still do a job in their nook, and is told that they won't get out" {
+  var day = sample_day(troubles: [Trouble { mishap: :goldfish, begins: 40, due: 60 }]).after([
+    Duty { who: :singh, task: :walk(:staff_door) },
+    Duty { who: :singh, task: :walk(:office_door) },
+    Duty { who: :singh, task: :walk(:speaking_tube) },
+    Duty { who: :singh, task: :walk(:tank_pipe) },
+  ])
+  run_until(edit day, 40)
+  expect is_stuck(day, :singh)
+  expect advise(day, :singh, :fix(:goldfish)).choices.map(it => (it.ends, it.strands))
+    == [(46, true)]
 }
