@@ -1,0 +1,74 @@
+// Reads back every size range on the screen. The rules are proved against the same `least` and
+// `most`.
+import json
+import test_tabs { BrowserTab, css }
+import ../picture/layout
+import ../playing { open_game, pick }
+import ../rules/samples { sample_day }
+import ../saves { Bookmark }
+
+with test_tabs
+
+// Opens an afternoon with all 32 mishaps, each due a minute after the one before.
+fn open_with_every_mishap(begins: Int) -> BrowserTab {
+  troubles = Mishap.all.map(mishap => Trouble { mishap, begins, due: 100 + Int(mishap) })
+  bookmark = Bookmark { weekday: :pot_luck, day: sample_day(troubles: troubles) }
+  tab = open_game()
+  tab.store(:local, "soup.afternoon", "\{\"bookmark\":{json.encode(bookmark)}\}")
+  tab.reload()
+  tab
+}
+
+fn range(mishap: Mishap) -> Text {
+  Set.of([mishap.least, mishap.most]).keys().map(size => "{size}").join("–")
+}
+
+fn hangs_in_its_room(tab: BrowserTab, target: Str, mishap: Mishap) -> Bool {
+  numbers =
+    (tab.attribute(css(target), "transform") else "").replace("translate(", "").replace(")", "")
+  [x, y] = numbers.words().list().filter_map(word => word.to_int()) else return false
+  room = layout.room(mishap.place)
+  room.left < x < room.left + room.width and room.top() - 20 < y < room.floor
+}
+
+test "each mishap's row, marker and prompt show the range that the rules use" {
+  set_time_limit(120s)
+  tab = open_with_every_mishap(begins: 0)
+  expect tab.texts(css(".trouble strong")) == Mishap.all.map(mishap => Text(mishap.title))
+  expect tab.texts(css(".marker")) == Mishap.all.map(mishap => range(mishap))
+  for i, mishap in Mishap.all {
+    row = ".agenda li:nth-child({i + 1}) .trouble"
+    lit = [1, 2, 3, 4, 5].filter(size => mishap.least <= size <= mishap.most)
+    expect tab.texts(css("{row} .fits")) == lit.map(size => "{size}")
+    expect tab.attribute(css("{row} .range"), "aria-label") == "Size {range(mishap)}"
+    expect hangs_in_its_room(tab, ".marker:nth-last-child({32 - i})", mishap)
+    tab.click(css(row))
+    expect tab.texts(css(".prompt"))
+      == ["It needs size {range(mishap)}, for {mishap.minutes} minutes. Pick a teacher."]
+  }
+}
+
+test "a refusal gives the same range" {
+  set_time_limit(120s)
+  tab = open_with_every_mishap(begins: 0)
+  pick(tab, "pomfret")
+  for i, mishap in Mishap.all {
+    tab.click(css(".agenda li:nth-child({i + 1}) .trouble"))
+    expect (tab.count(css(".choice")) > 0) == (mishap.most == 5)
+    if mishap.most < 5 {
+      expect tab.texts(css(".refusal"))
+        == ["Mrs Pomfret would be size 5, and this job needs size {range(mishap)}."]
+    }
+  }
+}
+
+test "so does each mishap while it's brewing" {
+  tab = open_with_every_mishap(begins: 20)
+  expect tab.texts(css(".rumor")) == Mishap.all.map(
+    mishap => "Something in the {mishap.place.label}, at 1:20 size {range(mishap)}"
+  )
+  expect tab.texts(css(".rumble")) == Mishap.all.map(mishap => "{range(mishap)} soon")
+  for i, mishap in Mishap.all {
+    expect hangs_in_its_room(tab, ".rumble:nth-last-child({32 - i})", mishap)
+  }
+}
