@@ -30,6 +30,14 @@ test "so can pot luck" {
   expect_winnable(recipe, seed)
 }
 
+type Luck = Int where 0 <= it < 1_000_000
+
+test "and so can any pot luck that the page might draw" (luck: Luck) {
+  set_time_limit(120s)
+  (recipe, seed) = Weekday.pot_luck.recipe(luck) else panic("no recipe")
+  expect_winnable(recipe, seed)
+}
+
 test "only pot luck changes from one game to the next" {
   expect Weekday.friday.setup(1) == Weekday.friday.setup(2)
   expect Weekday.pot_luck.setup(1) != Weekday.pot_luck.setup(2)
