@@ -34,36 +34,64 @@ It left the rest open, and this is what was decided.
 - A new order starts when a teacher's earlier ones end. Orders can be taken back until the clock runs or soup is served.
 - Someone who outgrows the drain, the burrow or a place in the roof is stuck there. The clock stops for a last call first, and a route that would strand them says so.
 - Three stars need every trouble fixed and nobody stuck. Two need three quarters fixed, and one needs half.
+- All of a browser's tabs play the same afternoon, with one pot. When one saves, the others stop their clocks and take up what it saved.
+- A reload goes back to the last spoonful, order, take-back or stop of the clock, and never refills the pot. Starting a day again does begin with a new pot.
+- If the browser can't save a spoonful, it stays in the pot, unless the player agrees to play on without saving. A save that fails then gives up the old one, so a reload loses that afternoon and begins a new Monday.
 
 ## What's proved
 
-These hold for any afternoon and any sequence of spoonfuls, orders and minutes, for calls that return. The claims are in day.stet, promises.stet, sizes.stet and report.stet, in site/src/rules.
+These hold for any afternoon and any sequence of moves, for calls that return. The claims are in day.stet, promises.stet, sitting.stet, sizes.stet, status.stet and report.stet in site/src/rules, and in afternoon.stet and app.stet in site/src.
+
+Routes
 
 - Everyone on an accepted route, rider or carrier, fits each passage at every minute from reaching it to leaving it.
-- Each step of an order starts where the teacher's last one ended, and no sooner.
-- A spoonful takes exactly one size off that teacher and one spoonful out of the pot, and changes nobody else. It's served exactly when the rules above allow it, and a refusal changes nothing.
-- Orders and time leave the pot as it was, and it never goes below empty.
-- A worker is in the job's room, and within its size range at every minute of the work. A job is only recorded as fixed by someone who's within the range at that minute.
+- Each step starts where the teacher's last one ended, and no sooner.
 - A carrier is at least two sizes bigger than the rider at every minute of a lift.
-- Between spoonfuls nobody shrinks, or grows more than one size in half an hour, and everyone is back to full height within two hours.
-- The top grade is given exactly when the counts say that everything was fixed and nobody is stuck. Counting them is only tested.
+
+Soup and growing
+
+- A spoonful takes exactly one size off that teacher and one spoonful out of the pot, and starts their half hour afresh. It changes nobody else, and leaves their place, the clock, the orders and the finished jobs alone. The rules serve it exactly when the conditions above are met, and a refusal changes nothing.
+- Orders, take-backs and time leave the pot as it was, and it never goes below empty.
+- A size comes back as each whole half hour since the soup ends, never sooner or later, up to full height.
+
+Jobs and the grade
+
+- A worker is in the job's room, and within its size range at every minute of the work.
+- A job is taken on at most once. It's worked at for its full time, after it comes to light, and ends by its deadline.
+- The jobs that are recorded as fixed are exactly those whose work has ended, each once, with who did it and when.
+- The counts of fixed and missed troubles and of stuck teachers are right, and the stars follow from them as the rules above say. Stuck means having no orders, and outgrowing every way out before getting through it and by the final bell.
+- Someone who's free and could still get out isn't stuck a minute later unless the news has a last call for them, and the rules ask for the clock to stop. That the page then stops it is only tested.
+
+The page
+
+- A move on the page does only what a spoonful, an order, a take-back or a minute may. A take-back only drops steps that haven't begun, and never changes the clock, the pot, a size or a finished job.
+- Only afternoon.stet can change the afternoon or save it, and only the timetable and the report can start a new day.
+- The page only plays on without saving after a yes in a dialog.
+
+That last group rests on Stet's experimental model of a page, and stops at afternoon.stet's other two writers: `start`, which begins a day, and `resume`, which takes up the saved one. Those are only tested, and no claim would cover a new function in that file that assigned to the afternoon.
+
+## What's checked as it runs
+
+- A saved afternoon is checked against Day's claims as it's read, and one that breaks them is set aside. That doesn't stop someone from editing a save into another that adds up.
+- No mishap comes twice in an afternoon. That's checked as each day begins.
 
 ## What's only tested
 
 - That good orders are accepted, and how long a walk takes. The route finder is compared with a search of every route.
-- That each job is done once and by its deadline, in afternoons that are played at random.
-- That each day can be won with nothing missed. Monday is played through on the page. The other days are dealt by playing them, and that play is repeated for Tuesday to Friday and for 25 pot lucks.
-- All that the page shows, including that the size range on the screen is the one that the rules use, the last call, and the report.
-- That taking back an order or reloading doesn't refill the pot. Starting a day again does begin with a new pot.
+- That the verdict on a card and the reason for a refusal are true of that teacher at that minute. In afternoons that are played at random, they're compared with a plain version of the rules. That knows every walk but no lifts, so a lift that's offered is checked, but one that's overlooked wouldn't be noticed.
+- That a route says so exactly when it would strand someone, that nobody gets stuck without that warning or a last call, and that the way out that a last call offers is safe. Those are played at random too.
+- That each day can be won with nothing missed. Monday is played through on the page. The other days are dealt by playing them, and that play is repeated for Tuesday to Friday and for a sample of pot lucks.
+- All that the page shows, including the report. The size range is read back for all 32 mishaps, in the list, the picture, the prompt and the warning that it's brewing.
+- That a reload, a second tab or full storage doesn't refill the pot. Two cases are beyond the page: a browser that's killed can lose its last minute of saves, and if two tabs save within a few milliseconds, one save can be lost.
 
-Nobody has listened to the sounds, or tried the page with a screen reader. Two tabs play separately, and the one that saved last is the one that's remembered.
+Nobody has listened to the sounds, or tried the page with a screen reader.
 
 ## The code
 
 | In site/src | What it has |
 |-|-|
 | rules/ | The game, with no vars or views. day.stet accepts or refuses each move, and routes.stet and choices.stet only propose them |
-| game.stet, picks.stet, saves.stet, showing.stet | The state: the afternoon, the order being made, what's saved and which dialog is open |
+| afternoon.stet, game.stet, picks.stet, saves.stet, showing.stet | The state: the afternoon, its clock, the order being made, what's saved and which dialog is open |
 | picture/ | The school, in SVG |
 | panels/, dialogs/ | The controls round it, the welcome and the report |
 | stories.stet and the words files | What the page says |
