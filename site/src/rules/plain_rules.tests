@@ -73,5 +73,6 @@ pub fn finish(day: Day, who: Who, mishap: Mishap) -> Int? {
 pub fn is_trapped(day: Day, who: Who) -> Bool {
   (place, minute) = ready(day, who)
   exits = Passage.all.filter(passage => passage.start == place or passage.end == place)
-  minute == day.now and exits.all(exit => size(day, who, min(minute + 3, 150)) > headroom(exit.kind))
+  minute == day.now
+    and exits.all(exit => size(day, who, min(minute + 3, 150)) > headroom(exit.kind))
 }

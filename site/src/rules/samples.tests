@@ -21,7 +21,10 @@ pub fn run_until(edit day: Day, minute: Int) {
 // Any mix of sizes, with every mishap. Some deadlines are roomy, and some can't be met.
 pub fn random_day(edit rng: random.Rng) -> Day {
   var lunch = List<Body>(), troubles = List<Trouble>()
-  for _ in Who.all { lunch.push(Body { size: 1 + rng.below(5), since: -rng.below(30) }) }
+  for _ in Who.all {
+    lunch.push(Body { size: 1 + rng.below(5), since: -rng.below(30) })
+  }
+
   for mishap in Mishap.all {
     begins = rng.below(145)
     troubles.push(Trouble { mishap, begins, due: min(begins + 1 + rng.below(45), 150) })
@@ -41,7 +44,10 @@ pub fn random_goal(day: Day, edit rng: random.Rng) -> Goal {
 
 // Perhaps gives this teacher soup, and perhaps an order, which it returns.
 pub fn meddle(edit day: Day, who: Who, edit rng: random.Rng) -> Choice? {
-  while day.why_no_soup(who) is none and rng.below(2) == 0 { day.serve(who) catch _ { break } }
+  while day.why_no_soup(who) is none and rng.below(2) == 0 {
+    day.serve(who) catch _ { break }
+  }
+
   if not day.is_free(who) and rng.below(4) > 0 { return none }
   goal = if rng.below(4) == 0 { Goal.go(:staff_room) } else { random_goal(day, edit rng) }
   choice = try rng.choice(advise(day, who, goal).choices)
