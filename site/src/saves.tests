@@ -185,6 +185,49 @@ test "another tab gives up that afternoon too, and takes it up again once it's s
   expect pot(second) == "6 spoonfuls"
 }
 
+fn choose_day(tab: BrowserTab, weekday: Str) {
+  tab.click("Choose a day")
+  tab.click(css(".tile.soup-{weekday}"))
+}
+
+test "agreeing to lose one afternoon doesn't give up the save of a later one" {
+  tab = open_game()
+  play_on_without_saving(tab)
+  tab.set_storage_full(false)
+  choose_day(tab, "friday")
+  expect run(tab) == "1:11"
+  tab.set_storage_full(true)
+  expect run(tab) == "1:25"
+  tab.reload()
+  expect tab.is_visible("Friday: Leftover soup") and tab.texts(css("time")) == ["1:11"]
+}
+
+test "the question about a spoonful goes when another tab replaces its afternoon" {
+  (first, second) = open_two_tabs()
+  first.set_storage_full(true)
+  first.click("Spoonful for Dr Lin")
+  expect first.is_visible("Play on without saving")
+  first.set_storage_full(false)
+  choose_day(second, "friday")
+  expect not first.is_visible("Play on without saving")
+  expect first.is_visible("Friday: Leftover soup") and pot(first) == "9 spoonfuls"
+}
+
+test "a yes doesn't give up a save that the tab hasn't heard of" {
+  tab = open_game()
+  monday = tab.stored(:local, "soup.afternoon")
+  choose_day(tab, "thursday")
+  thursday = tab.stored(:local, "soup.afternoon")
+  tab.store(:local, "soup.afternoon", monday)
+  tab.set_storage_full(true)
+  tab.click("Spoonful for Dr Lin")
+  tab.set_storage_full(false)
+  tab.store(:local, "soup.afternoon", thursday, is_heard: false)
+  tab.click("Play on without saving")
+  expect tab.stored(:local, "soup.afternoon") == thursday and pot(tab) == "8 spoonfuls"
+  expect tab.is_visible("Thursday: Beetroot soup")
+}
+
 test "a tab whose save has failed still hears of another's spoonful" {
   (first, second) = open_two_tabs()
   first.set_storage_full(true)
