@@ -29,6 +29,7 @@ claim never uses afternoon.start except [Timetable, ReportCard]
 
 // A saved afternoon is only given up for want of room once the player has agreed.
 claim before saves.allow_forgetting() { dialog.confirm returned true }
+claim before Storage.set(_, _, text) { text is not none or dialog.confirm returned true }
 
 view Page() {
   <main class="light soup-{game.weekday.name}" on.keydown={keys.press(event)}>
