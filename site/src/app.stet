@@ -22,13 +22,13 @@ import ./sound
 claim never uses Sitting.after except [afternoon.play]
 claim never uses Sitting.new except [afternoon.start, afternoon.resumed]
 claim never uses saves.keep except [afternoon.record, afternoon.save]
-claim never uses Storage.set except [saves.keep, saves.note_stars, sound.toggle]
+claim never uses Storage.set except [saves.keep, saves.give_up, saves.note_stars, sound.toggle]
 
 // A new pot only comes from a button in the timetable or the report.
 claim never uses afternoon.start except [Timetable, ReportCard]
 
-// A saved afternoon is only given up for want of room once the player has agreed.
-claim before saves.allow_forgetting() { dialog.confirm returned true }
+// A save is only given up for want of room, or erased at all, when the player has just agreed.
+claim before saves.give_up() { dialog.confirm returned true }
 claim before Storage.set(_, _, text) { text is not none or dialog.confirm returned true }
 
 view Page() {

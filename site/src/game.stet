@@ -36,6 +36,7 @@ task follow_other_tabs {
   loop {
     await until saves.is_overtaken
     @is_running = false
+    serve.stop()
     afternoon.resume()
     show_afresh()
     if showing.sheet is some(:report) { showing.close() }
@@ -76,7 +77,7 @@ pub action serve(who: Who) {
   stop_clock()
   var outcome = afternoon.play(:spoonful(who))
   if outcome == :unsaved and await agrees_to_play_unsaved() {
-    saves.allow_forgetting()
+    saves.give_up()
     outcome = afternoon.play(:spoonful(who))
   }
 

@@ -28,6 +28,10 @@ var seen = stored()
 // Whether another tab has saved since then.
 pub var is_overtaken = false
 
+// Whether the player has agreed to play on without saving. That lasts until the afternoon is saved
+// again or replaced.
+var is_given_up = false
+
 fn stored() -> Text? { Storage.get(:local, shelf_key) }
 
 fn look() { @is_overtaken = stored() != @seen }
@@ -35,14 +39,20 @@ fn look() { @is_overtaken = stored() != @seen }
 pub fn catch_up() {
   @seen = stored()
   @is_overtaken = false
+  @is_given_up = false
 }
 
 pub fn bookmark() -> Bookmark? { json.try_decode<Shelf>(try @seen)?.bookmark }
 
-// Whether the player has agreed to play on when the browser can't save.
-var may_forget = false
-
-pub fn allow_forgetting() { @may_forget = true }
+// The save has to go before soup is served without one, since it has more soup in it. Removing it
+// takes no room. If another tab has saved since, it isn't the one that the player was asked about.
+pub fn give_up() {
+  look()
+  if @is_overtaken { return }
+  _ = Storage.set(:local, shelf_key, none)
+  catch_up()
+  @is_given_up = true
+}
 
 // After `overtaken` or `no_room`, an earlier save is still there.
 pub type Saving = kept | forgotten | overtaken | no_room
@@ -53,14 +63,12 @@ pub fn keep(weekday: Weekday, day: Day) -> Saving {
   look()
   if @is_overtaken { return :overtaken }
   @shelf.set(Shelf { bookmark: Bookmark { weekday, day } })
-  catch_up()
-  if not @shelf.has_failed { return :kept }
-  if not @may_forget { return :no_room }
+  if @shelf.has_failed {
+    return if @is_given_up { :forgotten } else { :no_room }
+  }
 
-  // The earlier save has to go, since it may have more soup in it. Removing it takes no room.
-  _ = Storage.set(:local, shelf_key, none)
   catch_up()
-  :forgotten
+  :kept
 }
 
 pub fn best_stars(weekday: Weekday) -> Int { @record.value.stars.get(weekday) else 0 }
