@@ -185,6 +185,20 @@ test "another tab gives up that afternoon too, and takes it up again once it's s
   expect pot(second) == "6 spoonfuls"
 }
 
+test "another tab's Monday doesn't replace an afternoon that's being played without saving" {
+  (first, second) = open_two_tabs()
+  play_on_without_saving(first)
+  expect run(first) == "1:08"
+  first.set_storage_full(false)
+  second.click("Spoonful for Ms Quill")
+  expect pot(first) == "6 spoonfuls" and first.texts(css("time")) == ["1:08"]
+
+  // Nor does it save over that Monday.
+  first.click("Spoonful for Mrs Pomfret")
+  second.reload()
+  expect pot(first) == "5 spoonfuls" and pot(second) == "8 spoonfuls"
+}
+
 fn choose_day(tab: BrowserTab, weekday: Str) {
   tab.click("Choose a day")
   tab.click(css(".tile.soup-{weekday}"))
