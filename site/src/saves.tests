@@ -295,3 +295,55 @@ test "whatever two tabs and the storage do, the pot only falls, and by the spoon
     expect pot(first) == expected and pot(second) == expected
   }
 }
+
+// One of two tabs, and what its player has been told.
+data Player { tab: BrowserTab, is_unsaved: Bool = false }
+
+type Act = soup | tick | new_day | reload | fill_storage | free_storage
+
+fn progress(tab: BrowserTab) -> List<Text> { tab.texts(css("time, .spoonfuls, .tag")) }
+
+// Returns whether they were asked to play on without saving, to which they always agree.
+fn act_and_agree(tab: BrowserTab, act: Act) -> Bool {
+  match act {
+    :soup => if tab.texts(css(".teacher:has(.spoon:enabled) strong")).first() is some(name) {
+      tab.click("Spoonful for {name}")
+    }
+    :tick => {
+      tab.press("r")
+      wait(400ms)
+      tab.press("r")
+    }
+    :new_day => choose_day(tab, "monday")
+    :reload => {
+      tab.reload()
+      if tab.is_visible("To the staff room") { tab.click("To the staff room") }
+    }
+    :fill_storage | :free_storage => tab.set_storage_full(act == :fill_storage)
+  }
+
+  is_asked = tab.is_visible("Play on without saving")
+  if is_asked { tab.click("Play on without saving") }
+  is_asked
+}
+
+test "a save only goes at a yes, and nothing in another tab touches an unsaved afternoon" {
+  set_time_limit(120s)
+  (first, second) = open_two_tabs()
+  var players = [Player { tab: first }, Player { tab: second }]
+  var rng = random.new(each(0..4))
+  first.set_storage_full(true)
+  for _ in 0..30 {
+    turn = rng.below(2)
+    (tab, other) = (players[turn].tab, players[1 - turn])
+    (saved, elsewhere) = (tab.stored(:local, "soup.afternoon"), progress(other.tab))
+    act = if rng.below(3) == 0 { Act.soup } else { Act.all[rng.below(Act.all.size)] }
+    agreed = act_and_agree(tab, act)
+    saved_now = tab.stored(:local, "soup.afternoon")
+
+    expect agreed or saved is none or saved_now is not none
+    if other.is_unsaved { expect progress(other.tab) == elsewhere }
+    if act is :new_day | :reload or saved_now != saved { players[turn].is_unsaved = false }
+    if agreed { players[turn].is_unsaved = true }
+  }
+}
