@@ -25,16 +25,16 @@ live watcher = storage.watch(shelf_key, on.outside_change: look())
 // What was on the shelf when this tab last read or wrote it.
 var seen = stored()
 
-// Whether another tab has saved since then.
+// Whether another tab has saved since then, so that this one has to take up that afternoon.
 pub var is_overtaken = false
 
 // Whether the player has agreed to play on without saving. That lasts until the afternoon is saved
-// again or replaced.
+// again or replaced. Until then this tab has the only copy, which no other tab's save may replace.
 var is_given_up = false
 
 fn stored() -> Text? { Storage.get(:local, shelf_key) }
 
-fn look() { @is_overtaken = stored() != @seen }
+fn look() { @is_overtaken = stored() != @seen and not @is_given_up }
 
 pub fn catch_up() {
   @seen = stored()
@@ -62,6 +62,7 @@ pub type Saving = kept | forgotten | overtaken | no_room
 pub fn keep(weekday: Weekday, day: Day) -> Saving {
   look()
   if @is_overtaken { return :overtaken }
+  if @is_given_up and stored() != @seen { return :forgotten }
   @shelf.set(Shelf { bookmark: Bookmark { weekday, day } })
   if @shelf.has_failed {
     return if @is_given_up { :forgotten } else { :no_room }
