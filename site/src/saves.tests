@@ -40,6 +40,21 @@ test "a worse try doesn't take away a day's stars" {
   expect tab.count(css(".tile.soup-monday .won")) == 3 and tab.count(css(".tile .won")) == 3
 }
 
+test "stars are saved once there's room again, beside those that another tab has won" {
+  set_time_limit(120s)
+  tab = open_game()
+  tab.set_storage_full(true)
+  run_to(tab, "3:30")
+  tab.set_storage_full(false)
+  tab.store(:local, "soup.record", `{"stars":[["friday",2]]}`)
+  tab.click("Try Monday again")
+  win_monday(tab)
+  tab.reload()
+  tab.click("Choose a day")
+  expect tab.count(css(".tile.soup-monday .won")) == 3
+  expect tab.count(css(".tile.soup-friday .won")) == 2
+}
+
 test "a save that breaks the rules is set aside, and Monday starts afresh" {
   tab = open_game()
   dispatch(tab, "tuttle")
