@@ -1,6 +1,9 @@
 import random
 import test_tabs { BrowserTab, css, open_tab, wait }
 import ./playing { dispatch, open_game, pick, run, run_to, win_monday }
+import ./rules/mishaps { Trouble }
+import ./rules/samples { run_until, sample_day }
+import ./rules/steps { Duty }
 
 with test_tabs
 
@@ -360,5 +363,44 @@ test "a save only goes at a yes, and nothing in another tab touches an unsaved a
     if other.is_unsaved { expect progress(other.tab) == elsewhere }
     if act is :new_day | :reload or saved_now != saved { players[turn].is_unsaved = false }
     if agreed { players[turn].is_unsaved = true }
+  }
+}
+
+// An afternoon with a minute to go, in which none, one or both of two troubles were fixed.
+fn nearly_over(fixed: Int) -> Day {
+  jobs = [Duty { who: :quill, task: :work(:copier) }, Duty { who: :tuttle, task: :work(:biscuit) }]
+  troubles = [
+    Trouble { mishap: :copier, begins: 0, due: 20 },
+    Trouble { mishap: :biscuit, begins: 0, due: 20 },
+  ]
+  var day = sample_day(troubles: troubles).after(jobs[..fixed])
+  run_until(edit day, 149)
+  day
+}
+
+test "each bell with room saves that tab's best stars, and loses none of another's" {
+  set_time_limit(120s)
+  (first, second) = open_two_tabs()
+  var rng = random.new(each(0..4))
+
+  // For each day, the best that each tab has won, and the best that should have been saved.
+  var won = List.filled(2, List.filled(Weekday.all.size, 0))
+  var saved = List.filled(Weekday.all.size, 0)
+  for _ in 0..10 {
+    (turn, day, fixed, is_full) = (rng.below(2), rng.below(6), rng.below(3), rng.below(3) == 0)
+    tab = if turn == 0 { first } else { second }
+    bookmark = Bookmark { weekday: Weekday.all[day], day: nearly_over(fixed) }
+    tab.store(:local, "soup.afternoon", json.encode(Shelf { bookmark }))
+    tab.set_storage_full(is_full)
+    expect run(tab) == "3:30"
+    tab.set_storage_full(false)
+
+    won[turn][day] = max(won[turn][day], [0, 1, 3][fixed])
+    for i, stars in won[turn] {
+      if not is_full { saved[i] = max(saved[i], stars) }
+    }
+
+    kept = json.decode<Record>(tab.stored(:local, "soup.record") else `{}`)
+    expect Weekday.all.map(weekday => kept.stars.get(weekday) else 0) == saved
   }
 }
