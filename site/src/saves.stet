@@ -14,9 +14,10 @@ data Record { stars: Map<Weekday, Int> = Map() }
 Record is Json
 
 const shelf_key = "soup.afternoon"
+const record_key = "soup.record"
 
 live shelf = storage.slot(shelf_key, Shelf {})
-live record = storage.slot("soup.record", Record {})
+live record = storage.slot(record_key, Record {})
 
 // A slot whose save has failed no longer hears of other tabs' saves. So the shelf is written
 // through its slot, but read as text.
@@ -74,6 +75,15 @@ pub fn keep(weekday: Weekday, day: Day) -> Saving {
 
 pub fn best_stars(weekday: Weekday) -> Int { @record.value.stars.get(weekday) else 0 }
 
+// Once a save has failed, the slot's `change` never saves again if another tab has saved since. So
+// this merges the slot's stars with the saved ones itself.
 pub fn note_stars(weekday: Weekday, stars: Int) {
-  @record.change(it => it.stars[weekday] = max(stars, it.stars.get(weekday) else 0))
+  var best = json.try_decode<Record>(Storage.get(:local, record_key) else "") else Record {}
+  for day, won in @record.value.stars { best.note(day, won) }
+  best.note(weekday, stars)
+  @record.set(best)
+}
+
+fn Record.note(edit self, weekday: Weekday, stars: Int) {
+  @stars[weekday] = max(stars, @stars.get(weekday) else 0)
 }
