@@ -177,6 +177,18 @@ test "trouble is seen brewing twenty minutes ahead, and someone can be sent to w
   expect tab.texts(css(".choice .caution")) == ["Will be too big to get out again!"]
 }
 
+test "someone can be sent ahead of brewing trouble to a room that already has other trouble" {
+  tab = open_game()
+  tab.click("Choose a day")
+  tab.click(css(".tile.soup-thursday"))
+  expect tab.texts(css(".when")).has("In the hall, by 1:19")
+  tab.click(css(".rumor", text: "Something in the hall, at 1:12 size 3–4"))
+  pick(tab, "pomfret")
+  expect tab.texts(css(".orders h2")) == ["Mrs Pomfret → the hall"]
+  tab.click(css(".orders li:first-child .choice"))
+  expect tab.texts(css(".who-pomfret .doing")) == ["Free at 1:04, in the hall"]
+}
+
 test "answering the last call gets them out, and the news still names the nook" {
   tab = open_game()
   dispatch(tab, "singh")
