@@ -11,7 +11,10 @@ with test_tabs
 
 // Opens an afternoon with all 32 mishaps, each due a minute after the one before.
 fn open_with_every_mishap(begins: Int) -> BrowserTab {
-  troubles = Mishap.all.map(mishap => Trouble { mishap, begins, due: 100 + Int(mishap) })
+  open_with(Mishap.all.map(mishap => Trouble { mishap, begins, due: 100 + Int(mishap) }))
+}
+
+fn open_with(troubles: List<Trouble>) -> BrowserTab {
   bookmark = Bookmark { weekday: :pot_luck, day: sample_day(troubles: troubles) }
   tab = open_game()
   tab.store(:local, "soup.afternoon", "\{\"bookmark\":{json.encode(bookmark)}\}")
@@ -70,5 +73,32 @@ test "so does each mishap while it's brewing" {
   expect tab.texts(css(".rumble")) == Mishap.all.map(mishap => "{range(mishap)} soon")
   for i, mishap in Mishap.all {
     expect hangs_in_its_room(tab, ".rumble:nth-last-child({32 - i})", mishap)
+  }
+}
+
+test "each warning, in the list or the picture, picks its room whatever else is wrong there" {
+  set_time_limit(120s)
+
+  // The mishaps come in pairs that share a room. One of each is open, and the other is brewing.
+  half = each(0, 1)
+  brewing = Mishap.all.filter(mishap => Int(mishap) % 2 == half)
+  tab = open_with(Mishap.all.map(mishap => Trouble {
+    mishap,
+    begins: if brewing.has(mishap) { 20 } else { 0 },
+    due: 100,
+  }))
+
+  is_in_picture = each(false, true)
+  for i, mishap in brewing {
+    tab.click(
+      css(
+        if is_in_picture {
+          ".rumble:nth-last-child({32 - i})"
+        } else {
+          "li:nth-child({i + 1}) > .rumor"
+        }
+      )
+    )
+    expect tab.texts(css(".orders h2")) == ["Who should go to the {mishap.place.label}?"]
   }
 }
