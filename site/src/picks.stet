@@ -54,6 +54,12 @@ pub fn choose_place(place: Place) {
   @chosen_goal = if here is some(trouble) { :fix(trouble.mishap) } else { :go(place) }
 }
 
+// Picking a warning means going to wait for it, whatever else is wrong in that room.
+pub fn choose_warning(mishap: Mishap) {
+  game.stop_clock()
+  @chosen_goal = :go(mishap.place)
+}
+
 pub fn suggest_leaving(who: Who) {
   @teacher = who
   @chosen_goal = :go(prospects.refuge(game.today, who))

@@ -185,7 +185,8 @@ test "someone can be sent ahead of brewing trouble to a room that already has ot
   tab.click(css(".rumor", text: "Something in the hall, at 1:12 size 3–4"))
   pick(tab, "pomfret")
   expect tab.texts(css(".orders h2")) == ["Mrs Pomfret → the hall"]
-  tab.click(css(".orders li:first-child .choice"))
+  expect tab.texts(css(".choice strong")) == ["Carried by Mr Okafor", "By corridor"]
+  tab.click(css(".orders li:last-child .choice"))
   expect tab.texts(css(".who-pomfret .doing")) == ["Free at 1:04, in the hall"]
 }
 

@@ -18,6 +18,6 @@
 
 @keyframes rise { from { opacity: 0; translate: 0 5px } 50% { opacity: 0.9 } to { opacity: 0; translate: 0 -6px } }
 
-.rumble { pointer-events: none }
+.rumble { cursor: pointer }
 .rumble rect { fill: rgb(255 250 240 / 0.85); stroke: var(--faded); stroke-width: 2; stroke-dasharray: 5 4 }
 .rumble text { fill: var(--ink); font-size: 13.5px; font-weight: 700; text-anchor: middle }

@@ -43,7 +43,12 @@ pub view Marker(trouble: Trouble) {
 pub view Rumble(mishap: Mishap) {
   live at = perch(mishap)
 
-  <g class="rumble" transform="translate({@at.0} {@at.1})">
+  <g
+    class="rumble"
+    transform="translate({@at.0} {@at.1})"
+    role="presentation"
+    on.click={picks.choose_warning(mishap)}
+  >
     <rect x="-36" y="-14" width="72" height="28" rx="14"/>
     <text y="5">"{words.size_range(mishap)} soon"</text>
   </g>
