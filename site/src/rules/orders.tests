@@ -106,3 +106,11 @@ test "nothing can be ordered that would end after the final bell" {
   run_until(edit day, 149)
   expect day.after([walk(:okafor, :staff_door)]) fails Refusal.too_late(151)
 }
+
+test "a lift goes on while both grow, so long as the carrier stays two sizes bigger" {
+  var day = sample_day()
+  run_until(edit day, 28)
+
+  // She goes from size 4 to 5 in the doorway, in the minute that he goes from 2 to 3.
+  expect times(day.after([carry(:lin, :singh, :staff_door)])) == [(28, 31)]
+}
