@@ -1,11 +1,13 @@
 // Checks what a card or a refusal says against the plain rules, in afternoons played at random.
 import random
 import ./rules/choices { advise }
+import ./rules/day { Setup }
 import ./rules/mishaps { Trouble }
 import ./rules/plain_rules { size }
 import ./rules/prospects
 import ./rules/samples { meddle, random_day, random_goal, run_until, sample_day }
-import ./rules/school { Kind }
+import ./rules/school { Kind, Place }
+import ./rules/sizes { Body }
 
 fn card(day: Day, who: Who, goal: Goal) -> Text {
   verdict(day, who, goal, prospects.prospect(day, who, goal))
@@ -15,17 +17,28 @@ fn deadline(day: Day, goal: Goal) -> Int {
   day.setup.troubles.first_where(trouble => goal == :fix(trouble.mishap))?.due else 150
 }
 
-// When they'd be done on foot, if they can get there at all.
+// When they'd be done, if they can get there at all.
+fn ends_after(arrivals: Map<Place, Int>, day: Day, who: Who, goal: Goal) -> Int? {
+  arrives = try arrivals.get(goal.place())
+  if goal is :fix(mishap) { plain_rules.finish(day, who, mishap, arrives) } else { arrives }
+}
+
 fn walk_ends(day: Day, who: Who, goal: Goal) -> Int? {
-  match goal {
-    :go(place) => plain_rules.arrivals(day, who).get(place)
-    :fix(mishap) => plain_rules.finish(day, who, mishap)
-  }
+  ends_after(plain_rules.arrivals(day, who), day, who, goal)
+}
+
+fn will_do(day: Day, who: Who, goal: Goal, ends: Int) -> Bool {
+  ends <= deadline(day, goal) and not (goal is :fix(mishap) and size(day, who, ends) > mishap.most)
 }
 
 fn can_walk(day: Day, who: Who, goal: Goal) -> Bool {
-  ends = walk_ends(day, who, goal) else return false
-  ends <= deadline(day, goal) and not (goal is :fix(mishap) and size(day, who, ends) > mishap.most)
+  will_do(day, who, goal, walk_ends(day, who, goal) else return false)
+}
+
+// The soonest that one order could get it done, on foot or with a lift.
+fn soonest(day: Day, who: Who, goal: Goal) -> Int? {
+  ends = try ends_after(plain_rules.arrivals_with_a_lift(day, who), day, who, goal)
+  if will_do(day, who, goal, ends) { ends } else { none }
 }
 
 // Their size, if it's too big for the job as they set off, or else as they'd finish it.
@@ -59,7 +72,7 @@ fn expect_promise_kept(day: Day, who: Who, goal: Goal, best: Choice) {
     expect later.fixes.any(fix => (fix.who, fix.mishap, fix.minute) == (who, mishap, ends))
   }
 
-  if can_walk(day, who, goal) { expect ends <= (walk_ends(day, who, goal) else 0) }
+  expect soonest(day, who, goal) == ends
   expect card(day, who, goal)
     == if plain_rules.is_trapped(later, who) {
       "Would get stuck"
@@ -68,12 +81,12 @@ fn expect_promise_kept(day: Day, who: Who, goal: Goal, best: Choice) {
     }
 }
 
-// The fewest spoonfuls after which they'd be offered a way.
+// The fewest spoonfuls after which there would be a way.
 fn soup_needed(day: Day, who: Who, goal: Goal) -> Int? {
   var fed = day
   for count in 1..=4 {
     fed.serve(who) catch _ { return none }
-    if can_walk(fed, who, goal) or not advise(fed, who, goal).choices.is_empty() { return count }
+    if soonest(fed, who, goal) is not none { return count }
   }
 
   none
@@ -90,7 +103,7 @@ fn expect_true_card(day: Day, who: Who, goal: Goal) {
     return
   }
 
-  expect not can_walk(day, who, goal)
+  expect soonest(day, who, goal) is none
   if soup_needed(day, who, goal) is some(count) {
     expect said == "Needs {count.with_noun("spoonful", "spoonfuls")}"
     return
@@ -152,6 +165,21 @@ test "what a card or a refusal says is true of that teacher at that minute" (see
     expect_true_refusal(day, who, goal)
     if rng.below(3) == 0 { _ = meddle(edit day, who, edit rng) }
     day.tick()
+  }
+}
+
+test "a card has the quickest lift, whoever grows on the way" {
+  set_time_limit(120s)
+
+  // Mrs Pomfret grows at 1:29, and the rest just before, with her or just after.
+  rider = Body { size: each(1, 2, 3), since: each(-1, 0, 1) - 1 }
+  carrier = Body { size: each(3, 4, 5), since: -1 }
+  var day = Day(Setup { lunch: [carrier] + List.filled(5, rider), spoonfuls: 0, troubles: [] })
+  for minute in 22..=31 {
+    run_until(edit day, minute)
+    for place in [Place.hall, :library, :lab, :burrow] {
+      expect_true_card(day, :tuttle, :go(place))
+    }
   }
 }
 

@@ -42,16 +42,17 @@ fn crossing(day: Day, who: Who, kind: Kind, starts: Int) -> Int? {
   minute
 }
 
-// The soonest that they could walk to each place, even if that's after the final bell.
-pub fn arrivals(day: Day, who: Who) -> Map<Place, Int> {
-  (start, minute) = ready(day, who)
-  var soonest = Map<Place, Int>()
-  soonest[start] = minute
+// The soonest that they could get to each place from any of these starts, even if that's after the
+// final bell. With a rider, they have to be two sizes bigger at every minute.
+fn spread(day: Day, who: Who, starts: Map<Place, Int>, rider: Who? = none) -> Map<Place, Int> {
+  var soonest = copy starts
   loop {
     before = copy soonest
     for passage in Passage.all {
       for (from, to) in [(passage.start, passage.end), (passage.end, passage.start)] {
-        out = crossing(day, who, passage.kind, soonest.get(from) else continue) else continue
+        enters = soonest.get(from) else continue
+        out = crossing(day, who, passage.kind, enters) else continue
+        if rider is some(small) and not can_carry(day, who, small, enters, out) { continue }
         soonest[to] = min(out, soonest.get(to) else out)
       }
     }
@@ -60,10 +61,40 @@ pub fn arrivals(day: Day, who: Who) -> Map<Place, Int> {
   }
 }
 
-// When they'd finish a job by walking there and waiting until they're big enough, whatever its
-// deadline, and even if they'd be too big by then.
-pub fn finish(day: Day, who: Who, mishap: Mishap) -> Int? {
-  var starts = try arrivals(day, who).get(mishap.place)
+fn can_carry(day: Day, who: Who, rider: Who, from: Int, to: Int) -> Bool {
+  for minute in from..=to {
+    if size(day, who, minute) - size(day, rider, minute) < 2 { return false }
+  }
+
+  true
+}
+
+fn only(place: Place, minute: Int) -> Map<Place, Int> { Map.of([place], it => (it, minute)) }
+
+// The soonest that they could walk to each place.
+pub fn arrivals(day: Day, who: Who) -> Map<Place, Int> {
+  (start, minute) = ready(day, who)
+  spread(day, who, only(start, minute))
+}
+
+// The same, if a colleague may first come straight to fetch them, and set them down anywhere.
+pub fn arrivals_with_a_lift(day: Day, who: Who) -> Map<Place, Int> {
+  (start, minute) = ready(day, who)
+  var set_down = only(start, minute)
+  for carrier in Who.all {
+    fetched = max(minute, arrivals(day, carrier).get(start) else continue)
+    for place, then in spread(day, carrier, only(start, fetched), rider: who) {
+      set_down[place] = min(then, set_down.get(place) else then)
+    }
+  }
+
+  spread(day, who, set_down)
+}
+
+// When they'd finish a job by waiting until they're big enough, whatever its deadline, and even if
+// they'd be too big by then.
+pub fn finish(day: Day, who: Who, mishap: Mishap, arrives: Int) -> Int {
+  var starts = arrives
   while size(day, who, starts) < mishap.least { starts += 1 }
   starts + mishap.minutes
 }
