@@ -242,7 +242,7 @@ test "the question about a spoonful goes when another tab replaces its afternoon
   first.set_storage_full(false)
   choose_day(second, "friday")
   expect not first.is_visible("Play on without saving")
-  expect first.is_visible("Friday: Leftover soup") and pot(first) == "9 spoonfuls"
+  expect first.is_visible("Friday: Leftover soup") and pot(first) == "7 spoonfuls"
 }
 
 test "a yes doesn't give up a save that the tab hasn't heard of" {

@@ -213,8 +213,7 @@ fn Day.check(self, step: Step) {
   }
 
   if step.task.rider() is some(rider) {
-    rider_size = @teacher(rider).body.size_at(step.ends)
-    if rider_size + steps.carrying_gap > body.size_at(step.starts) { fail Refusal.too_heavy }
+    if not step.keeps_carrying_gap(body, @teacher(rider).body) { fail Refusal.too_heavy }
   }
 
   if step.task is :work(mishap) {

@@ -5,6 +5,7 @@ import ./day { Day }
 import ./mishaps { Mishap, Trouble }
 import ./report
 import ./school { Kind, Passage }
+import ./sizes
 import ./status
 import ./steps { Step }
 
@@ -26,6 +27,11 @@ pub proof fn nobody_is_ever_wedged(day: Day, step: Step, who: Who, minute: Int) 
   claim if step.task.passage() is some(passage) {
     size_then(day, who, minute) <= headroom(passage.kind)
   }
+
+  // A rider fits wherever their carrier does.
+  proof nobody_is_squashed_by_their_rider(day, step, minute)
+
+  sizes.everyone_slowly_grows_back(day.teacher(step.who).body, minute, step.ends)
 }
 
 pub proof fn a_worker_is_in_range_throughout(day: Day, step: Step, minute: Int) {
@@ -39,6 +45,18 @@ pub proof fn nobody_is_squashed_by_their_rider(day: Day, step: Step, minute: Int
   require day.agenda.has(step) and step.ends > day.now and step.starts <= minute <= step.ends
   claim if step.task is :carry(_, rider) {
     size_then(day, step.who, minute) >= size_then(day, rider, minute) + 2
+  }
+
+  // The carrier was big enough when the rider became this size, and has only grown since.
+  if step.task is :carry(_, rider) {
+    (big, small) = (day.teacher(step.who).body, day.teacher(rider).body)
+    size = small.size_at(minute)
+    grew_at = small.reaches(size, step.starts)
+    prove step.keeps_carrying_gap(big, small)
+    sizes.everyone_slowly_grows_back(small, minute, step.ends)
+    prove size + 2 <= big.size_at(grew_at)
+    prove grew_at <= minute
+    sizes.everyone_slowly_grows_back(big, grew_at, minute)
   }
 }
 

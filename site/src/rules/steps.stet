@@ -31,15 +31,23 @@ pub fn Step.companion(self) -> Who { @task.rider() else @who }
 
 pub fn Step.involves(self, who: Who) -> Bool { @who == who or @companion() == who }
 
+// The gap only narrows when the rider grows, so it's enough that the carrier is big enough by the
+// time that the rider is each size.
+pub fn Step.keeps_carrying_gap(self, body: Body, rider_body: Body) -> Bool {
+  every size in sizes.smallest..=rider_body.size_at(@ends) {
+    size + carrying_gap <= body.size_at(rider_body.reaches(size, @starts))
+  }
+}
+
 // Whether `body` can take this step, with `rider_body` on board if it's a lift. People only grow
-// between spoonfuls, so the two ends of a step decide for every minute of it.
+// between spoonfuls, so the two ends of a step decide whether they fit at every minute of it.
 pub fn Step.is_sound(self, body: Body, rider_body: Body) -> Bool {
   (first, last) = (body.size_at(@starts), body.size_at(@ends))
   match @task {
     :walk(passage) => passage.leads_from(@from) == @to and passage.fits(last)
     :carry(passage, _) => passage.leads_from(@from) == @to
       and passage.fits(last)
-      and rider_body.size_at(@ends) + carrying_gap <= first
+      and @keeps_carrying_gap(body, rider_body)
     :work(mishap) =>
       @from == mishap.place and @to == mishap.place and mishap.suits(first) and mishap.suits(last)
   }

@@ -43,6 +43,14 @@ test "only pot luck changes from one game to the next" {
   expect Weekday.pot_luck.setup(1) != Weekday.pot_luck.setup(2)
 }
 
+// They're dealt by playing them, so a change to the rules or the routes can deal a different day.
+test "the days that players have learned stay as they are" {
+  days = Weekday.all[1..5].map(weekday => weekday.setup(0))
+  fingerprints = days.map(it => it.troubles.sum(trouble => trouble.due * Int(trouble.mishap)))
+  expect days.map(it => Int(it.spoonfuls)) == [8, 9, 8, 7]
+  expect fingerprints == [11931, 17443, 25958, 21565]
+}
+
 test "the week leads on to pot luck" {
   expect Weekday.all.map(weekday => weekday.next())
     == [Weekday.tuesday, :wednesday, :thursday, :friday, :pot_luck, :pot_luck]
