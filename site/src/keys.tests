@@ -1,4 +1,4 @@
-import test_tabs { css }
+import test_tabs { css, wait }
 import ./playing { dispatch, open_game, run }
 
 with test_tabs
@@ -51,4 +51,12 @@ test "the keys do nothing behind a dialog, and Escape closes it" {
   tab.press("r")
   tab.press("escape")
   expect tab.count(css("dialog")) == 0 and tab.is_visible("Run the clock")
+}
+
+test "the keyboard can find out why someone can't have soup" {
+  tab = open_game()
+  tab.focus(css(".who-tuttle .pick"))
+  tab.press("tab")
+  wait(1s)
+  expect tab.is_visible("Any smaller and we'd lose them")
 }
