@@ -60,3 +60,18 @@ test "the keyboard can find out why someone can't have soup" {
   wait(1s)
   expect tab.is_visible("Any smaller and we'd lose them")
 }
+
+test "no screen has a hint that only the pointer can bring up" {
+  tab = open_game()
+  dispatch(tab, "singh")
+  match each("orders", "welcome", "timetable", "report") {
+    "orders" => playing.pick(tab, "tuttle")
+    "welcome" => tab.click("How to play")
+    "timetable" => tab.click("Choose a day")
+    else => playing.run_to(tab, "3:30")
+  }
+
+  expect tab.count(css("main [title], main title")) == 0
+  expect tab.count(css("[data-tip]")) == tab.count(css("button[data-tip]:enabled"))
+  expect tab.count(css("[data-tip]")) > 0
+}
