@@ -96,6 +96,6 @@ test "the pot's level falls to nothing, and then nobody can have any" {
 
   expect tab.attribute(css(".pot .soup"), "height") == "0"
   expect tab.texts(css(".spoonfuls")) == ["0 spoonfuls"] and tab.count(css(".broth.gone")) == 1
-  expect tab.count(css(".spoon:disabled")) == 6
+  expect tab.count(css(".spoon[aria-disabled=true]")) == 6
   expect tab.texts(css(".who-quill .verdict")) == ["Too big"]
 }

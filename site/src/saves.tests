@@ -155,7 +155,9 @@ test "another tab's new day replaces this one's report and picks" {
   expect first.texts(css(".bulletin p")) == second.texts(css(".bulletin p"))
 
   pick(first, "lin")
-  second.click("Spoonful for {second.texts(css(".teacher:has(.spoon:enabled) strong"))[0]}")
+  second.click(
+    "Spoonful for {second.texts(css(".teacher:has(.spoon[aria-disabled=false]) strong"))[0]}"
+  )
   expect first.texts(css(".orders h2")) == ["Who'll see to it?"]
 }
 
@@ -284,8 +286,10 @@ test "whatever two tabs and the storage do, the pot only falls, and by the spoon
     tab = if rng.below(2) == 0 { first } else { second }
     deed = Deed.all[rng.below(Deed.all.size)]
     match deed {
-      :spoonful => if tab.count(css(".spoon:enabled")) > 0 {
-        tab.click("Spoonful for {tab.texts(css(".teacher:has(.spoon:enabled) strong"))[0]}")
+      :spoonful => if tab.count(css(".spoon[aria-disabled=false]")) > 0 {
+        tab.click(
+          "Spoonful for {tab.texts(css(".teacher:has(.spoon[aria-disabled=false]) strong"))[0]}"
+        )
         if is_full { tab.click("Leave it in the pot") } else { left -= 1 }
       }
       :order => {
@@ -324,7 +328,8 @@ fn progress(tab: BrowserTab) -> List<Text> { tab.texts(css("time, .spoonfuls, .t
 // Returns whether they were asked to play on without saving, to which they always agree.
 fn act_and_agree(tab: BrowserTab, act: Act) -> Bool {
   match act {
-    :soup => if tab.texts(css(".teacher:has(.spoon:enabled) strong")).first() is some(name) {
+    :soup => if tab.texts(css(".teacher:has(.spoon[aria-disabled=false]) strong")).first()
+        is some(name) {
       tab.click("Spoonful for {name}")
     }
     :tick => {

@@ -25,8 +25,8 @@ strong { font-size: 0.9rem; white-space: nowrap }
 .verdict.soup { background: var(--custard); color: var(--ink) }
 
 .action { gap: 4px; min-height: 30px; padding: 0; border: 0; border-radius: 0; background: color-mix(in srgb, var(--tint) 45%, white); color: var(--ink); font-size: 0.8rem; font-weight: 700 }
-.action:hover:enabled { background: color-mix(in srgb, var(--tint) 70%, white) }
-.action:disabled { background: #eee6d6 }
+.action:hover { background: color-mix(in srgb, var(--tint) 70%, white) }
+.action:is(:disabled, [aria-disabled=true]) { background: #eee6d6 }
 .action:focus-visible { outline-offset: -3px }
 .spoon { --tint: var(--soup) }
 .recall { --tint: #a9c4d8 }

@@ -53,15 +53,16 @@ view Verdict(who: Who, goal: Goal) {
   </span>
 }
 
+// It takes the focus even when there's no soup, so that the keyboard can bring up the reason.
 view Spoon(who: Who) {
   live spill = game.today.why_no_soup(who)
 
   <button
     class="action spoon"
     aria-label="Spoonful for {who.full_name()}"
-    title={@spill.map(reason => words.spill(reason))}
-    disabled={@spill is not none}
-    on.click={game.serve(who)}
+    data-tip={@spill.map(reason => words.spill(reason))}
+    aria-disabled={@spill is not none}
+    on.click={if @spill is none { game.serve(who) }}
   >
     <Icon name={icons.soup}/>"Spoonful"
   </button>
