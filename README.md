@@ -11,11 +11,11 @@ It's a web page of HTML and SVG, written in Stet. Stet's pages are experimental,
 ## How to play
 
 1. Pick a trouble, or leave the one that's picked for you. It shows the sizes that can fix it, and its deadline.
-2. Pick a teacher. Each card says whether they could do it, and how many spoonfuls it would take.
+2. Pick a teacher. Each card says whether one order would do it, and how many spoonfuls that would take. A plan of several orders, such as crawling out to meet a carrier, can still work when the card says no.
 3. Pick a route: by corridor, hatch, pipe or mouse hole, or carried by a big colleague.
 4. Run the clock. It stops by itself when you're needed.
 
-Pick any room to move someone there ahead of trouble that's brewing. At 3:30 you get a report. There are five days, each harder than the last, and a pot luck that's new every time. The browser keeps your afternoon and your best grades, and `?` shows the rules and the keys.
+Pick a warning that trouble is brewing to send someone there ahead of it. Picking a room sends someone to its trouble, or just moves them there if it has none. At 3:30 you get a report. There are five days, each harder than the last, and a pot luck that's new every time. The browser keeps your afternoon and your best grades, and `?` shows the rules and the keys.
 
 ## The rules
 
@@ -31,12 +31,13 @@ It left the rest open, and this is what was decided.
 - A teacher has to fit a passage until they're out of its far end, and to stay in range for the whole of a job. Someone who's too small waits beside the job to grow, if there's time.
 - Soup is only for a teacher who's in the staff room with no orders, and who's bigger than size 1. It starts their half hour afresh.
 - Small teachers are slow in corridors and on stairs. A carrier has to be at least two sizes bigger than the rider, all the way.
-- A new order starts when a teacher's earlier ones end. Orders can be taken back until the clock runs or soup is served.
+- A new order starts when a teacher's earlier ones end. Orders can be taken back until the clock runs, soup is served, the page is reloaded or another tab saves.
 - Someone who outgrows the drain, the burrow or a place in the roof is stuck there. The clock stops for a last call first, and a route that would strand them says so.
 - Three stars need every trouble fixed and nobody stuck. Two need three quarters fixed, and one needs half.
 - All of a browser's tabs play the same afternoon, with one pot. When one saves, the others stop their clocks and take up what it saved.
 - A reload goes back to the last spoonful, order, take-back or stop of the clock, and never refills the pot. Starting a day again does begin with a new pot.
-- If the browser can't save a spoonful, it stays in the pot, unless the player agrees to play on without saving. A save that fails then gives up the old one, so a reload loses that afternoon and begins a new Monday.
+- If the browser can't save, a notice says so and the game goes on, but a reload goes back to the last save that worked. So a spoonful that can't be saved stays in the pot, unless the player agrees to play on without saving.
+- Agreeing erases the old save, so a reload loses that afternoon, and other tabs begin a new Monday. The tab that agreed keeps its afternoon whatever they do, and saves it once there's room, unless one of them has saved first. The player is asked again after that, or on a new day.
 
 ## What's proved
 
@@ -66,23 +67,23 @@ The page
 
 - A move on the page does only what a spoonful, an order, a take-back or a minute may. A take-back only drops steps that haven't begun, and never changes the clock, the pot, a size or a finished job.
 - Only afternoon.stet can change the afternoon or save it, and only the timetable and the report can start a new day.
-- The page only plays on without saving after a yes in a dialog.
+- The page only erases a save straight after a yes in a dialog. That an unsaved spoonful needs that yes too is only tested.
 
-That last group rests on Stet's experimental model of a page, and stops at afternoon.stet's other two writers: `start`, which begins a day, and `resume`, which takes up the saved one. Those are only tested, and no claim would cover a new function in that file that assigned to the afternoon.
+That last group rests on Stet's experimental model of a page, and stops at afternoon.stet's other two writers: `start`, which begins a day, and `resume`, which takes up the saved one. Those are only tested, and no claim would cover a new function in that file that put an earlier afternoon back.
 
 ## What's checked as it runs
 
-- A saved afternoon is checked against Day's claims as it's read, and one that breaks them is set aside. That doesn't stop someone from editing a save into another that adds up.
+- A saved afternoon is checked against Day's claims as it's read, and one that breaks them is set aside. That doesn't stop someone from editing a save to get soup back, or into one with absurd times, which breaks the page until they choose a day.
 - No mishap comes twice in an afternoon. That's checked as each day begins.
 
 ## What's only tested
 
 - That good orders are accepted, and how long a walk takes. The route finder is compared with a search of every route.
-- That the verdict on a card and the reason for a refusal are true of that teacher at that minute. In afternoons that are played at random, they're compared with a plain version of the rules. That knows every walk but no lifts, so a lift that's offered is checked, but one that's overlooked wouldn't be noticed.
+- That the verdict on a card and the reason for a refusal are true of that teacher at that minute. In afternoons that are played at random, they're compared with a plain version of the rules. That knows every walk, and every lift in which one colleague comes straight to fetch the rider, and a card has to give the quickest of them.
 - That a route says so exactly when it would strand someone, that nobody gets stuck without that warning or a last call, and that the way out that a last call offers is safe. Those are played at random too.
 - That each day can be won with nothing missed. Monday is played through on the page. The other days are dealt by playing them, and that play is repeated for Tuesday to Friday and for a sample of pot lucks.
 - All that the page shows, including the report. The size range is read back for all 32 mishaps, in the list, the picture, the prompt and the warning that it's brewing.
-- That a reload, a second tab or full storage doesn't refill the pot. Two cases are beyond the page: a browser that's killed can lose its last minute of saves, and if two tabs save within a few milliseconds, one save can be lost.
+- That a reload, a second tab or full storage doesn't refill the pot, and that the best grades are kept. Two cases are left open, and either can undo a spoonful: a browser that's killed can lose its last minute of saves, and if two tabs save within a few milliseconds, one save can be lost.
 
 Nobody has listened to the sounds, or tried the page with a screen reader.
 
