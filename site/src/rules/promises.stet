@@ -30,8 +30,6 @@ pub proof fn nobody_is_ever_wedged(day: Day, step: Step, who: Who, minute: Int) 
 
   // A rider fits wherever their carrier does.
   proof nobody_is_squashed_by_their_rider(day, step, minute)
-
-  sizes.everyone_slowly_grows_back(day.teacher(step.who).body, minute, step.ends)
 }
 
 pub proof fn a_worker_is_in_range_throughout(day: Day, step: Step, minute: Int) {
