@@ -5,7 +5,7 @@ Something got into the lunch, and six teachers now range from full height to the
 It's a web page of HTML and SVG, written in Stet. Stet's pages are experimental, and this one has only been tried in Chromium. It needs Node 22.15 or later to run or test.
 
     stet run --watch    # serves it at http://127.0.0.1:8080
-    stet test           # runs the tests
+    stet test           # runs the tests, and with --scripts kills a real browser too
     stet prove          # proves the claims
 
 ## How to play
@@ -36,6 +36,9 @@ It left the rest open, and this is what was decided.
 - Three stars need every trouble fixed and nobody stuck. Two need three quarters fixed, and one needs half.
 - All of a browser's tabs play the same afternoon, with one pot. When one saves, the others stop their clocks and take up what it saved.
 - A reload goes back to the last spoonful, order, take-back or stop of the clock, and never refills the pot. Starting a day again does begin with a new pot.
+- A crash leaves the afternoon and the best grades as a reload would. They come back a moment after the page opens, and until then it may show an older afternoon, in which a move can be lost.
+- The welcome opens by itself when there's no save, and then closes by itself if one turns up, after a crash or from another tab.
+- An afternoon and grades that an earlier version saved carry on.
 - If the browser can't save, a notice says so and the game goes on, but a reload goes back to the last save that worked. So a spoonful that can't be saved stays in the pot, unless the player agrees to play on without saving.
 - Agreeing erases the old save, so a reload loses that afternoon, and other tabs begin a new Monday. The tab that agreed keeps its afternoon whatever they do, and saves it once there's room, unless one of them has saved first. The player is asked again after that, or on a new day.
 
@@ -83,9 +86,17 @@ That last group rests on Stet's experimental model of a page, and stops at after
 - That a route says so exactly when it would strand someone, that nobody gets stuck without that warning or a last call, and that the way out that a last call offers is safe. Those are played at random too.
 - That each day can be won with nothing missed. Monday is played through on the page. The other days are dealt by playing them, and that play is repeated for Tuesday to Friday and for a sample of pot lucks.
 - All that the page shows, including the report. The size range is read back for all 32 mishaps, in the list, the picture, the prompt and the warning that it's brewing.
-- That a reload, a second tab or full storage doesn't refill the pot, and that the best grades are kept. Two cases are left open, and either can undo a spoonful: a browser that's killed can lose its last minute of saves, and if two tabs save within a few milliseconds, one save can be lost.
+- That a reload, a crash, a second tab or full storage doesn't refill the pot, and that the best grades are kept. test/crash.mjs kills Chromium two seconds after each kind of save. A power cut hasn't been tried.
 
 Nobody has listened to the sounds, or tried the page with a screen reader.
+
+## Limits
+
+Each of these can undo a spoonful.
+
+- A save takes a moment to reach the disk, and is lost if the browser is killed first. When that was tried, a kill at once lost it and one after 30 milliseconds didn't. A slow or busy disk takes longer.
+- If two tabs save within a few milliseconds, one save can be lost.
+- A tab that's still running a version from before saves outlasted a crash doesn't see this version's saves. Once there is one, that tab plays its own copy of the afternoon, and drops it when it's reloaded. Its grades still count.
 
 ## The code
 

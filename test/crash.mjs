@@ -87,7 +87,7 @@ play("every other kind of save outlasts a crash", async (player) => {
   for (const clicks of [
     [".who-tuttle .pick", ".choice"],
     [".who-pomfret .pick", ".choice", ".who-pomfret .recall", ".take-back"],
-    ["#run", ".bulletin .good"], // The clock stops with the news that the key is found.
+    ["#run", ".bulletin .good", "#run"], // The clock runs until the key is found.
     ["[aria-label='Choose a day']", ".tile.soup-pot_luck"],
   ]) {
     const earlier = await player.texts(facts);

@@ -43,7 +43,7 @@ view Page() {
     match showing.sheet {
       some(:report) => <ReportCard/>
       some(:timetable) => <Timetable/>
-      some(:welcome) => <Welcome/>
+      some(:greeting | :welcome) => <Welcome/>
       none => {}
     }
     <dialog.ConfirmDialog/>

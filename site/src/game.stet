@@ -31,7 +31,8 @@ pub fn start(chosen: Weekday) {
   showing.close()
 }
 
-// All of a browser's tabs play the same afternoon, so that they share one pot.
+// All of a browser's tabs play the same afternoon, so that they share one pot. This also takes up a
+// save that comes back after a crash.
 task follow_other_tabs {
   loop {
     await until saves.is_overtaken
@@ -39,7 +40,7 @@ task follow_other_tabs {
     serve.stop()
     afternoon.resume()
     show_afresh()
-    if showing.sheet is some(:report) { showing.close() }
+    if showing.sheet is some(:greeting | :report) { showing.close() }
   }
 }
 

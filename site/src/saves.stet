@@ -16,8 +16,14 @@ Record is Json
 const shelf_key = "soup.afternoon"
 const record_key = "soup.record"
 
-live shelf = storage.slot(shelf_key, Shelf {})
-live record = storage.slot(record_key, Record {})
+// Only the area `:unsent` outlasts a crash. What the crash took comes back a moment after the page
+// opens, as if another tab had saved it.
+live shelf = storage.slot(shelf_key, Shelf {}, area: :unsent)
+live record = storage.slot(record_key, Record {}, area: :unsent)
+
+// Earlier versions saved in `:local`. Their grades still count, and so does their afternoon until
+// there's something on the shelf.
+live earlier_record = storage.slot(record_key, Record {}, area: :local)
 
 // A slot whose save has failed no longer hears of other tabs' saves. So the shelf is written
 // through its slot, but read as text.
@@ -33,7 +39,9 @@ pub var is_overtaken = false
 // again or replaced. Until then this tab has the only copy, which no other tab's save may replace.
 var is_given_up = false
 
-fn stored() -> Text? { Storage.get(:local, shelf_key) }
+fn stored() -> Text? {
+  Storage.get(:unsent, shelf_key) else try Storage.get(:local, shelf_key)
+}
 
 fn look() { @is_overtaken = stored() != @seen and not @is_given_up }
 
@@ -51,6 +59,10 @@ pub fn give_up() {
   look()
   if @is_overtaken { return }
   _ = Storage.set(:local, shelf_key, none)
+  _ = Storage.set(:unsent, shelf_key, none)
+
+  // A crash can bring back what was in `:local`, so an empty shelf is left to hide it.
+  _ = Storage.set(:unsent, shelf_key, json.encode(Shelf {}))
   catch_up()
   @is_given_up = true
 }
@@ -73,12 +85,14 @@ pub fn keep(weekday: Weekday, day: Day) -> Saving {
   :kept
 }
 
-pub fn best_stars(weekday: Weekday) -> Int { @record.value.stars.get(weekday) else 0 }
+pub fn best_stars(weekday: Weekday) -> Int {
+  max(@record.value.stars.get(weekday) else 0, @earlier_record.value.stars.get(weekday) else 0)
+}
 
 // Once a save has failed, the slot's `change` never saves again if another tab has saved since. So
 // this merges the slot's stars with the saved ones itself.
 pub fn note_stars(weekday: Weekday, stars: Int) {
-  var best = json.try_decode<Record>(Storage.get(:local, record_key) else "") else Record {}
+  var best = json.try_decode<Record>(Storage.get(:unsent, record_key) else "") else Record {}
   for day, won in @record.value.stars { best.note(day, won) }
   best.note(weekday, stars)
   @record.set(best)

@@ -1,5 +1,5 @@
 import random
-import test_tabs { BrowserTab, css, open_tab, wait }
+import test_tabs { BrowserTab, css, open_blank_tab, open_tab, wait }
 import ./playing { dispatch, open_game, pick, run, run_to, win_monday }
 import ./rules/mishaps { Trouble }
 import ./rules/samples { run_until, sample_day }
@@ -49,7 +49,7 @@ test "stars are saved once there's room again, beside those that another tab has
   tab.set_storage_full(true)
   run_to(tab, "3:30")
   tab.set_storage_full(false)
-  tab.store(:local, "soup.record", `{"stars":[["friday",2]]}`)
+  tab.store(:unsent, "soup.record", `{"stars":[["friday",2]]}`)
   tab.click("Try Monday again")
   win_monday(tab)
   tab.reload()
@@ -61,10 +61,10 @@ test "stars are saved once there's room again, beside those that another tab has
 test "a save that breaks the rules is set aside, and Monday starts afresh" {
   tab = open_game()
   dispatch(tab, "tuttle")
-  saved = tab.stored(:local, "soup.afternoon") else panic("nothing was saved")
+  saved = tab.stored(:unsent, "soup.afternoon") else panic("nothing was saved")
 
   // This would put a satchel-sized Miss Tuttle down the mouse hole.
-  tab.store(:local, "soup.afternoon", saved.replace(`"size":1`, `"size":3`))
+  tab.store(:unsent, "soup.afternoon", saved.replace(`"size":1`, `"size":3`))
   tab.reload()
   expect tab.texts(css(".who-tuttle .doing")) == ["In the staff room"]
 }
@@ -127,21 +127,21 @@ test "a running clock stops for another tab's spoonful, and doesn't save over it
 test "a tab that slept through another's spoonful catches up, and doesn't save over it" {
   tab = open_game()
   dispatch(tab, "tuttle")
-  before = tab.stored(:local, "soup.afternoon")
+  before = tab.stored(:unsent, "soup.afternoon")
   tab.click("Spoonful for Dr Lin")
-  after = tab.stored(:local, "soup.afternoon")
-  tab.store(:local, "soup.afternoon", before)
+  after = tab.stored(:unsent, "soup.afternoon")
+  tab.store(:unsent, "soup.afternoon", before)
   tab.reload()
   expect pot(tab) == "9 spoonfuls"
 
-  tab.store(:local, "soup.afternoon", after, is_heard: false)
+  tab.store(:unsent, "soup.afternoon", after, is_heard: false)
   match each("order", "soup", "clock") {
     "order" => dispatch(tab, "pomfret")
     "soup" => tab.click("Spoonful for Ms Quill")
     else => _ = run(tab)
   }
 
-  expect pot(tab) == "8 spoonfuls" and tab.stored(:local, "soup.afternoon") == after
+  expect pot(tab) == "8 spoonfuls" and tab.stored(:unsent, "soup.afternoon") == after
 }
 
 test "another tab's new day replaces this one's report and picks" {
@@ -249,16 +249,16 @@ test "the question about a spoonful goes when another tab replaces its afternoon
 
 test "a yes doesn't give up a save that the tab hasn't heard of" {
   tab = open_game()
-  monday = tab.stored(:local, "soup.afternoon")
+  monday = tab.stored(:unsent, "soup.afternoon")
   choose_day(tab, "thursday")
-  thursday = tab.stored(:local, "soup.afternoon")
-  tab.store(:local, "soup.afternoon", monday)
+  thursday = tab.stored(:unsent, "soup.afternoon")
+  tab.store(:unsent, "soup.afternoon", monday)
   tab.set_storage_full(true)
   tab.click("Spoonful for Dr Lin")
   tab.set_storage_full(false)
-  tab.store(:local, "soup.afternoon", thursday, is_heard: false)
+  tab.store(:unsent, "soup.afternoon", thursday, is_heard: false)
   tab.click("Play on without saving")
-  expect tab.stored(:local, "soup.afternoon") == thursday and pot(tab) == "8 spoonfuls"
+  expect tab.stored(:unsent, "soup.afternoon") == thursday and pot(tab) == "8 spoonfuls"
   expect tab.is_visible("Thursday: Beetroot soup")
 }
 
@@ -359,10 +359,10 @@ test "a save only goes at a yes, and nothing in another tab touches an unsaved a
   for _ in 0..30 {
     turn = rng.below(2)
     (tab, other) = (players[turn].tab, players[1 - turn])
-    (saved, elsewhere) = (tab.stored(:local, "soup.afternoon"), progress(other.tab))
+    (saved, elsewhere) = (tab.stored(:unsent, "soup.afternoon"), progress(other.tab))
     act = if rng.below(3) == 0 { Act.soup } else { Act.all[rng.below(Act.all.size)] }
     agreed = act_and_agree(tab, act)
-    saved_now = tab.stored(:local, "soup.afternoon")
+    saved_now = tab.stored(:unsent, "soup.afternoon")
 
     expect agreed or saved is none or saved_now is not none
     if other.is_unsaved { expect progress(other.tab) == elsewhere }
@@ -395,7 +395,7 @@ test "each bell with room saves that tab's best stars, and loses none of another
     (turn, day, fixed, is_full) = (rng.below(2), rng.below(6), rng.below(3), rng.below(3) == 0)
     tab = if turn == 0 { first } else { second }
     bookmark = Bookmark { weekday: Weekday.all[day], day: nearly_over(fixed) }
-    tab.store(:local, "soup.afternoon", json.encode(Shelf { bookmark }))
+    tab.store(:unsent, "soup.afternoon", json.encode(Shelf { bookmark }))
     tab.set_storage_full(is_full)
     expect run(tab) == "3:30"
     tab.set_storage_full(false)
@@ -405,7 +405,64 @@ test "each bell with room saves that tab's best stars, and loses none of another
       if not is_full { saved[i] = max(saved[i], stars) }
     }
 
-    kept = json.decode<Record>(tab.stored(:local, "soup.record") else `{}`)
+    kept = json.decode<Record>(tab.stored(:unsent, "soup.record") else `{}`)
     expect Weekday.all.map(weekday => kept.stars.get(weekday) else 0) == saved
   }
+}
+
+// Monday at 1:00, after a spoonful for Dr Lin.
+fn one_spoonful_in() -> Text {
+  var day = Day(Weekday.monday.setup(0))
+  day.serve(:lin)
+  json.encode(Shelf { bookmark: Bookmark { weekday: :monday, day } })
+}
+
+test "a save that comes back after a crash ends the greeting, but not help that was asked for" {
+  tab = open_tab("/")
+  is_asked_for = each(false, true)
+  if is_asked_for {
+    tab.click("To the staff room")
+    tab.click("How to play")
+  }
+
+  tab.store(:unsent, "soup.afternoon", one_spoonful_in())
+  expect tab.is_visible("Something got into the soup") == is_asked_for
+  expect pot(tab) == "8 spoonfuls"
+}
+
+fn open_with_earlier_saves() -> BrowserTab {
+  tab = open_blank_tab()
+  tab.store(:local, "soup.afternoon", one_spoonful_in())
+  tab.store(:local, "soup.record", `{"stars":[["monday",3]]}`)
+  tab.store(:local, "soup.muted", "true")
+  tab.visit("/")
+  tab
+}
+
+test "an afternoon and grades that an earlier version saved carry on" {
+  set_time_limit(120s)
+  tab = open_with_earlier_saves()
+  expect pot(tab) == "8 spoonfuls" and tab.texts(css(".who-lin .size")) == ["3 satchel"]
+  tab.click("Choose a day")
+  expect tab.count(css(".tile.soup-monday .won")) == 3
+  tab.click("Back to Monday")
+
+  // The old pot doesn't come back, and a worse try leaves the old stars.
+  tab.click("Spoonful for Dr Lin")
+  run_to(tab, "3:30")
+  tab.reload()
+  expect pot(tab) == "7 spoonfuls"
+  tab.click("Choose a day")
+  expect tab.count(css(".tile.soup-monday .won")) == 3 and tab.count(css(".tile .won")) == 3
+}
+
+test "playing on without saving gives up an earlier version's save too" {
+  tab = open_with_earlier_saves()
+  if each(false, true) { dispatch(tab, "tuttle") }
+  tab.set_storage_full(true)
+  tab.click("Spoonful for Dr Lin")
+  tab.click("Play on without saving")
+  expect pot(tab) == "7 spoonfuls"
+  tab.reload()
+  expect tab.is_visible("Something got into the soup")
 }

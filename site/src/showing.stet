@@ -2,9 +2,10 @@
 import ./game
 import ./saves
 
-pub type Sheet = welcome | timetable | report
+// The greeting is the welcome when nobody has asked for it, because nothing is saved.
+pub type Sheet = greeting | welcome | timetable | report
 
-pub var sheet: Sheet? = if saves.bookmark() is none { :welcome } else { none }
+pub var sheet: Sheet? = if saves.bookmark() is none { :greeting } else { none }
 
 pub fn open(wanted: Sheet) {
   game.stop_clock()

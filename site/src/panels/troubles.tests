@@ -17,7 +17,7 @@ fn open_with_every_mishap(begins: Int) -> BrowserTab {
 fn open_with(troubles: List<Trouble>) -> BrowserTab {
   bookmark = Bookmark { weekday: :pot_luck, day: sample_day(troubles: troubles) }
   tab = open_game()
-  tab.store(:local, "soup.afternoon", "\{\"bookmark\":{json.encode(bookmark)}\}")
+  tab.store(:unsent, "soup.afternoon", "\{\"bookmark\":{json.encode(bookmark)}\}")
   tab.reload()
   tab
 }
