@@ -199,3 +199,30 @@ test "answering the last call gets them out, and the news still names the nook" 
   playing.run_to(tab, "1:36")
   expect tab.texts(css(".who-singh .doing")) == ["In the staff room"]
 }
+
+test "someone can just go to a room that has trouble, which stays open for anyone" {
+  tab = open_game()
+  tab.click("The classroom")
+  expect tab.texts(css(".trouble[aria-pressed=true] strong")) == ["Noisy class"]
+  tab.click("Just go there")
+  pick(tab, "singh")
+  expect tab.texts(css(".who-singh .verdict")) == ["There at 1:03"]
+  expect tab.texts(css(".choice strong"))[0] == "By pipe"
+  tab.click(css(".orders li:first-child .choice"))
+  expect tab.texts(css(".who-singh .doing")) == ["Free at 1:03, in the classroom"]
+  tab.click(css(".trouble.open", showing: "Noisy class"))
+  expect tab.texts(css(".who-pomfret .verdict")) == ["Done at 1:17"]
+}
+
+test "someone who just goes there does no job until they're told to" {
+  tab = open_game()
+  pick(tab, "tuttle")
+  tab.click("Just go there")
+  expect tab.texts(css(".who-singh .verdict, .who-tuttle .verdict"))
+    == ["There at 1:05", "There at 1:03"]
+  tab.click(css(".orders li:first-child .choice"))
+  playing.run_to(tab, "1:20")
+  expect tab.texts(css(".tally")) == ["0 fixed, 0 missed"]
+  tab.click(css(".trouble.open", showing: "Key down the drain"))
+  expect tab.texts(css(".who-tuttle .verdict")) == ["Done at 1:25"]
+}
