@@ -4,6 +4,7 @@ import json
 import test_tabs { BrowserTab, css }
 import ../picture/layout
 import ../playing { open_game, pick }
+import ../rules/cast { Who }
 import ../rules/samples { sample_day }
 import ../saves { Bookmark }
 
@@ -15,11 +16,15 @@ fn open_with_every_mishap(begins: Int) -> BrowserTab {
 }
 
 fn open_with(troubles: List<Trouble>) -> BrowserTab {
-  bookmark = Bookmark { weekday: :pot_luck, day: sample_day(troubles: troubles) }
   tab = open_game()
+  load(tab, troubles)
+  tab
+}
+
+fn load(tab: BrowserTab, troubles: List<Trouble>) {
+  bookmark = Bookmark { weekday: :pot_luck, day: sample_day(troubles: troubles) }
   tab.store(:unsent, "soup.afternoon", "\{\"bookmark\":{json.encode(bookmark)}\}")
   tab.reload()
-  tab
 }
 
 fn range(mishap: Mishap) -> Text {
@@ -100,5 +105,31 @@ test "each warning, in the list or the picture, picks its room whatever else is 
       )
     )
     expect tab.texts(css(".orders h2")) == ["Who should go to the {mishap.place.label}?"]
+  }
+}
+
+// The cards, and the routes with their lifts, warnings and refusals, in words and in the picture.
+fn offer(tab: BrowserTab) -> (List<Text>, Int, Int) {
+  (tab.texts(css(".orders, .verdict")), tab.count(css(".leg")), tab.count(css(".blocked")))
+}
+
+test "for each mishap, just going there offers what the room does when it has no trouble" {
+  set_time_limit(120s)
+  who = each(Who.all)
+  mishaps = Mishap.all.filter(mishap => Int(mishap) % 6 == Int(who))
+  tab = open_with_every_mishap(begins: 0)
+  pick(tab, who.name)
+  offers = mishaps.map(mishap => {
+    tab.click(css(".trouble", showing: mishap.title))
+    expect tab.texts(css(".orders h2")) == ["{who.full_name()} → {mishap.title}"]
+    tab.click("Just go there")
+    offer(tab)
+  })
+
+  load(tab, [])
+  pick(tab, who.name)
+  for i, mishap in mishaps {
+    tab.press_in("The {mishap.place.label}", "enter")
+    expect offer(tab) == offers[i]
   }
 }
