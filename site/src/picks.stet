@@ -54,8 +54,8 @@ pub fn choose_place(place: Place) {
   @chosen_goal = if here is some(trouble) { :fix(trouble.mishap) } else { :go(place) }
 }
 
-// Picking a warning means going to wait for it, whatever else is wrong in that room.
-pub fn choose_warning(mishap: Mishap) {
+// Going to a mishap's room with no job to do, whatever is wrong or brewing there.
+pub fn just_go_to(mishap: Mishap) {
   game.stop_clock()
   @chosen_goal = :go(mishap.place)
 }

@@ -226,3 +226,34 @@ test "someone who just goes there does no job until they're told to" {
   tab.click(css(".trouble.open", showing: "Key down the drain"))
   expect tab.texts(css(".who-tuttle .verdict")) == ["Done at 1:25"]
 }
+
+test "picking the trouble again goes back to fixing it" {
+  tab = open_game()
+  pick(tab, "tuttle")
+  tab.click("Just go there")
+  expect tab.texts(css(".orders h2")) == ["Miss Tuttle → the drain"]
+  expect not tab.is_visible("Just go there")
+  tab.click(each(css(".trouble", showing: "Key"), css(".marker", text: "1–2"), "The drain"))
+  expect tab.texts(css(".orders h2")) == ["Miss Tuttle → Key down the drain"]
+  expect tab.texts(css(".who-tuttle .verdict")) == ["Done at 1:08"]
+}
+
+test "the keyboard can just go there, and carries on to the routes" {
+  tab = open_game()
+  tab.press("6")
+  tab.focus(css(".orders li:last-child .choice"))
+  tab.press("tab")
+  expect tab.is_focused("Just go there")
+  tab.press(each("enter", "space"))
+  for key in ["tab", "tab", "enter"] { tab.press(key) }
+  expect tab.texts(css(".who-tuttle .doing")) == ["Free at 1:03, in the drain"]
+}
+
+test "a finger can just go there, on a phone" {
+  tab = open_game()
+  tab.resize(360, 740)
+  tab.tap("Just go there")
+  tab.tap(css(".who-tuttle .pick"))
+  tab.tap(css(".orders li:first-child .choice"))
+  expect tab.texts(css(".who-tuttle .doing")) == ["Free at 1:03, in the drain"]
+}

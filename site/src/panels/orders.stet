@@ -8,7 +8,8 @@ import ../rules/choices { Advice, Choice, Goal }
 import ../words
 
 pub view Orders() {
-  <section aria-label="Orders">
+  // With a tabindex, the panel takes the focus when the button that had it goes.
+  <section aria-label="Orders" tabindex="-1">
     match (picks.teacher, picks.goal) {
       _ if game.today.is_over() => <Prompt title="School's out" text="The report has the details."/>
       (some(who), some(goal)) => {
@@ -35,6 +36,11 @@ pub view Orders() {
       } else {
         <Prompt title="All in hand" text="Run the clock, or pick a teacher and move them first."/>
       }
+    }
+    if picks.goal is some(:fix(mishap)) {
+      <button class="ghost just-go" on.click={picks.just_go_to(mishap)}>
+        <Icon name={icons.footprints}/>"Just go there"
+      </button>
     }
     if game.can_take_back {
       <button class="link take-back" on.click={game.take_back()}>

@@ -58,7 +58,7 @@ view Row(trouble: Trouble) {
 
 view Rumor(trouble: Trouble) {
   <li>
-    <button class="plain rumor" on.click={picks.choose_warning(trouble.mishap)}>
+    <button class="plain rumor" on.click={picks.just_go_to(trouble.mishap)}>
       <span>
         "Something in the {trouble.mishap.place.label}, at {words.clock_time(trouble.begins)}"
       </span>

@@ -47,7 +47,7 @@ pub view Rumble(mishap: Mishap) {
     class="rumble"
     transform="translate({@at.0} {@at.1})"
     role="presentation"
-    on.click={picks.choose_warning(mishap)}
+    on.click={picks.just_go_to(mishap)}
   >
     <rect x="-36" y="-14" width="72" height="28" rx="14"/>
     <text y="5">"{words.size_range(mishap)} soon"</text>
