@@ -44,13 +44,14 @@ It left the rest open, and this is what was decided.
 
 ## What's proved
 
-These hold for any afternoon and any sequence of moves, for calls that return. The claims are in day.stet, promises.stet, sitting.stet, sizes.stet, status.stet and report.stet in site/src/rules, and in afternoon.stet and app.stet in site/src.
+These hold for any afternoon and any sequence of moves, for calls that return. The claims are in choices.stet, day.stet, promises.stet, sitting.stet, sizes.stet, status.stet and report.stet in site/src/rules, and in afternoon.stet and app.stet in site/src.
 
 Routes
 
 - Everyone on an accepted route, rider or carrier, fits each passage at every minute from reaching it to leaving it.
 - Each step starts where the teacher's last one ended, and no sooner.
 - A carrier is at least two sizes bigger than the rider at every minute of a lift.
+- No route that's offered for just going to a room has any work in it, for anyone. That "Just go there" asks for those routes, and that there are any, is only tested.
 
 Soup and growing
 

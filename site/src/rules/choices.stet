@@ -26,7 +26,16 @@ pub data Choice { order: List<Duty>, carrier: Who?, steps: List<Step>, ends: Int
 // The choices are in order of when they end. `dead_end` is why a tempting route isn't among them.
 pub data Advice { choices: List<Choice> = [], dead_end: Refusal? = none }
 
+spec fn has_no_work(order: [Duty]) -> Bool {
+  every duty in order { duty.task is not :work(_) }
+}
+
 pub fn advise(day: Day, who: Who, goal: Goal) -> Advice {
+  // Just going somewhere never sets anyone to work, whatever is wrong there.
+  claim if goal is :go(_) {
+    every choice in result.choices { has_no_work(choice.order) }
+  }
+
   teacher = day.teacher(who)
   size = teacher.body.size_at(ready_at(day, who))
   if goal == :go(teacher.bound_for) { return Advice {} }
@@ -55,6 +64,8 @@ fn errand(who: Who, passages: [Passage], goal: Goal) -> List<Duty> {
 }
 
 fn accepted(day: Day, order: [Duty], carrier: Who?) -> Choice? {
+  claim if result is some(choice) { choice.order == order }
+
   next = day.after(order) catch _ { return none }
   added = next.agenda[day.agenda.size..]
   last = try added.last()
@@ -69,6 +80,10 @@ fn accepted(day: Day, order: [Duty], carrier: Who?) -> Choice? {
 
 // The quickest route, and then the quickest that keep to roomier and roomier passages.
 fn on_foot(day: Day, who: Who, goal: Goal) -> List<Choice> {
+  claim if goal is :go(_) {
+    every choice in result { has_no_work(choice.order) }
+  }
+
   teacher = day.teacher(who)
   var choices = List<Choice>()
   for clearance in 1..=4 {
@@ -84,6 +99,8 @@ fn on_foot(day: Day, who: Who, goal: Goal) -> List<Choice> {
 
 // The carrier fetches the rider, and sets them down in whichever room gets them there soonest.
 fn best_lift(day: Day, carrier: Who, rider: Who, goal: Goal) -> Choice? {
+  claim if goal is :go(_) and result is some(lift) { has_no_work(lift.order) }
+
   (big, small) = (day.teacher(carrier), day.teacher(rider))
   if carrier == rider { return none }
   approaches = routes.quickest(big.body, big.bound_for, ready_at(day, carrier))
