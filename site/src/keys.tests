@@ -75,3 +75,14 @@ test "no screen has a hint that only the pointer can bring up" {
   expect tab.count(css("[data-tip]")) == tab.count(css("button[data-tip]:enabled"))
   expect tab.count(css("[data-tip]")) > 0
 }
+
+test "Space picks the room that has the focus, and doesn't scroll the page" {
+  tab = open_game()
+  tab.resize(360, 500)
+  tab.focus("The landing")
+  before = tab.bounding_box("The landing")
+  tab.press("space")
+  wait(1s)
+  expect tab.texts(css(".orders h2")) == ["Who should go to the landing?"]
+  expect tab.bounding_box("The landing") == before
+}
