@@ -86,3 +86,20 @@ test "Space picks the room that has the focus, and doesn't scroll the page" {
   expect tab.texts(css(".orders h2")) == ["Who should go to the landing?"]
   expect tab.bounding_box("The landing") == before
 }
+
+test "whatever acts as a button without being one answers Space as it does Enter" {
+  set_time_limit(120s)
+  tab = open_game()
+  buttons = playing.find_all(tab, "[role=button]:not(button)")
+  expect buttons.size >= 16
+  screens = ["enter", "space"].map(key => {
+    tab.press("escape")
+    buttons.map(button => {
+      tab.press_in(css(button), key)
+      tab.screen()
+    })
+  })
+
+  expect Set.of(screens[0]).size == buttons.size
+  for i, screen in screens[0] { expect screens[1][i] == screen }
+}

@@ -58,3 +58,18 @@ fn there_and_back(tab: BrowserTab, surname: Str) {
   dispatch(tab, surname)
   tab.click(css(".who-{surname} .recall"))
 }
+
+// A selector for each element inside `parent` that matches, so that they can be tried one by one.
+pub fn find_all(tab: BrowserTab, wanted: Str, parent: Str = "body") -> List<Text> {
+  var found = List<Text>()
+  total = tab.count(css("{parent} :is({wanted})"))
+  var position = 0
+  while found.size < total {
+    position += 1
+    child = "{parent} > :nth-child({position})"
+    if tab.count(css("{child}:is({wanted})")) > 0 { found.push(child) }
+    found.append(find_all(tab, wanted, parent: child))
+  }
+
+  found
+}
