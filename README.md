@@ -15,7 +15,7 @@ It's a web page of HTML and SVG, written in Stet. Stet's pages are experimental,
 3. Pick a route: by corridor, hatch, pipe or mouse hole, or carried by a big colleague.
 4. Run the clock. It stops by itself when you're needed.
 
-Pick a warning that trouble is brewing to send someone there ahead of it. Picking a room sends someone to its trouble, or just moves them there if it has none. While a trouble is picked, "Just go there" moves someone to its room and leaves the job open for anyone. Pick the trouble again to go back to fixing it. At 3:30 you get a report. There are five days, each harder than the last, and a pot luck that's new every time. The browser keeps your afternoon and your best grades, and `?` shows the rules and the keys.
+Pick a warning that trouble is brewing to send someone there ahead of it. Picking a room, which Enter and Space do too, sends someone to its trouble, or just moves them there if it has none. While a trouble is picked, "Just go there" moves someone to its room and leaves the job open for anyone. Pick the trouble again to go back to fixing it. At 3:30 you get a report. There are five days, each harder than the last, and a pot luck that's new every time. The browser keeps your afternoon and your best grades, and `?` shows the rules and the keys.
 
 ## The rules
 

@@ -57,5 +57,6 @@ view Target(place: Place) {
     aria-pressed={picks.goal?.place() == place}
     on.click={picks.choose_place(place)}
     on.keydown.enter={picks.choose_place(place)}
+    on.keydown.space.prevent={picks.choose_place(place)}
   />
 }
