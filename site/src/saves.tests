@@ -69,6 +69,22 @@ test "a save that breaks the rules is set aside, and Monday starts afresh" {
   expect tab.texts(css(".who-tuttle .doing")) == ["In the staff room"]
 }
 
+test "a save with a time that no afternoon could have is set aside too" {
+  (original, damaged) =
+    each((`"free_at":8`, `"free_at":9223372036854775807`), (`"due":30`, `"due":9007199254740991`))
+  tab = open_game()
+  dispatch(tab, "tuttle")
+  saved = tab.stored(:unsent, "soup.afternoon") else panic("nothing was saved")
+  tab.store(:unsent, "soup.afternoon", saved.replace(original, damaged), is_heard: false)
+  tab.reload()
+  expect tab.texts(css(".when")) == ["In the drain, by 1:25", "In the classroom, by 1:30"]
+  tab.click("To the staff room")
+  expect tab.texts(css("time")) == ["1:00"] and pot(tab) == "9 spoonfuls"
+  dispatch(tab, "tuttle")
+  expect run(tab) == "1:08" and tab.is_visible("1 fixed, 0 missed")
+  expect tab.stored(:unsent, "soup.afternoon.unread") == saved.replace(original, damaged)
+}
+
 test "the clock doesn't run while a day is being chosen" {
   tab = open_game()
   tab.click("Run the clock")
