@@ -58,3 +58,23 @@ test "a saved afternoon isn't read if its story doesn't add up" {
   expect first_version.contains(original)
   expect json.try_decode<Day>(first_version.replace(original, forged)) is none
 }
+
+// Every number in a save is a time, apart from these. So a time that's added later is tried too.
+const counts: List<Text> = [`"size"`, `"spoonfuls"`]
+
+test "a saved afternoon isn't read if any one of its times is outside it" {
+  day = json.try_decode<Day>(first_version) else panic("it wasn't read")
+  pieces = json.encode(day).split(':').list().map(piece => Text(piece))
+  minute = each(Int.min_value(), -1440, -30, 151, 1440, 9007199254740991, Int.max_value())
+  var tried = 0
+  for i in 1..pieces.size {
+    digits = pieces[i].bytes.skip(0, ascii_set("0123456789"))
+    if digits == 0 or counts.any(name => pieces[i - 1].ends_with(name)) { continue }
+    var damaged = copy pieces
+    damaged[i] = "{minute}{pieces[i][digits..]}"
+    expect json.try_decode<Day>(damaged.join(":")) is none
+    tried += 1
+  }
+
+  expect tried >= 53
+}

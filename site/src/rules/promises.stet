@@ -58,6 +58,18 @@ pub proof fn nobody_is_squashed_by_their_rider(day: Day, step: Step, minute: Int
   }
 }
 
+// Every time in an afternoon is from 1:00 to 3:30, apart from the soup at lunch, which was in the
+// half hour before. No soup is served in the future.
+pub proof fn every_time_is_in_the_afternoon(day: Day) {
+  claim every trouble in day.setup.troubles { 0 <= trouble.begins < trouble.due <= 150 }
+  claim every step in day.agenda { 0 <= step.starts < step.ends <= 150 }
+  claim every fix in day.fixes { 0 <= fix.minute <= day.now }
+  claim every serving in day.servings { 0 <= serving.minute <= day.now }
+  claim every body in day.setup.lunch { -30 < body.since <= 0 }
+  claim every who: Who { -30 < day.teacher(who).body.since <= day.now }
+  claim every who: Who { 0 <= day.teacher(who).free_at <= 150 }
+}
+
 // Someone was sent to do this job, and has finished it.
 spec fn is_done(day: Day, mishap: Mishap) -> Bool {
   any step in day.agenda { step.task == :work(mishap) and step.ends <= day.now }
