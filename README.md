@@ -49,7 +49,7 @@ These hold for any afternoon and any sequence of moves, for calls that return. T
 Routes
 
 - Everyone on an accepted route, rider or carrier, fits each passage at every minute from reaching it to leaving it.
-- Each step starts where the teacher's last one ended, and no sooner.
+- Each step starts where the teacher's last one ended, and no sooner. Every step lies between 1:00 and 3:30.
 - A carrier is at least two sizes bigger than the rider at every minute of a lift.
 - No route that's offered for just going to a room has any work in it, for anyone. That "Just go there" asks for those routes, and that there are any, is only tested.
 
@@ -77,8 +77,8 @@ That last group rests on Stet's experimental model of a page, and stops at after
 
 ## What's checked as it runs
 
-- A saved afternoon is checked against Day's claims as it's read, and one that breaks them is set aside. That doesn't stop someone from editing a save to get soup back, or into one with absurd times, which breaks the page until they choose a day.
-- No mishap comes twice in an afternoon. That's checked as each day begins.
+- A saved afternoon is checked against Day's claims as it's read, and one that breaks them is set aside. A new Monday opens in its place. That covers a time outside the afternoon, and a teacher whose times don't match their last step or spoonful. It doesn't stop someone from editing a save to get soup back, or to move a deadline or shorten a walk within the afternoon.
+- No mishap comes twice in an afternoon, and lunch and the troubles are dealt at possible times. That's checked as each day begins.
 
 ## What's only tested
 

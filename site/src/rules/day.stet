@@ -19,6 +19,12 @@ fn Setup.has_no_repeats(self) -> Bool {
   }
 }
 
+// Nobody has grown since lunch, and each trouble comes and goes by the final bell.
+fn Setup.has_possible_times(self) -> Bool {
+  @lunch.all(body => -sizes.minutes_to_grow < body.since <= 0)
+    and @troubles.all(trouble => 0 <= trouble.begins < trouble.due <= final_bell)
+}
+
 // Once their orders run out, at the minute `free_at`, a teacher will be in `bound_for`.
 pub data Teacher { body: Body, bound_for: Place = :staff_room, free_at: Int = 0 }
 
@@ -48,11 +54,19 @@ pub type Day {
   pub readonly fixes: List<Fix> = [],
 }
   claim 0 <= @now <= final_bell and @staff.size == staff_count and @setup.has_no_repeats()
+  // Every time is one that an afternoon could have.
+  claim @setup.has_possible_times()
+  claim every step in @agenda { 0 <= step.starts < step.ends <= final_bell }
+  claim every serving in @servings { 0 <= serving.minute <= @now }
+  claim every who in Who.all { @staff[Int(who)].free_at == end_time_of(who, @agenda) }
+  claim every who in Who.all {
+    @staff[Int(who)].body.since == last_fed(who, @setup, @servings)
+  }
   // No more soup is ever served than there was to begin with.
   claim @servings.size <= @setup.spoonfuls
   // Every step that's still to be finished suits the sizes that people will be at the time.
   claim every step in @agenda { step.ends <= @now or is_sound(step, @staff) }
-  claim every step in @agenda { step.starts < step.ends and is_booked(step, @staff) }
+  claim every step in @agenda { is_booked(step, @staff) }
   claim every fix in @fixes { fix.mishap.least <= fix.size <= fix.mishap.most }
   // Each step carries on from where its teachers' last ones ended, and no sooner. So nobody skips a
   // passage, or does two things at once.
@@ -102,6 +116,14 @@ spec fn end_of(who: Who, taken: [Step]) -> Place {
   taken.last_where(step => step.involves(who))?.to else :staff_room
 }
 
+spec fn end_time_of(who: Who, taken: [Step]) -> Int {
+  taken.last_where(step => step.involves(who))?.ends else 0
+}
+
+spec fn last_fed(who: Who, setup: Setup, servings: [Serving]) -> Int {
+  servings.last_where(serving => serving.who == who)?.minute else setup.lunch[Int(who)].since
+}
+
 spec fn follows_on(step: Step, who: Who, earlier: [Step]) -> Bool {
   step.from == end_of(who, earlier)
     and every other in earlier { not other.involves(who) or other.ends <= step.starts }
@@ -121,7 +143,7 @@ pub spec fn led_to(step: Step, fix: Fix) -> Bool {
 }
 
 pub fn Day.new(take setup: Setup) -> Day {
-  require setup.has_no_repeats()
+  require setup.has_no_repeats() and setup.has_possible_times()
   claim result.setup == setup and result.now == 0 and result.pot() == setup.spoonfuls
   claim result.agenda.is_empty() and result.fixes.is_empty()
   claim every who: Who { result.teacher(who).body == setup.lunch[Int(who)] }

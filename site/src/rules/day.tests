@@ -50,6 +50,9 @@ test "a saved afternoon isn't read if its story doesn't add up" {
     (`"due":25`, `"due":9`),
     (`"starts":12`, `"starts":13`),
     (`"starts":9`, `"starts":8`),
+    (`"free_at":10`, `"free_at":100`),
+    (`"since":2`, `"since":3`),
+    (`"begins":114`, `"begins":145`),
     (`"bound_for":"drain"`, `"bound_for":"staff_room"`),
     (`"from":"hall"`, `"from":"gym"`),
     (`"squirrel"`, `"bell"`),
