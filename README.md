@@ -73,7 +73,7 @@ The page
 - Only afternoon.stet can change the afternoon or save it, and only the timetable and the report can start a new day.
 - The page only erases a save straight after a yes in a dialog. That an unsaved spoonful needs that yes too is only tested.
 
-That last group rests on Stet's experimental model of a page, and stops at afternoon.stet's other two writers: `start`, which begins a day, and `resume`, which takes up the saved one. Those are only tested, and no claim would cover a new function in that file that put an earlier afternoon back.
+That last group rests on Stet's experimental model of a page, and stops at afternoon.stet's other two writers: `start`, which begins a day, and `resume`, which takes up the saved one. Those are only tested. No claim can cover a new function in that file that puts an earlier afternoon back, so a test looks for one, as below.
 
 ## What's checked as it runs
 
@@ -87,6 +87,7 @@ That last group rests on Stet's experimental model of a page, and stops at after
 - That a route says so exactly when it would strand someone, that nobody gets stuck without that warning or a last call, and that the way out that a last call offers is safe. Those are played at random too.
 - That each day can be won with nothing missed. Monday is played through on the page. The other days are dealt by playing them, and that play is repeated for Tuesday to Friday and for a sample of pot lucks.
 - All that the page shows, including the report. The size range is read back for all 32 mishaps, in the list, the picture, the prompt and the warning that it's brewing.
+- That only starting a day gives more soup. afternoon.tests presses every control that it finds on the page and every key in keys.stet's list, so it covers any that are added later. It does that after a spoonful, after an order, with the clock running, with the pot empty, with storage full and after the bell, and once more at a phone's size. But for that last, it goes on to the controls that a press brings up, for three presses in a row after a spoonful and two elsewhere. It wouldn't find a key that isn't listed, or a gesture such as a drag.
 - That a reload, a crash, a second tab or full storage doesn't refill the pot, and that the best grades are kept. test/crash.mjs kills Chromium two seconds after each kind of save. A power cut hasn't been tried.
 
 Nobody has listened to the sounds, or tried the page with a screen reader.

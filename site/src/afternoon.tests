@@ -1,0 +1,159 @@
+// Only starting a day gives more soup. No claim can stop a new function in afternoon.stet from
+// putting an earlier afternoon back, so these tests look for a way to one. They find the controls
+// on the page and the keys in their list, so they also try any that are added later.
+import json
+import test_tabs { BrowserTab, css, wait }
+import ./keys
+import ./playing { dispatch, open_game, pick, run }
+import ./rules/day { Setup }
+import ./rules/samples { run_until }
+import ./saves { Bookmark }
+
+with test_tabs
+
+test "U doesn't put a spoonful back" {
+  tab = open_game()
+  tab.click("Spoonful for Dr Lin")
+  tab.press("u")
+  expect shown_pot(tab) == 8
+}
+
+test "no control or key gives more soup, unless it starts a day" {
+  set_time_limit(10m)
+  scene = each(Scene.served, :ordered, :running, :empty_pot, :no_room, :final_bell)
+  try_everything(open_game(), scene, depth: if scene == :served { 3 } else { 2 })
+}
+
+test "nor does one that only a phone shows" {
+  set_time_limit(10m)
+  tab = open_game()
+  tab.resize(360, 740)
+  try_everything(tab, :served, depth: 1)
+}
+
+test "nor does one bring back what another remembered before the spoonful" {
+  set_time_limit(10m)
+  tab = open_game()
+  try_everything(tab, :untouched, depth: 1)
+  try_everything(tab, :served, depth: 1)
+}
+
+type Scene = untouched | served | ordered | running | empty_pot | no_room | final_bell
+
+// This hands the page a Monday as another tab would, which is much quicker than a reload.
+fn set_scene(tab: BrowserTab, scene: Scene) {
+  var day = Day(Weekday.monday.setup(0))
+  if scene == :final_bell { run_until(edit day, 149) }
+  if scene == :empty_pot { day = Day(Setup { ..day.setup, spoonfuls: 1 }) }
+  if tab.count(css("dialog")) > 0 { tab.press("escape") }
+  tab.set_storage_full(false)
+  tab.store(:local, "soup.muted", "true")
+  tab.store(:unsent, "soup.afternoon", none)
+  bookmark = Bookmark { weekday: :monday, day }
+  tab.store(:unsent, "soup.afternoon", "\{\"bookmark\":{json.encode(bookmark)}\}")
+
+  // A tab that has agreed to play on without saving ignores other tabs.
+  if scene == :no_room { tab.reload() }
+  if scene != :untouched { tab.click("Spoonful for Dr Lin") }
+  match scene {
+    :untouched | :served | :empty_pot => {}
+    :ordered => dispatch(tab, "tuttle")
+    :running => {
+      tab.click("Run the clock")
+      wait(1s)
+    }
+    :no_room => {
+      tab.set_storage_full(true)
+      tab.click("Spoonful for Dr Lin")
+    }
+    :final_bell => {
+      _ = run(tab)
+      tab.click("Close")
+    }
+  }
+}
+
+type Press = control(name: Text, selector: Text) | shortcut(Text)
+
+// Presses each key and control, from the same scene each time. If that brings up new controls, it
+// goes on to press those, up to `depth` presses in a row.
+fn try_everything(tab: BrowserTab, scene: Scene, depth: Int) {
+  tab.set_frame_rate(4)
+  set_scene(tab, scene)
+  var seen = Set<Text>()
+  firsts = new_controls(tab, edit seen) + keys.commands.map(it => Press.shortcut(it.keys))
+  expect firsts.size > keys.commands.size
+  var to_try: List<List<Press>> = firsts.map(first => [first])
+  while not to_try.is_empty() {
+    presses = to_try.remove(0)
+    set_scene(tab, scene)
+    expect presses.filter(press => puts_soup_back(tab, press)) == []
+    if presses.size < depth {
+      for next in new_controls(tab, edit seen) { to_try.push(presses + [next]) }
+    }
+  }
+}
+
+// That's on the page, or in the save that a reload would bring.
+fn puts_soup_back(tab: BrowserTab, press: Press) -> Bool {
+  before = shown_pot(tab)
+  match press {
+    :control(_, selector) if tab.count(css("{selector}:is({tags})")) > 0 => tab.click(css(selector))
+
+    // A pointer would need a layout to find a shape, which another may cover.
+    :control(_, selector) => tab.fire_event(css(selector), "click")
+    :shortcut(chords) => for chord in chords.words() { tab.press(chord.replace("mod+", "ctrl+")) }
+  }
+
+  wait(1s)
+  shown_pot(tab) > before or (saved_day(tab) is some(day) and day.pot() > shown_pot(tab))
+}
+
+fn starts_a_day(name: Str) -> Bool {
+  Weekday.all.any(
+    day => name == "Try {day.label} again"
+      or name == "Play {day.label}"
+      or name.starts_with("{day.label} {day.soup} soup")
+  )
+}
+
+fn shown_pot(tab: BrowserTab) -> Int {
+  tab.texts(css(".spoonfuls"))[0].cut(' ').0.to_int() else panic("the pot has no number")
+}
+
+fn saved_day(tab: BrowserTab) -> Day? {
+  shelf = json.try_decode<Map<Text, Bookmark>>(try tab.stored(:unsent, "soup.afternoon"))
+  (try (try shelf).get("bookmark")).day
+}
+
+const tags = "button, a, summary, input"
+
+// Anything else has to have a role if it takes a click.
+const controls = ":is({tags}, [tabindex], [role]):not(:disabled, [aria-disabled=true])"
+
+fn new_controls(tab: BrowserTab, edit seen: Set<Text>) -> List<Press> {
+  // A click doesn't try these. If the page shows one, these tests have to learn to fill it in.
+  expect tab.texts(css("select, textarea, input:not([type=checkbox], [type=radio])")).is_empty()
+  new_controls_in(tab, if tab.count(css("dialog")) > 0 { "dialog" } else { "body" }, edit seen)
+}
+
+// A part of the page has been seen if the same controls were there before, but for their numbers.
+fn new_controls_in(tab: BrowserTab, part: Str, edit seen: Set<Text>) -> List<Press> {
+  labels = tab.texts(css("{part}{controls}, {part} {controls}"))
+  summary = "{part} {labels.join("|").bytes.filter(byte => not byte.is_digit()).utf8_lossy()}"
+  if labels.is_empty() or seen.has(summary) { return [] }
+  seen.add(summary)
+
+  var found = List<Press>()
+  if tab.count(css("{part}{controls}")) > 0 {
+    name = tab.name_of(css(part))
+    if starts_a_day(name) { return [] }
+    found.push(:control(name, part))
+  }
+
+  for position in 1..=tab.count(css("{part} > *")) {
+    found.append(new_controls_in(tab, "{part} > :nth-child({position})", edit seen))
+  }
+
+  found
+}
