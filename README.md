@@ -87,7 +87,7 @@ That last group rests on Stet's experimental model of a page, and stops at after
 - That a route says so exactly when it would strand someone, that nobody gets stuck without that warning or a last call, and that the way out that a last call offers is safe. Those are played at random too.
 - That each day can be won with nothing missed. Monday is played through on the page. The other days are dealt by playing them, and that play is repeated for Tuesday to Friday and for a sample of pot lucks.
 - All that the page shows, including the report. The size range is read back for all 32 mishaps, in the list, the picture, the prompt and the warning that it's brewing.
-- That only starting a day gives more soup. afternoon.tests presses every control that it finds on the page and every key in keys.stet's list, so it covers any that are added later. It does that after a spoonful, after an order, with the clock running, with the pot empty, with storage full and after the bell, and once more at a phone's size. But for that last, it goes on to the controls that a press brings up, for three presses in a row after a spoonful and two elsewhere. It wouldn't find a key that isn't listed, or a gesture such as a drag.
+- That only starting a day gives more soup. afternoon.tests presses every control that it finds on the page and every key in keys.stet's list, so it covers any that are added later. It does that after a spoonful, after an order, with the clock running, with the pot empty, with storage full and after the bell, and goes on to the controls that a press brings up, for three presses in a row after a spoonful and two elsewhere. At a phone's size it tries single presses. It wouldn't find a key that isn't listed, a gesture such as a drag, or a click on something with no role, which `stet check` warns about.
 - That a reload, a crash, a second tab or full storage doesn't refill the pot, and that the best grades are kept. test/crash.mjs kills Chromium two seconds after each kind of save. A power cut hasn't been tried.
 
 Nobody has listened to the sounds, or tried the page with a screen reader.

@@ -81,8 +81,8 @@ fn try_everything(tab: BrowserTab, scene: Scene, depth: Int) {
   tab.set_frame_rate(4)
   set_scene(tab, scene)
   var seen = Set<Text>()
-  firsts = new_controls(tab, edit seen) + keys.commands.map(it => Press.shortcut(it.keys))
-  expect firsts.size > keys.commands.size
+  firsts = new_controls(tab, edit seen) + keys.commands().map(it => Press.shortcut(it.keys))
+  expect firsts.size > keys.commands().size
   var to_try: List<List<Press>> = firsts.map(first => [first])
   while not to_try.is_empty() {
     presses = to_try.remove(0)
@@ -128,7 +128,7 @@ fn saved_day(tab: BrowserTab) -> Day? {
 
 const tags = "button, a, summary, input"
 
-// Anything else has to have a role if it takes a click.
+// `stet check` warns about anything else that takes a click and has no role.
 const controls = ":is({tags}, [tabindex], [role]):not(:disabled, [aria-disabled=true])"
 
 fn new_controls(tab: BrowserTab, edit seen: Set<Text>) -> List<Press> {

@@ -8,12 +8,14 @@ import ./showing
 pub type Action = run | take_back | pick(Who) | cancel | help
 
 // afternoon.tests presses every key in this list.
-pub const commands: List<shortcuts.Command<Action>> = [
-  command(:run, "Run or stop the clock", "r"),
-  command(:take_back, "Take back the last order", "z"),
-  command(:cancel, "Drop what's picked", "escape"),
-  command(:help, "How to play", "?"),
-] + Who.all.map(who => command(:pick(who), "Pick {who.full_name()}", "{Int(who) + 1}"))
+pub fn commands() -> List<shortcuts.Command<Action>> {
+  [
+    command(:run, "Run or stop the clock", "r"),
+    command(:take_back, "Take back the last order", "z"),
+    command(:cancel, "Drop what's picked", "escape"),
+    command(:help, "How to play", "?"),
+  ] + Who.all.map(who => command(:pick(who), "Pick {who.full_name()}", "{Int(who) + 1}"))
+}
 
 var listener = shortcuts.Listener()
 
@@ -22,7 +24,7 @@ fn command(id: Action, label: Str, keys: shortcuts.Keys) -> shortcuts.Command<Ac
 }
 
 pub fn press(event: KeyEvent) {
-  pressed = @listener.press(event, commands) else return
+  pressed = @listener.press(event, commands()) else return
   match pressed {
     :run => game.toggle_clock()
     :take_back => game.take_back()

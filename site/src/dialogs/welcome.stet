@@ -41,7 +41,7 @@ pub view Welcome() {
     </ul>
     <details class="wide-only">
       <summary>"Keys"</summary>
-      <shortcuts.Sheet commands={keys.commands}/>
+      <shortcuts.Sheet commands={keys.commands()}/>
     </details>
     <footer><button class="primary" on.click={showing.close()}>"To the staff room"</button></footer>
   </dialog.Dialog>
