@@ -47,6 +47,10 @@ pub fn advise(day: Day, who: Who, goal: Goal) -> Advice {
   lifts.retain(lift => lift.ends < to_beat)
   lifts.sort_by(lift => lift.ends)
   lifts.truncate(most_lifts)
+  prove if goal is :go(_) {
+    every lift in lifts { has_no_work(lift.order) }
+  }
+
   choices.append(lifts)
   Advice {
     choices: choices.sorted_by(choice => choice.ends),
