@@ -29,18 +29,42 @@ It left the rest open, and this is what was decided.
 
 - Sizes go from 1 to 5. A mouse hole takes size 1, a pipe up to 2 and a hatch up to 3. Everyone grows a size each half hour.
 - A teacher has to fit a passage until they're out of its far end, and to stay in range for the whole of a job. Someone who's too small waits beside the job to grow, if there's time.
-- Soup is only for a teacher who's in the staff room with no orders, and who's bigger than size 1. It starts their half hour afresh.
+- Soup is only for a teacher who has no orders, is at the pot or the flask, and is bigger than size 1. It starts their half hour afresh.
 - Small teachers are slow in corridors and on stairs. A carrier has to be at least two sizes bigger than the rider, all the way.
-- A new order starts when a teacher's earlier ones end. Orders can be taken back until the clock runs, soup is served, the page is reloaded or another tab saves.
-- Someone who outgrows the drain, the burrow or a place in the roof is stuck there. The clock stops for a last call first, and a route that would strand them says so.
-- Three stars need every trouble fixed and nobody stuck. Two need three quarters fixed, and one needs half.
+- A new order starts when a teacher's earlier ones end. Orders can be taken back until the clock runs, soup is served, the flask is taken or filled, the page is reloaded or another tab saves.
+- Someone who outgrows the drain, the burrow or a place in the roof is stuck there, until soup frees them. The clock stops for a last call first, and a route that would strand them says so. All three go by size alone, wherever the flask is.
+- Three stars need every trouble fixed and nobody stuck at 3:30. Two need three quarters fixed, and one needs half.
 - All of a browser's tabs play the same afternoon, with one pot. When one saves, the others stop their clocks and take up what it saved.
-- A reload goes back to the last spoonful, order, take-back or stop of the clock, and never refills the pot. Starting a day again does begin with a new pot.
+- A reload goes back to the last spoonful, taking or filling of the flask, order, take-back or stop of the clock, and never refills the pot. Starting a day again does begin with a new pot.
 - A crash leaves the afternoon and the best grades as a reload would. They come back a moment after the page opens, and until then it may show an older afternoon, in which a move can be lost.
 - The welcome opens by itself when there's no save, and then closes by itself if one turns up, after a crash or from another tab.
-- An afternoon and grades that an earlier version saved carry on.
-- If the browser can't save, a notice says so and the game goes on, but a reload goes back to the last save that worked. So a spoonful that can't be saved stays in the pot, unless the player agrees to play on without saving.
+- An afternoon and grades that an earlier version saved carry on, with an empty flask on the table.
+- If the browser can't save, a notice says so and the game goes on, but a reload goes back to the last save that worked. So a spoonful that can't be saved stays where it is, and the flask isn't taken or filled, unless the player agrees to play on without saving.
 - Agreeing erases the old save, so a reload loses that afternoon, and other tabs begin a new Monday. The tab that agreed keeps its afternoon whatever they do, and saves it once there's room, unless one of them has saved first. The player is asked again after that, or on a new day.
+
+### The flask
+
+Three more rules always hold.
+
+- The soup in the pot, in the flask and swallowed adds up to what the day began with.
+- The flask only moves with its holder or between two people in one room, and never has more spoonfuls than its holder's size.
+- A spoonful never spoils an accepted route or job.
+
+This is how it's used.
+
+- There's one flask, which begins each day empty on the staff room table. Taking, filling and serving take no time, and end at the final bell. Everyone involved has to have no orders, and that includes the holder.
+- A teacher in its room can take it, from the table or from its holder, unless it has more spoonfuls than their size. It's never put down, and slows nobody.
+- In the staff room, the holder can fill it from the pot a spoonful at a time, up to their size. Nothing is poured back.
+- Anyone in its room can have a spoonful from it, which acts like one from the pot. The holder drinks from the flask while it has any, and others in the staff room drink from the pot while that has any.
+- A refusal changes nothing, and says why. "Needs 2 spoonfuls" counts all the soup that the teacher could have right now.
+
+### Rescues
+
+- A spoonful that frees someone who's stuck is a rescue. It makes the news, and the report says who held the flask, who was freed, where and when. They get a new last call if they linger.
+- A stuck teacher's card says the fewest spoonfuls that would free them now, or at size 1 when they'll be big enough for soup. "Send the flask" picks the holder, and just going to that room. If the flask is empty, or its holder is stuck or already bound there, the card says the first of those that's true. After the bell it says none of this.
+- A last call also offers a spoonful, if that teacher can have one.
+- The clock stops whenever someone is stuck and can have a spoonful, unless both were so of that teacher a minute before. The spoonful is then offered as it is at a last call.
+- "Spoonfuls left" in the report counts the pot and the flask together, and the growth chart marks every spoonful that was swallowed.
 
 ## What's proved
 
