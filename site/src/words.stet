@@ -28,11 +28,20 @@ pub fn doing(day: Day, who: Who) -> Text {
   "In the {place}"
 }
 
-pub table spill(reason: Spill) -> Str {
-  :pot_empty      => "The pot is empty"
-  :not_at_the_pot => "Soup is only for someone who's free in the staff room"
-  :small_enough   => "Any smaller and we'd lose them"
-  :school_is_out  => "School is over"
+pub fn spill(reason: Spill) -> Text {
+  match reason {
+    :pot_empty => "The pot is empty"
+    :not_at_the_pot => "Soup is only for someone who's free, at the pot or the flask"
+    :small_enough => "Any smaller and we'd lose them"
+    :school_is_out => "School is over"
+    :has_orders(who) => "{who.full_name()} has orders, so the flask has to wait"
+    :flask_elsewhere => "The flask is in another room"
+    :already_held => "They already have the flask"
+    :on_the_table => "Someone has to take the flask first"
+    :far_from_the_pot => "The flask can only be filled in the staff room"
+    :too_much(who, size) =>
+      "{who.full_name()} can only hold {size.with_noun("spoonful", "spoonfuls")} at size {size}"
+  }
 }
 
 pub fn size_range(mishap: Mishap) -> Text {

@@ -1,4 +1,5 @@
-// One afternoon, as it's played. It only changes by a spoonful, an order or a minute passing.
+// One afternoon, as it's played. It only changes by a spoonful, an order, a minute passing, or the
+// flask being taken or filled.
 import json { Json }
 import ./cast { Who }
 import ./mishaps { Mishap, Trouble }
@@ -31,6 +32,9 @@ pub data Teacher { body: Body, bound_for: Place = :staff_room, free_at: Int = 0 
 // A spoonful, and the size that it left someone.
 pub data Serving { who: Who, minute: Int, size: Stature }
 
+// It's wherever its holder is, and on the staff room table until it has one.
+pub data Flask { holder: Who? = none, spoonfuls: Size = 0 }
+
 // A job that's been finished, and how big the teacher was by then.
 pub data Fix { who: Who, mishap: Mishap, minute: Int, size: Stature }
 
@@ -42,7 +46,18 @@ pub type Refusal =
   | elsewhere
   | not_needed
 
-pub type Spill = pot_empty | not_at_the_pot | small_enough | school_is_out
+// Why soup can't be served, or the flask can't be taken or filled.
+pub type Spill =
+  | pot_empty
+  | not_at_the_pot
+  | small_enough
+  | school_is_out
+  | has_orders(Who)
+  | flask_elsewhere
+  | already_held
+  | on_the_table
+  | far_from_the_pot
+  | too_much(who: Who, size: Stature)
 
 pub type Day {
   pub readonly setup: Setup,
@@ -52,6 +67,7 @@ pub type Day {
   pub readonly agenda: List<Step> = [],
   pub readonly servings: List<Serving> = [],
   pub readonly fixes: List<Fix> = [],
+  pub readonly flask: Flask = Flask {},
 }
   claim 0 <= @now <= final_bell and @staff.size == staff_count and @setup.has_no_repeats()
   // Every time is one that an afternoon could have.
@@ -62,8 +78,14 @@ pub type Day {
   claim every who in Who.all {
     @staff[Int(who)].body.since == last_fed(who, @setup, @servings)
   }
-  // No more soup is ever served than there was to begin with.
-  claim @servings.size <= @setup.spoonfuls
+  // No more soup is ever served or poured than there was to begin with.
+  claim @servings.size + @flask.spoonfuls <= @setup.spoonfuls
+  // Nobody holds more spoonfuls than their size, and the flask is empty until it's taken.
+  claim if @flask.holder is some(holder) {
+    @flask.spoonfuls <= @staff[Int(holder)].body.size_at(@now)
+  } else {
+    @flask.spoonfuls == 0
+  }
   // Every step that's still to be finished suits the sizes that people will be at the time.
   claim every step in @agenda { step.ends <= @now or is_sound(step, @staff) }
   claim every step in @agenda { is_booked(step, @staff) }
@@ -146,6 +168,7 @@ pub fn Day.new(take setup: Setup) -> Day {
   require setup.has_no_repeats() and setup.has_possible_times()
   claim result.setup == setup and result.now == 0 and result.pot() == setup.spoonfuls
   claim result.agenda.is_empty() and result.fixes.is_empty()
+  claim result.flask.holder is none and result.flask.spoonfuls == 0
   claim every who: Who { result.teacher(who).body == setup.lunch[Int(who)] }
 
   staff = setup.lunch.map(body => Teacher { body })
@@ -158,27 +181,76 @@ pub fn Day.size_of(self, who: Who) -> Stature { @teacher(who).body.size_at(@now)
 
 pub fn Day.is_free(self, who: Who) -> Bool { @teacher(who).free_at <= @now }
 
-pub fn Day.pot(self) -> Int { @setup.spoonfuls - @servings.size }
+// What's in the pot and the flask together.
+pub fn Day.soup_left(self) -> Int { @setup.spoonfuls - @servings.size }
+
+pub fn Day.pot(self) -> Int { @soup_left() - @flask.spoonfuls }
+
+// Where the flask will be, once its holder's orders run out.
+pub fn Day.flask_bound_for(self) -> Place {
+  @teacher(@flask.holder else return :staff_room).bound_for
+}
 
 pub fn Day.is_over(self) -> Bool { @now == final_bell }
+
+// The flask's holder, if they have orders. Nobody can use the flask until those run out.
+fn Day.busy_holder(self) -> Who? {
+  holder = try @flask.holder
+  if @is_free(holder) { none } else { holder }
+}
+
+// Whether a spoonful for this teacher would come from the flask, and not from the pot.
+fn Day.drinks_from_flask(self, who: Who) -> Bool {
+  place = @teacher(who).bound_for
+  if @flask.spoonfuls == 0 or @busy_holder() is not none or @flask_bound_for() != place {
+    return false
+  }
+
+  @flask.holder == who or place != :staff_room or @pot() == 0
+}
 
 // Why this teacher can't have a spoonful now. Someone with orders can't, since a job that they've
 // taken on might then be too big for them.
 pub fn Day.why_no_soup(self, who: Who) -> Spill? {
   if @is_over() { return :school_is_out }
-  if @pot() == 0 { return :pot_empty }
-  if not @is_free(who) or @teacher(who).bound_for != :staff_room { return :not_at_the_pot }
+  if @soup_left() == 0 { return :pot_empty }
+  if not @is_free(who) { return :not_at_the_pot }
+  is_at_the_pot = @teacher(who).bound_for == :staff_room
+  if not @drinks_from_flask(who) and not (is_at_the_pot and @pot() > 0) {
+    if @flask.spoonfuls > 0 and @busy_holder() is some(holder) { return :has_orders(holder) }
+    return if is_at_the_pot { :pot_empty } else { :not_at_the_pot }
+  }
+
   if @size_of(who) == sizes.smallest { return :small_enough }
   none
 }
 
+// They're in this place now, with no orders.
+pub spec fn Day.is_idle_in(self, who: Who, place: Place) -> Bool {
+  @teacher(who).free_at <= @now and @teacher(who).bound_for == place
+}
+
+// They're in the flask's room, and neither they nor its holder has orders.
+pub spec fn Day.is_at_the_flask(self, who: Who) -> Bool {
+  holder = @flask.holder else return @is_idle_in(who, :staff_room)
+  @is_idle_in(who, @teacher(holder).bound_for) and @is_idle_in(holder, @teacher(who).bound_for)
+}
+
 // Gives a teacher a spoonful, which also starts their half hour of growing afresh.
 pub fn Day.serve(edit self, who: Who) {
-  spec is_at_the_pot = old @is_free(who) and old @teacher(who).bound_for == :staff_room
-  claim succeeds == (is_at_the_pot and old @pot() > 0 and old @size_of(who) > 1 and not @is_over())
+  spec has_the_pot = old @is_idle_in(who, :staff_room) and old @pot() > 0
+  spec has_the_flask = old @is_at_the_flask(who) and old @flask.spoonfuls > 0
+  claim succeeds == ((has_the_pot or has_the_flask) and old @size_of(who) > 1 and not @is_over())
   claim if fails { identical(self, old self) }
+  claim if succeeds { @size_of(who) == old @size_of(who) - 1 }
+
+  // Given the choice, the holder drinks from the flask, and anyone else from the pot.
   claim if succeeds {
-    @size_of(who) == old @size_of(who) - 1 and @pot() == old @pot() - 1
+    if has_the_flask and (old @flask.holder == who or not has_the_pot) {
+      @flask.spoonfuls == old @flask.spoonfuls - 1 and @pot() == old @pot()
+    } else {
+      @flask.spoonfuls == old @flask.spoonfuls and @pot() == old @pot() - 1
+    }
   }
 
   // Their half hour starts now, and they stay where they are.
@@ -189,13 +261,75 @@ pub fn Day.serve(edit self, who: Who) {
   }
 
   claim every other: Who { other == who or @teacher(other) == old @teacher(other) }
-  claim @now == old @now and @setup == old @setup
+  claim @now == old @now and @setup == old @setup and @flask.holder == old @flask.holder
   claim @agenda == old @agenda and @fixes == old @fixes
 
   if @why_no_soup(who) is some(spill) { fail spill }
   size: Stature = @size_of(who) - 1
+  if @drinks_from_flask(who) { @flask.spoonfuls -= 1 }
   @staff[Int(who)].body = Body { size, since: @now }
   @servings.push(Serving { who, minute: @now, size })
+}
+
+pub fn Day.why_no_taking(self, who: Who) -> Spill? {
+  if @is_over() { return :school_is_out }
+  if @flask.holder == who { return :already_held }
+  if not @is_free(who) { return :has_orders(who) }
+  if @busy_holder() is some(holder) { return :has_orders(holder) }
+  if @teacher(who).bound_for != @flask_bound_for() { return :flask_elsewhere }
+  if @flask.spoonfuls > @size_of(who) { return :too_much(who, @size_of(who)) }
+  none
+}
+
+// Has a teacher take the flask, from the table or from its holder.
+pub fn Day.take_flask(edit self, who: Who) {
+  spec is_in_reach = old @is_at_the_flask(who) and old @flask.holder != who
+  claim succeeds == (is_in_reach and @flask.spoonfuls <= @size_of(who) and not @is_over())
+  claim if fails { identical(self, old self) }
+  claim if succeeds {
+    @flask == Flask { holder: who, spoonfuls: old @flask.spoonfuls }
+  }
+
+  claim only_the_flask_differs(old self, self)
+
+  if @why_no_taking(who) is some(spill) { fail spill }
+  @flask.holder = who
+}
+
+pub fn Day.why_no_filling(self) -> Spill? {
+  if @is_over() { return :school_is_out }
+  holder = @flask.holder else return :on_the_table
+  if not @is_free(holder) { return :has_orders(holder) }
+  if @teacher(holder).bound_for != :staff_room { return :far_from_the_pot }
+  if @pot() == 0 { return :pot_empty }
+  if @flask.spoonfuls >= @size_of(holder) { return :too_much(holder, @size_of(holder)) }
+  none
+}
+
+// Has the holder move one spoonful from the pot to the flask.
+pub fn Day.fill_flask(edit self) {
+  spec has_room = old @flask.holder is some(holder)
+    and old @is_idle_in(holder, :staff_room)
+    and old @flask.spoonfuls < old @size_of(holder)
+  claim succeeds == (has_room and old @pot() > 0 and not @is_over())
+  claim if fails { identical(self, old self) }
+  claim if succeeds {
+    @flask.spoonfuls == old @flask.spoonfuls + 1 and @pot() == old @pot() - 1
+  }
+
+  claim @flask.holder == old @flask.holder and only_the_flask_differs(old self, self)
+
+  if @why_no_filling() is some(spill) { fail spill }
+  @flask.spoonfuls += 1
+}
+
+pub spec fn only_the_flask_differs(before: Day, after: Day) -> Bool {
+  before.setup == after.setup
+    and before.now == after.now
+    and before.staff == after.staff
+    and before.agenda == after.agenda
+    and before.servings == after.servings
+    and before.fixes == after.fixes
 }
 
 // The trouble, if it has come to light and nobody has been sent to it yet, and there's still time.
@@ -282,6 +416,7 @@ pub fn Day.after(self, order: [Duty]) -> Day {
       and result.setup == @setup
       and result.servings == @servings
       and result.fixes == @fixes
+      and result.flask == @flask
       and every who: Who { result.teacher(who).body == @teacher(who).body }
   }
 
@@ -302,7 +437,7 @@ pub fn Day.after(self, order: [Duty]) -> Day {
 // Lets a minute pass, and finishes the jobs that end with it.
 pub fn Day.tick(edit self) {
   claim @now == min(old @now + 1, final_bell)
-  claim @setup == old @setup and @servings == old @servings
+  claim @setup == old @setup and @servings == old @servings and @flask == old @flask
   claim @staff == old @staff and @agenda == old @agenda
   claim @fixes.starts_with(old @fixes)
   claim every fix in @fixes {

@@ -38,6 +38,7 @@ const first_version: Str = embed "first_version_day.json"
 test "an afternoon that the first version saved is still read" {
   day = json.try_decode<Day>(first_version) else panic("it wasn't read")
   expect day.now == 20 and day.pot() == 8 and day.fixes.size == 1
+  expect day.flask == Flask { holder: none, spoonfuls: 0 }
 }
 
 test "a saved afternoon isn't read if its story doesn't add up" {
@@ -60,6 +61,19 @@ test "a saved afternoon isn't read if its story doesn't add up" {
   )
   expect first_version.contains(original)
   expect json.try_decode<Day>(first_version.replace(original, forged)) is none
+}
+
+test "a saved afternoon isn't read if its flask is one that couldn't be" {
+  with_flask = first_version.replace(`"now":20`, `"now":20,"flask":?`)
+  good = with_flask.replace("?", `{"holder":"singh","spoonfuls":2}`)
+  expect json.try_decode<Day>(good)?.pot() == 6
+  forged = each(
+    with_flask.replace("?", `{"holder":"singh","spoonfuls":3}`),
+    with_flask.replace("?", `{"holder":"singh","spoonfuls":-1}`),
+    with_flask.replace("?", `{"spoonfuls":1}`),
+    good.replace(`"spoonfuls":9`, `"spoonfuls":2`),
+  )
+  expect json.try_decode<Day>(forged) is none
 }
 
 // Every number in a save is a time, apart from these. So a time that's added later is tried too.

@@ -19,12 +19,12 @@ pub fn prospect(day: Day, who: Who, goal: Goal) -> Prospect {
   }
 }
 
-// The fewest spoonfuls, served now, after which there would be a way.
+// The fewest spoonfuls, served now from the pot or the flask, after which there would be a way.
 fn spoonfuls_needed(day: Day, who: Who, goal: Goal) -> Int? {
   var fed = copy day
   loop {
     fed.serve(who) catch _ { return none }
-    if not advise(fed, who, goal).choices.is_empty() { return day.pot() - fed.pot() }
+    if not advise(fed, who, goal).choices.is_empty() { return day.soup_left() - fed.soup_left() }
   }
 }
 

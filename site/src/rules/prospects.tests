@@ -1,5 +1,5 @@
 import ./mishaps { Trouble }
-import ./samples { run_until, sample_day }
+import ./samples { load_flask, run_until, sample_day }
 import ./steps { Duty }
 
 const keys: List<Trouble> = [Trouble { mishap: :keys, begins: 0, due: 40 }]
@@ -8,6 +8,17 @@ test "soup is only suggested if there's enough in the pot" {
   expect prospect(sample_day(troubles: keys), :pomfret, :fix(:keys)) == :needs_soup(3)
   expect prospect(sample_day(troubles: keys, spoonfuls: 2), :pomfret, :fix(:keys))
     == :refused(:wrong_size(5))
+}
+
+test "soup is counted across the pot and the flask, as far as that teacher could have it" {
+  var day = sample_day(troubles: keys)
+  load_flask(edit day, :quill, 2)
+  expect prospect(day, :pomfret, :fix(:keys)) == :needs_soup(3)
+  day = day.after([Duty { who: :quill, task: :walk(:kitchen_door) }])
+  expect prospect(day, :pomfret, :fix(:keys)) == :refused(:wrong_size(5))
+  expect prospect(day, :quill, :fix(:keys)) == :refused(:wrong_size(3))
+  run_until(edit day, 4)
+  expect prospect(day, :quill, :fix(:keys)) == :needs_soup(1)
 }
 
 test "the way home from the pot is no way at all" {

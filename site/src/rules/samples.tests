@@ -18,6 +18,14 @@ pub fn run_until(edit day: Day, minute: Int) {
   while day.now < minute { day.tick() }
 }
 
+// Has this teacher take the flask, and fill it so many times.
+pub fn load_flask(edit day: Day, who: Who, spoonfuls: Int) {
+  day.take_flask(who) catch _ { panic("the flask couldn't be taken") }
+  for _ in 0..spoonfuls {
+    day.fill_flask() catch _ { panic("the flask couldn't be filled") }
+  }
+}
+
 // Any mix of sizes, with every mishap. Some deadlines are roomy, and some can't be met.
 pub fn random_day(edit rng: random.Rng) -> Day {
   var lunch = List<Body>(), troubles = List<Trouble>()
