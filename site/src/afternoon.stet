@@ -23,8 +23,8 @@ pub fn start(weekday: Weekday) {
   save()
 }
 
-// A move is `overtaken` if another tab has made one first, and a spoonful is `unsaved` if a reload
-// would put it back in the pot.
+// A move is `overtaken` if another tab has made one first, and a move with the soup or the flask
+// is `unsaved` if a reload would undo it.
 pub type Outcome = made | refused | overtaken | unsaved
 
 pub fn play(move: Move) -> Outcome {
@@ -49,7 +49,7 @@ fn record(move: Move, next: Sitting) -> Outcome {
   match saves.keep(next.weekday, next.day) {
     :kept | :forgotten => :made
     :overtaken => :overtaken
-    :no_room => if move is :spoonful(_) { :unsaved } else { :made }
+    :no_room => if move is :spoonful(_) | :take_flask(_) | :fill_flask { :unsaved } else { :made }
   }
 }
 

@@ -2,8 +2,8 @@
 import widgets/dialog
 import ./afternoon
 import ./picks
-import ./rules/cast { Who }
 import ./rules/report
+import ./rules/sitting { Move }
 import ./rules/status { News }
 import ./rules/steps { Duty }
 import ./rules/week { Weekday }
@@ -37,7 +37,7 @@ task follow_other_tabs {
   loop {
     await until saves.is_overtaken
     @is_running = false
-    serve.stop()
+    handle_soup.stop()
     afternoon.resume()
     show_afresh()
     if showing.sheet is some(:greeting | :report) { showing.close() }
@@ -72,25 +72,32 @@ pub fn take_back() {
   if afternoon.play(:take_back) == :made { picks.clear() }
 }
 
-pub action serve(who: Who) {
+// Serves a spoonful, or takes or fills the flask.
+pub action handle_soup(move: Move) {
   skip if running
 
   stop_clock()
-  var outcome = afternoon.play(:spoonful(who))
-  if outcome == :unsaved and await agrees_to_play_unsaved() {
+  var outcome = afternoon.play(move)
+  if outcome == :unsaved and await agrees_to_play_unsaved(move) {
     saves.give_up()
-    outcome = afternoon.play(:spoonful(who))
+    outcome = afternoon.play(move)
   }
 
-  if outcome == :made { sound.play(:slurp) }
+  if outcome == :made and move is :spoonful(_) { sound.play(:slurp) }
 }
 
-fn agrees_to_play_unsaved() -> Bool {
+fn agrees_to_play_unsaved(move: Move) -> Bool {
+  (subject, decline) = match move {
+    :take_flask(_) => ("Taking the flask", "Leave it where it is")
+    :spoonful(who) if @today.drinks_from_flask(who) => ("This spoonful", "Leave it in the flask")
+    else => ("This spoonful", "Leave it in the pot")
+  }
+
   await dialog.confirm(
-    "This spoonful can't be saved",
+    "{subject} can't be saved",
     detail: "The browser's storage is full or turned off. You can play on, but a reload will then lose this afternoon.",
     accept: "Play on without saving",
-    decline: "Leave it in the pot",
+    decline: decline,
   )
 }
 

@@ -17,6 +17,18 @@ pub fn dispatch(tab: BrowserTab, surname: Str) {
   tab.click(css(".orders li:first-child .choice"))
 }
 
+// Has a teacher take the flask, and fill it so many times.
+pub fn load_flask(tab: BrowserTab, name: Str, spoonfuls: Int) {
+  tab.click("Take flask, {name}")
+  for _ in 0..spoonfuls { tab.click("Fill flask, {name}") }
+}
+
+// What the top bar says is in the pot, and in the flask.
+pub fn soup(tab: BrowserTab) -> (Int, Int) {
+  counts = tab.texts(css(".spoonfuls, .in-flask")).filter_map(text => text.cut(' ').0.to_int())
+  (counts[0], counts[1])
+}
+
 // Runs the clock until it stops by itself, and returns the time.
 pub fn run(tab: BrowserTab) -> Text {
   tab.set_frame_rate(5)

@@ -1,6 +1,6 @@
 .roster { display: grid; grid-template-columns: repeat(6, minmax(0, 1fr)); gap: 8px; margin: 0; padding: 8px; list-style: none; background: #5b3d2a }
 
-.teacher { display: flex; flex-direction: column; margin: 0; overflow: hidden; background: var(--paper); border-top: 5px solid var(--coat); border-radius: var(--radius) }
+.teacher { position: relative; display: flex; flex-direction: column; margin: 0; overflow: hidden; background: var(--paper); border-top: 5px solid var(--coat); border-radius: var(--radius) }
 
 .pick {
   flex: 1;
@@ -18,7 +18,8 @@
 strong { font-size: 0.9rem; white-space: nowrap }
 .size b { display: inline-block; width: 1.45em; border-radius: 50%; background: var(--coat); color: white; line-height: 1.45; text-align: center }
 .growth { color: var(--faded) }
-.doing { grid-column: span 2; min-height: 2.5em; margin-top: 3px }
+.lines { grid-column: span 2; display: grid; align-content: start; min-height: 2.5em; margin-top: 3px }
+.holding { font-weight: 700 }
 
 .verdict { grid-column: span 2; align-self: center; padding: 1px 4px; background: #eee6d6; border-radius: 99px; color: var(--faded); font-weight: 700; text-align: center; white-space: nowrap }
 .verdict.ready { background: var(--all-clear); color: white }
@@ -30,22 +31,30 @@ strong { font-size: 0.9rem; white-space: nowrap }
 .action:focus-visible { outline-offset: -3px }
 .spoon { --tint: var(--soup) }
 .recall { --tint: #a9c4d8 }
+.flask { --tint: #e9a58f }
+.action ~ .action { border-top: 1px solid var(--paper) }
+
+/* It lies over the card, so that nothing moves from under a finger. */
+.why-not { position: absolute; inset: 0 0 auto; z-index: 1; margin: 0; padding: 5px 7px; background: var(--ink); color: var(--paper); font-size: 0.78rem; line-height: 1.25; pointer-events: none }
 
 .pick { border-radius: 0; color: inherit }
 .pick:focus-visible { outline-offset: -3px }
 .teacher:has(.pick:hover) { background: white }
 .teacher:has([aria-pressed=true]) { background: white; box-shadow: 0 0 0 4px var(--custard) }
 
-/* As a column beside the school, each card has its button in the corner. */
+/* As a column beside the school, each card has two buttons in its corners, and any more below. */
 @media (min-width: 1280px) and (min-height: 620px) and (max-height: 760px), (min-width: 1750px) and (min-height: 620px) {
-  .roster { grid-template-columns: minmax(0, 1fr); grid-auto-rows: 1fr; gap: 6px }
-  .teacher { position: relative; border-top: 0; border-inline-start: 5px solid var(--coat) }
-  .pick { grid-template: auto auto 1fr 24px / 30px auto minmax(0, 1fr); gap: 0 5px; padding: 4px 4px 0 5px; font-size: 0.75rem }
-  strong, .doing { grid-column: 2 / span 2 }
-  .doing { min-height: 0; margin: 0 }
+  .roster { grid-template-columns: minmax(0, 1fr); gap: 6px }
+  .teacher { display: grid; grid-template: 1fr / minmax(0, 1fr); border-top: 0; border-inline-start: 5px solid var(--coat) }
+  .pick { grid-area: 1 / 1; grid-template: auto auto 1fr 24px / 30px auto minmax(0, 1fr); gap: 0 5px; padding: 4px 4px 0 5px; font-size: 0.75rem }
+  strong, .lines { grid-column: 2 / span 2 }
+  .lines { min-height: 0; margin: 0 }
   .growth { align-self: center; text-align: end; white-space: nowrap }
   .verdict { grid-column: 1 / -1; width: 110px; padding-inline: 0; font-size: 0.72rem }
-  .action { position: absolute; right: 0; bottom: 0; width: 106px; min-height: 24px; height: 24px; border-start-start-radius: 8px; font-size: 0.72rem }
+  .action { min-height: 24px; height: 24px; font-size: 0.72rem }
+  .pick + .action { grid-area: 1 / 1; place-self: end; width: 106px; border-start-start-radius: 8px }
+  .action.flask { grid-area: 1 / 1; place-self: start end; width: 84px; border: 0; border-end-start-radius: 8px }
+  .why-not { inset-inline-end: 84px }
 }
 
 @media (max-width: 820px) {

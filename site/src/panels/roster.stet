@@ -7,9 +7,14 @@ import ../picture/figure { Figure }
 import ../rules/cast { Who }
 import ../rules/choices { Goal }
 import ../rules/prospects
+import ../rules/day { Spill }
+import ../rules/sitting { Move }
 import ../rules/sizes
 import ../rules/status
 import ../words
+
+// The label of the button that was last pressed in vain, which says why until it loses the focus.
+var refused: Text? = none
 
 pub view Roster() {
   <ul class="roster" aria-label="Staff">
@@ -19,8 +24,11 @@ pub view Roster() {
 
 view Card(who: Who) {
   live size = game.today.size_of(who)
+  live place = game.today.teacher(who).bound_for
+  live flask = game.today.flask
 
-  <li class="teacher who-{who.name}">
+  // With a tabindex, the card takes the focus when the button that had it goes.
+  <li class="teacher who-{who.name}" tabindex="-1">
     <button
       class="plain pick"
       aria-pressed={picks.teacher == who}
@@ -30,13 +38,18 @@ view Card(who: Who) {
       <strong>{who.full_name()}</strong>
       <span class="size"><b>"{@size}"</b>" {sizes.size_name(@size)}"</span>
       <span class="growth">{words.growth(game.today, who)}</span>
-      <span class="doing">{words.doing(game.today, who)}</span>
+      <span class="lines">
+        <span class="doing">{words.doing(game.today, who)}</span>
+        if @flask.holder == who {
+          <span class="holding">"Has the flask: {@flask.spoonfuls}"</span>
+        }
+      </span>
       if picks.goal is some(goal) { <Verdict who={who} goal={goal}/> }
     </button>
-    if game.today.teacher(who).bound_for == :staff_room {
+    if @place == :staff_room { <Spoon who={who}/> } else { <Recall who={who}/> }
+    <FlaskButton who={who}/>
+    if @place != :staff_room and @place == game.today.flask_bound_for() and @flask.spoonfuls > 0 {
       <Spoon who={who}/>
-    } else {
-      <Recall who={who}/>
     }
   </li>
 }
@@ -53,19 +66,51 @@ view Verdict(who: Who, goal: Goal) {
   </span>
 }
 
-// It takes the focus even when there's no soup, so that the keyboard can bring up the reason.
 view Spoon(who: Who) {
-  live spill = game.today.why_no_soup(who)
-
-  <button
-    class="action spoon"
-    aria-label="Spoonful for {who.full_name()}"
-    data-tip={@spill.map(reason => words.spill(reason))}
-    aria-disabled={@spill is not none}
-    on.click={if @spill is none { game.serve(who) }}
+  <SoupButton
+    kind="spoon"
+    label="Spoonful for {who.full_name()}"
+    move={:spoonful(who)}
+    spill={game.today.why_no_soup(who)}
   >
     <Icon name={icons.soup}/>"Spoonful"
+  </SoupButton>
+}
+
+// Taking and filling share a button, so that it keeps the focus from the one to the other.
+view FlaskButton(who: Who) {
+  live is_holder = game.today.flask.holder == who
+  live verb = if @is_holder { "Fill" } else { "Take" }
+
+  <SoupButton
+    kind="flask"
+    label="{@verb} flask, {who.full_name()}"
+    move={if @is_holder { :fill_flask } else { :take_flask(who) }}
+    spill={if @is_holder { game.today.why_no_filling() } else { game.today.why_no_taking(who) }}
+  >
+    <Icon name={icons.milk}/>"{@verb} flask"
+  </SoupButton>
+}
+
+// It takes the focus even when it's refused, so that the keyboard can bring up the reason. A finger
+// gets no tooltip, so a press says it too.
+view SoupButton(kind: Literal, label: Str, move: Move, spill: Spill?, children: view()) {
+  live reason = spill.map(it => words.spill(it))
+
+  <button
+    class="action {kind}"
+    aria-label={label}
+    data-tip={if @refused == label { none } else { @reason }}
+    aria-disabled={spill is not none}
+    on.click={
+      @refused = spill.map(_ => Text(label))
+      if spill is none { game.handle_soup(move) }
+    }
+    on.blur={@refused = none}
+  >
+    children()
   </button>
+  if @refused == label and @reason is some(reason) { <p class="why-not" role="alert">{reason}</p> }
 }
 
 view Recall(who: Who) {

@@ -21,6 +21,8 @@ progress::-moz-progress-bar { background: var(--custard) }
 .bell { gap: 4px; color: #c9dfd0; font-size: 0.85rem }
 
 .pot { gap: 6px; font-weight: 700 }
+.pot p { display: grid; margin: 0; line-height: 1.2 }
+.in-flask { color: #c9dfd0; font-size: 0.85em; font-weight: 400 }
 .pot svg { width: 44px; height: 32px }
 .pot path { fill: none; stroke: var(--paper); stroke-width: 2.5; stroke-linecap: round; stroke-linejoin: round }
 .soup { fill: var(--soup); transition: y 0.4s, height 0.4s }

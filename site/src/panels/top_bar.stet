@@ -69,6 +69,9 @@ view Pot() {
       <rect class="soup" x="8" y={29.0 - @level} width="28" height={@level}/>
       <path d="M4 4h36M7 4v22q0 4 4 4h22q4 0 4-4V4M7 10H2v6h5M37 10h5v6h-5"/>
     </svg>
-    <span class="spoonfuls">{game.today.pot().with_noun("spoonful", "spoonfuls")}</span>
+    <p>
+      <span class="spoonfuls">{game.today.pot().with_noun("spoonful", "spoonfuls")}</span>
+      <span class="in-flask">"{game.today.flask.spoonfuls} in the flask"</span>
+    </p>
   </div>
 }

@@ -200,7 +200,7 @@ fn Day.busy_holder(self) -> Who? {
 }
 
 // Whether a spoonful for this teacher would come from the flask, and not from the pot.
-fn Day.drinks_from_flask(self, who: Who) -> Bool {
+pub fn Day.drinks_from_flask(self, who: Who) -> Bool {
   place = @teacher(who).bound_for
   if @flask.spoonfuls == 0 or @busy_holder() is not none or @flask_bound_for() != place {
     return false

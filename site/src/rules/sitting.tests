@@ -24,7 +24,16 @@ test "soup and the clock make the orders final" {
   expect played([stroll(:lin), move]).after(:take_back) is none
 }
 
+test "so do taking and filling the flask, which a take-back leaves alone" {
+  move = each(Move.take_flask(:singh), :fill_flask)
+  expect not played([:take_flask(:quill), stroll(:lin), move]).can_take_back()
+  expect played([:take_flask(:quill), move, stroll(:lin), :take_back])
+    == played([:take_flask(:quill), move])
+}
+
 test "a move that the rules refuse isn't made" {
   expect played([]).after(:spoonful(:tuttle)) is none
+  expect played([]).after(:fill_flask) is none
+  expect played([stroll(:lin)]).after(:take_flask(:lin)) is none
   expect played([]).after(:order([Duty { who: :lin, task: :walk(:crumb_run) }])) is none
 }
