@@ -81,6 +81,15 @@ play("a crash doesn't put a spoonful back, or greet the player as new", async (p
   await player.sees(".spoonfuls, .who-lin .size, dialog h2", ["8 spoonfuls", "3 satchel"]);
 });
 
+play("a crash doesn't take the flask away, or pour it back", async (player) => {
+  await player.click("dialog .primary", ".who-tuttle .flask");
+  await player.crash();
+  await player.sees(".who-tuttle .holding", ["Has the flask: 0"]);
+  await player.click(".who-tuttle .flask");
+  await player.crash();
+  await player.sees(".spoonfuls, .who-tuttle .holding", ["8 spoonfuls", "Has the flask: 1"]);
+});
+
 play("every other kind of save outlasts a crash", async (player) => {
   const facts = ".top hgroup p, time, .spoonfuls, .teacher .size, .doing, .when, .tally";
   await player.click("dialog .primary");

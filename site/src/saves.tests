@@ -1,6 +1,6 @@
 import random
 import test_tabs { BrowserTab, css, open_blank_tab, open_tab, wait }
-import ./playing { dispatch, open_game, pick, run, run_to, win_monday }
+import ./playing { dispatch, load_flask, open_game, pick, run, run_to, soup, win_monday }
 import ./rules/mishaps { Trouble }
 import ./rules/samples { run_until, sample_day }
 import ./rules/steps { Duty }
@@ -481,4 +481,70 @@ test "playing on without saving gives up an earlier version's save too" {
   expect pot(tab) == "7 spoonfuls"
   tab.reload()
   expect tab.is_visible("Something got into the soup")
+}
+
+fn holder(tab: BrowserTab) -> List<Text> { tab.texts(css(".teacher:has(.holding) strong")) }
+
+test "the flask ends take-backs, and is the same after a reload and in a second tab" {
+  first = open_game()
+  first.click("The classroom")
+  dispatch(first, "pomfret")
+  second = open_tab("/")
+  first.click("Take flask, Miss Tuttle")
+  expect not first.is_visible("Take back the last order") and holder(second) == ["Miss Tuttle"]
+  dispatch(first, "singh")
+  first.click("Fill flask, Miss Tuttle")
+  expect not first.is_visible("Take back the last order")
+  first.reload()
+  for tab in [first, second] {
+    expect soup(tab) == (8, 1) and holder(tab) == ["Miss Tuttle"]
+  }
+
+  choose_day(second, "monday")
+  for tab in [first, second] { expect soup(tab) == (9, 0) and holder(tab).is_empty() }
+}
+
+test "an afternoon that was saved before there was a flask carries on, with one on the table" {
+  tab = open_game()
+  before_flasks = one_spoonful_in().replace(`,"flask":{"spoonfuls":0}`, "")
+  expect not before_flasks.contains("flask")
+  tab.store(:unsent, "soup.afternoon", before_flasks, is_heard: false)
+  tab.reload()
+  expect soup(tab) == (8, 0) and holder(tab).is_empty()
+  expect tab.texts(css(".who-lin .size")) == ["3 satchel"]
+  load_flask(tab, "Dr Lin", 1)
+  tab.reload()
+  expect soup(tab) == (7, 1)
+}
+
+test "nothing is done with the flask that can't be saved, unless the player agrees" {
+  (button, decline, agreed) = each(
+    ("Take flask, Dr Lin", "Leave it where it is", ((8, 1), "Dr Lin")),
+    ("Fill flask, Ms Quill", "Leave it in the pot", ((7, 2), "Ms Quill")),
+    ("Spoonful for Ms Quill", "Leave it in the flask", ((8, 0), "Ms Quill")),
+  )
+  tab = open_game()
+  load_flask(tab, "Ms Quill", 1)
+  tab.set_storage_full(true)
+  tab.click(button)
+  tab.click(decline)
+  expect soup(tab) == (8, 1) and holder(tab) == ["Ms Quill"]
+  tab.click(button)
+  tab.click("Play on without saving")
+  expect soup(tab) == agreed.0 and holder(tab) == [agreed.1]
+  tab.reload()
+  expect tab.is_visible("Something got into the soup")
+}
+
+test "a tab that slept through a filling catches up, and doesn't pour it back" {
+  tab = open_game()
+  tab.click("Take flask, Ms Quill")
+  before = tab.stored(:unsent, "soup.afternoon")
+  tab.click("Fill flask, Ms Quill")
+  after = tab.stored(:unsent, "soup.afternoon")
+  tab.store(:unsent, "soup.afternoon", before)
+  tab.store(:unsent, "soup.afternoon", after, is_heard: false)
+  expect soup(tab) == (9, 0)
+  tab.click(each("Take flask, Dr Lin", "Fill flask, Ms Quill"))
+  expect soup(tab) == (8, 1) and tab.stored(:unsent, "soup.afternoon") == after
 }
