@@ -4,6 +4,7 @@ import ../picks
 import ../rules/cast { Who }
 import ../rules/status
 import ./figure { Figure }
+import ./flask { Flask }
 import ./layout
 import ./motion
 
@@ -30,6 +31,9 @@ pub view Person(who: Who) {
     <g transform="scale({1.0 / @squash} {@squash})">
       <Figure who={who} size={@size} pose={@pose}/>
     </g>
+    if game.today.flask.holder == who {
+      <Flask x={-6.0 - figure.height(@size) / 6.0} y={(20.0 - figure.height(@size) * @squash) / 4.0}/>
+    }
     <g class="tag" style.translate="{@tag_x}px {@tag_y}px">
       <circle r="10"/>
       <text y="4.7">"{@size}"</text>

@@ -5,6 +5,7 @@ import ../rules/cast { Who }
 import ../rules/school { Passage, Place }
 import ../rules/status
 import ./building
+import ./flask { Flask }
 import ./furniture { Furniture }
 import ./layout
 import ./markers
@@ -32,6 +33,9 @@ pub view SchoolMap() {
       if passage.is_tight() { <building.Limit passage={passage}/> }
     }
     for who in Who.all { <Person who={who}/> }
+
+    // The table is behind the staff, who would hide the flask once they'd grown.
+    if game.today.flask.holder is none { <Flask x={398.0} y={485.0}/> }
     for trouble in status.brewing(game.today) key trouble.mishap {
       <markers.Rumble mishap={trouble.mishap}/>
     }

@@ -1,5 +1,5 @@
 import test_tabs { BrowserTab, css }
-import ../playing { dispatch, open_game, run_to }
+import ../playing { dispatch, load_flask, open_game, run_to }
 
 with test_tabs
 
@@ -25,4 +25,15 @@ test "a teacher is drawn where they've gone, and at the size that they are" {
   run_to(tab, "1:36")
   expect style_of(tab, ".person.who-tuttle").contains("672px")
   expect style_of(tab, ".person.who-tuttle .figure").contains("scale: 0.36")
+}
+
+test "the flask is drawn on the table, and then with whoever holds it, as full as it is" {
+  tab = open_game()
+  expect tab.count(css(".thermos")) == 1 and tab.count(css(".person .thermos")) == 0
+  expect tab.attribute(css(".thermos .level"), "height") == "0"
+  load_flask(tab, "Ms Quill", 2)
+  expect tab.count(css(".thermos")) == 1 and tab.count(css(".person.who-quill .thermos")) == 1
+  tab.click("Take flask, Mr Singh")
+  expect tab.count(css(".thermos")) == 1
+  expect tab.attribute(css(".person.who-singh .thermos .level"), "height") == "6"
 }
