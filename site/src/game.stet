@@ -10,6 +10,7 @@ import ./rules/week { Weekday }
 import ./saves
 import ./showing
 import ./sound
+import ./rules/cast { Who }
 
 const milliseconds_a_minute = 330.0
 
@@ -83,7 +84,18 @@ pub action handle_soup(move: Move) {
     outcome = afternoon.play(move)
   }
 
-  if outcome == :made and move is :spoonful(_) { sound.play(:slurp) }
+  if outcome == :made and move is :spoonful(who) { announce_spoonful(who) }
+}
+
+// A spoonful answers that teacher's last call, and may be a rescue.
+fn announce_spoonful(who: Who) {
+  sound.play(:slurp)
+  @bulletin.retain(item => not (item is :last_call(called, _) and called == who))
+  news = status.news(@today)
+  if news.any(item => item is :rescued(_) and not @bulletin.has(item)) {
+    @bulletin = news
+    sound.play(:success)
+  }
 }
 
 fn agrees_to_play_unsaved(move: Move) -> Bool {
@@ -116,10 +128,13 @@ task run_clock {
 }
 
 fn pass_minute() {
+  before = @today
   _ = afternoon.play(:minute)
   @fraction -= 1.0
   announce(status.news(@today))
-  if @today.is_over() or status.needs_a_decision(@today) {
+  if @today.is_over()
+      or status.needs_a_decision(@today)
+      or status.brings_soup_to_the_stuck(before, @today) {
     stop_clock()
     @fraction = 0.0
   }
@@ -138,7 +153,7 @@ fn announce(news: List<News>) {
 fn noise_of(item: News) -> sound.Noise {
   match item {
     :began(_) | :last_call(_, _) => :alarm
-    :fixed(_) => :success
+    :fixed(_) | :rescued(_) => :success
     :missed(_) | :stuck(_, _) => :failure
   }
 }

@@ -506,7 +506,7 @@ test "the flask ends take-backs, and is the same after a reload and in a second 
 
 test "an afternoon that was saved before there was a flask carries on, with one on the table" {
   tab = open_game()
-  before_flasks = one_spoonful_in().replace(`,"flask":{"spoonfuls":0}`, "")
+  before_flasks = one_spoonful_in().replace(`,"flask":{"spoonfuls":0},"rescues":[]`, "")
   expect not before_flasks.contains("flask")
   tab.store(:unsent, "soup.afternoon", before_flasks, is_heard: false)
   tab.reload()

@@ -1,6 +1,6 @@
 // How the page puts times, sizes and doings into words.
 import ./rules/cast { Who }
-import ./rules/day { Day, Spill }
+import ./rules/day { Day, Rescue, Spill }
 import ./rules/mishaps { Mishap }
 import ./rules/status { News }
 import ./stories
@@ -48,12 +48,29 @@ pub fn size_range(mishap: Mishap) -> Text {
   if mishap.least == mishap.most { "{mishap.least}" } else { "{mishap.least}–{mishap.most}" }
 }
 
+table pronouns(who: Who) -> (Str, Str) {
+  :pomfret or :quill or :tuttle => ("her", "herself")
+  :okafor or :singh             => ("him", "himself")
+  :lin                          => ("them", "themselves")
+}
+
+pub fn rescue_deed(rescue: Rescue) -> Text {
+  freed = if rescue.freed == rescue.holder {
+    Text(pronouns(rescue.freed).1)
+  } else {
+    rescue.freed.full_name()
+  }
+
+  "{rescue.holder.full_name()} freed {freed} in the {rescue.place.label}"
+}
+
 pub fn headline(item: News) -> Text {
   match item {
     :began(mishap) => "{mishap.title}! {stories.story(mishap).alarm}"
     :fixed(fix) => stories.triumph(fix)
     :missed(mishap) => stories.story(mishap).disaster
     :last_call(who, nook) => "{who.full_name()} is outgrowing the {nook.label}. It's now or never!"
-    :stuck(who, nook) => "{who.full_name()} is stuck in the {nook.label} for good."
+    :stuck(who, nook) => "{who.full_name()} is stuck in the {nook.label}."
+    :rescued(rescue) => "{rescue_deed(rescue)}!"
   }
 }

@@ -32,7 +32,10 @@ pub view Person(who: Who) {
       <Figure who={who} size={@size} pose={@pose}/>
     </g>
     if game.today.flask.holder == who {
-      <Flask x={-6.0 - figure.height(@size) / 6.0} y={(20.0 - figure.height(@size) * @squash) / 4.0}/>
+      <Flask
+        x={-6.0 - figure.height(@size) / 6.0}
+        y={(20.0 - figure.height(@size) * @squash) / 4.0}
+      />
     }
     <g class="tag" style.translate="{@tag_x}px {@tag_y}px">
       <circle r="10"/>

@@ -5,6 +5,7 @@ import ./cast { Who }
 import ./mishaps { Mishap, Trouble }
 import ./school { Passage, Place }
 import ./sizes { Body, Stature }
+import ./status
 import ./steps { Duty, Step }
 
 pub const final_bell = 150
@@ -34,6 +35,9 @@ pub data Serving { who: Who, minute: Int, size: Stature }
 
 // It's wherever its holder is, and on the staff room table until it has one.
 pub data Flask { holder: Who? = none, spoonfuls: Size = 0 }
+
+// A spoonful that freed someone. The holder of the flask may be that same teacher.
+pub data Rescue { holder: Who, freed: Who, place: Place, minute: Int }
 
 // A job that's been finished, and how big the teacher was by then.
 pub data Fix { who: Who, mishap: Mishap, minute: Int, size: Stature }
@@ -68,6 +72,7 @@ pub type Day {
   pub readonly servings: List<Serving> = [],
   pub readonly fixes: List<Fix> = [],
   pub readonly flask: Flask = Flask {},
+  pub readonly rescues: List<Rescue> = [],
 }
   claim 0 <= @now <= final_bell and @staff.size == staff_count and @setup.has_no_repeats()
   // Every time is one that an afternoon could have.
@@ -85,6 +90,13 @@ pub type Day {
     @flask.spoonfuls <= @staff[Int(holder)].body.size_at(@now)
   } else {
     @flask.spoonfuls == 0
+  }
+  // Every rescue took a spoonful.
+  // allow(slow-guard): an afternoon has a dozen spoonfuls or so.
+  claim every rescue in @rescues {
+    any serving in @servings {
+      serving.who == rescue.freed and serving.minute == rescue.minute
+    }
   }
   // Every step that's still to be finished suits the sizes that people will be at the time.
   claim every step in @agenda { step.ends <= @now or is_sound(step, @staff) }
@@ -168,7 +180,7 @@ pub fn Day.new(take setup: Setup) -> Day {
   require setup.has_no_repeats() and setup.has_possible_times()
   claim result.setup == setup and result.now == 0 and result.pot() == setup.spoonfuls
   claim result.agenda.is_empty() and result.fixes.is_empty()
-  claim result.flask.holder is none and result.flask.spoonfuls == 0
+  claim result.flask.holder is none and result.flask.spoonfuls == 0 and result.rescues.is_empty()
   claim every who: Who { result.teacher(who).body == setup.lunch[Int(who)] }
 
   staff = setup.lunch.map(body => Teacher { body })
@@ -260,15 +272,30 @@ pub fn Day.serve(edit self, who: Who) {
       and @servings == old @servings + [Serving { who, minute: @now, size: @size_of(who) }]
   }
 
+  // It's a rescue exactly when it frees them.
+  claim if status.is_stuck(old self, who) and not status.is_stuck(self, who) {
+    @flask.holder is some(holder)
+      and @rescues
+        == old @rescues
+          + [Rescue { holder, freed: who, place: @teacher(who).bound_for, minute: @now }]
+  } else {
+    @rescues == old @rescues
+  }
+
   claim every other: Who { other == who or @teacher(other) == old @teacher(other) }
   claim @now == old @now and @setup == old @setup and @flask.holder == old @flask.holder
   claim @agenda == old @agenda and @fixes == old @fixes
 
   if @why_no_soup(who) is some(spill) { fail spill }
+  was_stuck = status.is_stuck(self, who)
   size: Stature = @size_of(who) - 1
   if @drinks_from_flask(who) { @flask.spoonfuls -= 1 }
   @staff[Int(who)].body = Body { size, since: @now }
   @servings.push(Serving { who, minute: @now, size })
+  if was_stuck and not status.is_stuck(self, who) {
+    holder = @flask.holder else panic("nobody gets stuck at the pot")
+    @rescues.push(Rescue { holder, freed: who, place: @teacher(who).bound_for, minute: @now })
+  }
 }
 
 pub fn Day.why_no_taking(self, who: Who) -> Spill? {
@@ -330,6 +357,7 @@ pub spec fn only_the_flask_differs(before: Day, after: Day) -> Bool {
     and before.agenda == after.agenda
     and before.servings == after.servings
     and before.fixes == after.fixes
+    and before.rescues == after.rescues
 }
 
 // The trouble, if it has come to light and nobody has been sent to it yet, and there's still time.
@@ -417,6 +445,7 @@ pub fn Day.after(self, order: [Duty]) -> Day {
       and result.servings == @servings
       and result.fixes == @fixes
       and result.flask == @flask
+      and result.rescues == @rescues
       and every who: Who { result.teacher(who).body == @teacher(who).body }
   }
 
@@ -438,7 +467,7 @@ pub fn Day.after(self, order: [Duty]) -> Day {
 pub fn Day.tick(edit self) {
   claim @now == min(old @now + 1, final_bell)
   claim @setup == old @setup and @servings == old @servings and @flask == old @flask
-  claim @staff == old @staff and @agenda == old @agenda
+  claim @staff == old @staff and @agenda == old @agenda and @rescues == old @rescues
   claim @fixes.starts_with(old @fixes)
   claim every fix in @fixes {
     old @fixes.has(fix) or (fix.minute == @now and fix.size == @size_of(fix.who))

@@ -63,7 +63,7 @@ test "a saved afternoon isn't read if its story doesn't add up" {
   expect json.try_decode<Day>(first_version.replace(original, forged)) is none
 }
 
-test "a saved afternoon isn't read if its flask is one that couldn't be" {
+test "a saved afternoon isn't read if its flask or a rescue is one that couldn't be" {
   with_flask = first_version.replace(`"now":20`, `"now":20,"flask":?`)
   good = with_flask.replace("?", `{"holder":"singh","spoonfuls":2}`)
   expect json.try_decode<Day>(good)?.pot() == 6
@@ -72,6 +72,10 @@ test "a saved afternoon isn't read if its flask is one that couldn't be" {
     with_flask.replace("?", `{"holder":"singh","spoonfuls":-1}`),
     with_flask.replace("?", `{"spoonfuls":1}`),
     good.replace(`"spoonfuls":9`, `"spoonfuls":2`),
+    good.replace(
+      `"now":20`,
+      `"now":20,"rescues":[{"holder":"lin","freed":"lin","place":"drain","minute":151}]`,
+    ),
   )
   expect json.try_decode<Day>(forged) is none
 }

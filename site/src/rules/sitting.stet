@@ -32,6 +32,7 @@ pub spec fn only_orders_between(before: Day, after: Day) -> Bool {
     and before.servings == after.servings
     and before.fixes == after.fixes
     and before.flask == after.flask
+    and before.rescues == after.rescues
     and (every who in Who.all { before.teacher(who).body == after.teacher(who).body })
     and before.agenda.size <= after.agenda.size
     and every i, step in after.agenda {

@@ -1,9 +1,10 @@
 // How things stand in an afternoon: who's where, what's been fixed, and what has just happened.
 import ./cast { Who }
-import ./day { Day, Fix, final_bell }
+import ./day { Day, Fix, Rescue, final_bell }
 import ./mishaps { Mishap, Trouble }
 import ./routes
 import ./school { Place }
+import ./sizes { Body }
 import ./steps { Step }
 
 const warning_minutes = 20
@@ -29,6 +30,21 @@ pub fn is_doomed(day: Day, who: Who) -> Bool {
 }
 
 pub fn is_stuck(day: Day, who: Who) -> Bool { day.is_free(who) and is_doomed(day, who) }
+
+// The fewest spoonfuls that would free a stuck teacher now. It's none if they're too small for
+// soup.
+pub fn spoonfuls_to_free(day: Day, who: Who) -> Int? {
+  for size in reverse sizes.smallest..day.size_of(who) {
+    last = routes.last_exit(Body { size, since: day.now }, day.teacher(who).bound_for, final_bell)
+    if (last else final_bell) >= day.now { return day.size_of(who) - size }
+  }
+
+  none
+}
+
+pub fn is_stuck_with_soup(day: Day, who: Who) -> Bool {
+  is_stuck(day, who) and day.why_no_soup(who) is none
+}
 
 pub type Standing = to_come | open | claimed(Step) | fixed(Fix) | missed
 
@@ -66,6 +82,7 @@ pub type News =
   | missed(Mishap)
   | last_call(Who, Place)
   | stuck(Who, Place)
+  | rescued(Rescue)
 
 // What has happened in this very minute.
 pub fn news(day: Day) -> List<News> {
@@ -80,6 +97,10 @@ pub fn news(day: Day) -> List<News> {
     if trouble.due == day.now and standing(day, trouble) == :missed {
       found.push(:missed(trouble.mishap))
     }
+  }
+
+  for rescue in day.rescues {
+    if rescue.minute == day.now { found.push(:rescued(rescue)) }
   }
 
   for who in Who.all {
@@ -97,4 +118,9 @@ pub fn needs_a_decision(day: Day) -> Bool {
   has_come_free = day.staff.any(teacher => teacher.free_at == day.now)
   news(day).any(item => item is :began(_) | :last_call(_, _))
     or (has_come_free and not waiting(day).is_empty())
+}
+
+// It also stops when someone is stuck and can have a spoonful, unless that was so a minute before.
+pub fn brings_soup_to_the_stuck(before: Day, day: Day) -> Bool {
+  Who.all.any(who => is_stuck_with_soup(day, who) and not is_stuck_with_soup(before, who))
 }
