@@ -2,6 +2,7 @@
 import widgets/dialog
 import ./afternoon
 import ./picks
+import ./rules/cast { Who }
 import ./rules/report
 import ./rules/sitting { Move }
 import ./rules/status { News }
@@ -10,7 +11,6 @@ import ./rules/week { Weekday }
 import ./saves
 import ./showing
 import ./sound
-import ./rules/cast { Who }
 
 const milliseconds_a_minute = 330.0
 

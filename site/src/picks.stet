@@ -65,6 +65,14 @@ pub fn suggest_leaving(who: Who) {
   @chosen_goal = :go(prospects.refuge(game.today, who))
 }
 
+// The focus goes to the orders, which now have the holder's ways there, or why there are none.
+pub fn suggest_sending(holder: Who, place: Place) {
+  game.stop_clock()
+  @teacher = holder
+  @chosen_goal = :go(place)
+  Window.focus("orders")
+}
+
 pub fn send(choice: Choice) {
   game.give(choice.order)
   clear()

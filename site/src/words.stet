@@ -28,6 +28,13 @@ pub fn doing(day: Day, who: Who) -> Text {
   "In the {place}"
 }
 
+// What it would take to free someone who's stuck.
+pub fn remedy(day: Day, who: Who) -> Text {
+  count = status.spoonfuls_to_free(day, who)
+    else return "Big enough for soup at {clock_time(day.teacher(who).body.reaches(2, day.now))}"
+  "{count.with_noun("spoonful", "spoonfuls")} would free {pronouns(who).0}"
+}
+
 pub fn spill(reason: Spill) -> Text {
   match reason {
     :pot_empty => "The pot is empty"

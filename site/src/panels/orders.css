@@ -24,7 +24,7 @@ li { margin: 0 }
 }
 
 .choice.previewed { background: var(--custard) }
-.choice:focus-visible, .just-go:focus-visible { outline-color: white }
+.choice:focus-visible, .offer button:focus-visible, .just-go:focus-visible { outline-color: white }
 .ends { grid-area: 1 / 2 / span 2; font-size: 1.05rem; font-weight: 700; text-align: end }
 .ends small { display: block; color: inherit; font-size: 0.7rem; font-weight: 400 }
 .directions, .caution { font-size: 0.78rem }
@@ -32,6 +32,8 @@ li { margin: 0 }
 
 .refusal { display: grid; grid-template-columns: auto 1fr; gap: 7px; color: #ffc9bf }
 
+.offer { display: grid; gap: 6px; padding-top: 8px; border-top: 1px solid #ffffff40 }
+.offer button { background: color-mix(in srgb, var(--soup) 45%, white); border: 0; color: var(--ink); font-size: 0.88rem; font-weight: 700 }
 .just-go { justify-self: start; border: 1px solid currentColor; color: var(--paper); font-size: 0.85rem }
 .take-back { justify-self: start; display: flex; align-items: center; gap: 5px; color: var(--custard); font-size: 0.85rem }
 .dismiss { position: absolute; top: 6px; right: 6px; color: var(--paper) }

@@ -5,11 +5,12 @@ import ../order_words
 import ../picks
 import ../rules/cast { Who }
 import ../rules/choices { Advice, Choice, Goal }
+import ../rules/prospects
 import ../words
 
 pub view Orders() {
   // With a tabindex, the panel takes the focus when the button that had it goes.
-  <section aria-label="Orders" tabindex="-1">
+  <section id="orders" aria-label="Orders" tabindex="-1">
     match (picks.teacher, picks.goal) {
       _ if game.today.is_over() => <Prompt title="School's out" text="The report has the details."/>
       (some(who), some(goal)) => {
@@ -42,6 +43,7 @@ pub view Orders() {
         <Icon name={icons.footprints}/>"Just go there"
       </button>
     }
+    for who in prospects.in_want_of_soup(game.today) { <Offer who={who}/> }
     if game.can_take_back {
       <button class="link take-back" on.click={game.take_back()}>
         <Icon name={icons.undo_2}/>"Take back the last order"
@@ -60,6 +62,15 @@ fn goal_title(goal: Goal) -> Text {
 view Prompt(title: Str, text: Str) {
   <h2>{title}</h2>
   <p class="prompt">{text}</p>
+}
+
+view Offer(who: Who) {
+  <div class="offer">
+    <p class="prompt">"There's soup in the {game.today.teacher(who).bound_for.label}."</p>
+    <button on.click={game.handle_soup(:spoonful(who))}>
+      <Icon name={icons.soup}/>"Give {who.full_name()} a spoonful"
+    </button>
+  </div>
 }
 
 view Options(who: Who, goal: Goal, advice: Advice) {

@@ -18,8 +18,9 @@
 strong { font-size: 0.9rem; white-space: nowrap }
 .size b { display: inline-block; width: 1.45em; border-radius: 50%; background: var(--coat); color: white; line-height: 1.45; text-align: center }
 .growth { color: var(--faded) }
-.lines { grid-column: span 2; display: grid; align-content: start; min-height: 2.5em; margin-top: 3px }
-.holding { font-weight: 700 }
+.lines { grid-column: span 2; display: grid; align-content: start; align-self: start; min-height: 2.5em; margin-top: 3px }
+.holding, .remedy { font-weight: 700 }
+.remedy { color: var(--alarm) }
 
 .verdict { grid-column: span 2; align-self: center; padding: 1px 4px; background: #eee6d6; border-radius: 99px; color: var(--faded); font-weight: 700; text-align: center; white-space: nowrap }
 .verdict.ready { background: var(--all-clear); color: white }
@@ -32,6 +33,8 @@ strong { font-size: 0.9rem; white-space: nowrap }
 .spoon { --tint: var(--soup) }
 .recall { --tint: #a9c4d8 }
 .flask { --tint: #e9a58f }
+.send { --tint: var(--custard) }
+.relief { margin: 0; padding: 4px; font-size: 0.75rem; line-height: 1.25; text-align: center }
 .action ~ .action { border-top: 1px solid var(--paper) }
 
 /* It lies over the card, so that nothing moves from under a finger. */
@@ -44,7 +47,7 @@ strong { font-size: 0.9rem; white-space: nowrap }
 
 /* As a column beside the school, each card has two buttons in its corners, and any more below. */
 @media (min-width: 1280px) and (min-height: 620px) and (max-height: 760px), (min-width: 1750px) and (min-height: 620px) {
-  .roster { grid-template-columns: minmax(0, 1fr); gap: 6px }
+  .roster { grid-template-columns: minmax(0, 1fr); grid-auto-rows: minmax(max-content, auto); gap: 6px }
   .teacher { display: grid; grid-template: 1fr / minmax(0, 1fr); border-top: 0; border-inline-start: 5px solid var(--coat) }
   .pick { grid-area: 1 / 1; grid-template: auto auto 1fr 24px / 30px auto minmax(0, 1fr); gap: 0 5px; padding: 4px 4px 0 5px; font-size: 0.75rem }
   strong, .lines { grid-column: 2 / span 2 }
@@ -65,4 +68,5 @@ strong { font-size: 0.9rem; white-space: nowrap }
   .pick { grid-template-columns: 18px minmax(0, 1fr); gap: 1px 4px; padding-inline: 4px; font-size: 0.72rem }
   .pick svg { width: 18px; height: 44px }
   strong { font-size: 0.8rem }
+  .action { font-size: 0.74rem }
 }

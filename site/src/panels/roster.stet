@@ -26,6 +26,7 @@ view Card(who: Who) {
   live size = game.today.size_of(who)
   live place = game.today.teacher(who).bound_for
   live flask = game.today.flask
+  live needs_rescuing = status.is_stuck(game.today, who) and not game.today.is_over()
 
   // With a tabindex, the card takes the focus when the button that had it goes.
   <li class="teacher who-{who.name}" tabindex="-1">
@@ -40,6 +41,7 @@ view Card(who: Who) {
       <span class="growth">{words.growth(game.today, who)}</span>
       <span class="lines">
         <span class="doing">{words.doing(game.today, who)}</span>
+        if @needs_rescuing { <span class="remedy">{words.remedy(game.today, who)}</span> }
         if @flask.holder == who {
           <span class="holding">"Has the flask: {@flask.spoonfuls}"</span>
         }
@@ -51,6 +53,7 @@ view Card(who: Who) {
     if @place != :staff_room and @place == game.today.flask_bound_for() and @flask.spoonfuls > 0 {
       <Spoon who={who}/>
     }
+    if @needs_rescuing { <SendFlask who={who}/> }
   </li>
 }
 
@@ -122,4 +125,20 @@ view Recall(who: Who) {
   >
     <Icon name={icons.corner_down_left}/>"Back to the pot"
   </button>
+}
+
+view SendFlask(who: Who) {
+  match prospects.relief(game.today, who) {
+    :can_be_sent(holder) => <button
+      class="action send"
+      aria-label="Send the flask to {who.full_name()}"
+      on.click={picks.suggest_sending(holder, game.today.teacher(who).bound_for)}
+    >
+      <Icon name={icons.life_buoy}/>"Send the flask"
+    </button>
+    :empty => <p class="relief">"The flask is empty"</p>
+    :holder_is_stuck => <p class="relief">"The flask's holder is stuck"</p>
+    :on_its_way => <p class="relief">"The flask is already bound here"</p>
+    :here => <p class="relief">"The flask is here"</p>
+  }
 }

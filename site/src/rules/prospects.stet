@@ -42,6 +42,24 @@ pub fn refuge(day: Day, who: Who) -> Place {
   escapes.min_by(((_, ends)) => ends).map(((room, _)) => room) else :staff_room
 }
 
+pub type Relief = can_be_sent(holder: Who) | empty | holder_is_stuck | on_its_way | here
+
+// Whether the flask can be sent to someone who's stuck.
+pub fn relief(day: Day, who: Who) -> Relief {
+  holder = day.flask.holder else return :empty
+  if day.flask.spoonfuls == 0 { return :empty }
+  if status.is_stuck(day, holder) { return :holder_is_stuck }
+  if day.flask_bound_for() != day.teacher(who).bound_for { return :can_be_sent(holder) }
+  if day.is_free(holder) { :here } else { :on_its_way }
+}
+
+// Those who are stuck or at their last call, and could have a spoonful now.
+pub fn in_want_of_soup(day: Day) -> List<Who> {
+  Who.all.filter(
+    who => day.why_no_soup(who) is none and status.leave_by(day, who) is some(last) and last <= day.now
+  )
+}
+
 // The most urgent trouble that someone could still fix, or else simply the most urgent.
 pub fn most_pressing(day: Day) -> Trouble? {
   waiting = status.waiting(day)

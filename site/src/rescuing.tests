@@ -1,0 +1,153 @@
+import test_tabs { BrowserTab, css, wait }
+import ./playing { load_flask, open_game, pick, run, run_to, soup }
+
+with test_tabs
+
+// Sends a teacher to the picked goal by the quickest way that isn't a lift.
+fn send_on_foot(tab: BrowserTab, surname: Str) {
+  pick(tab, surname)
+  choose_to_walk(tab)
+}
+
+fn choose_to_walk(tab: BrowserTab) {
+  titles = tab.texts(css(".choice strong"))
+  position =
+    titles.find_where(title => title.starts_with("By ")) else panic("there's no way on foot")
+  tab.click(css(".orders li:nth-child({position + 1}) .choice"))
+}
+
+fn card(tab: BrowserTab, surname: Str) -> List<Text> {
+  tab.texts(css(".who-{surname} :is(.doing, .remedy, .relief, .send)"))
+}
+
+fn news(tab: BrowserTab) -> List<Text> { tab.texts(css(".bulletin p")) }
+
+// It's 1:36, and he's size 3.
+fn strand_singh(tab: BrowserTab) {
+  send_on_foot(tab, "singh")
+  run_to(tab, "1:26")
+  expect tab.count(css(".offer")) == 0
+  expect run(tab) == "1:36"
+}
+
+test "the flask is sent to someone who's stuck, and a spoonful frees them" {
+  tab = open_game()
+  strand_singh(tab)
+  expect card(tab, "singh")
+    == ["Stuck in the drain", "1 spoonful would free him", "The flask is empty"]
+  load_flask(tab, "Miss Tuttle", 0)
+  expect card(tab, "singh")[2] == "The flask is empty"
+  for _ in 0..2 { tab.click("Fill flask, Miss Tuttle") }
+  tab.click("Send the flask to Mr Singh")
+  expect tab.texts(css(".orders h2")) == ["Miss Tuttle → the drain"]
+  expect tab.texts(css(".choice .ends")).last() == "there at 1:45"
+  choose_to_walk(tab)
+  expect card(tab, "singh")[2] == "The flask is already bound here"
+  expect tab.is_disabled("Spoonful for Mr Singh")
+
+  expect run(tab) == "1:45" and card(tab, "singh")[2] == "The flask is here"
+  tab.click("Spoonful for Mr Singh")
+  expect tab.texts(css(".who-singh .size")) == ["2 teacup"] and soup(tab) == (7, 1)
+  expect card(tab, "singh") == ["Must leave the drain by 2:11"]
+  expect news(tab) == ["Miss Tuttle freed Mr Singh in the drain!"]
+  tab.reload()
+  expect news(tab) == ["Miss Tuttle freed Mr Singh in the drain!"]
+
+  tab.click("Back to the pot, Mr Singh")
+  tab.click("Back to the pot, Miss Tuttle")
+  expect card(tab, "singh") + card(tab, "tuttle")
+    == List.filled(2, "Free at 1:54, in the staff room")
+  run_to(tab, "3:30")
+}
+
+test "a last call offers a spoonful, which is no rescue" {
+  tab = open_game()
+  load_flask(tab, "Mr Singh", 1)
+  send_on_foot(tab, "singh")
+  run_to(tab, "1:20")
+  expect tab.count(css(".offer")) == 0
+  expect run(tab) == "1:26" and tab.count(css(".choice")) > 0
+  tab.click("Give Mr Singh a spoonful")
+  expect tab.texts(css(".who-singh .size")) == ["1 crouton"]
+  expect card(tab, "singh") == ["Must leave the drain by 2:22"]
+  expect news(tab).is_empty() and tab.count(css(".offer")) == 0
+  run_to(tab, "3:30")
+}
+
+test "a crouton who's stuck with the flask waits to grow, and then frees herself" {
+  tab = open_game()
+  load_flask(tab, "Miss Tuttle", 1)
+  tab.click("The burrow")
+  send_on_foot(tab, "tuttle")
+  run_to(tab, "1:26")
+  expect tab.count(css(".offer")) == 0 and tab.is_disabled("Spoonful for Miss Tuttle")
+  if each(false, true) {
+    tab.set_frame_rate(60)
+    tab.click("Run the clock")
+    wait(800ms)
+    tab.click("Stop the clock")
+    expect tab.texts(css("time")) == ["1:28"]
+      and news(tab) == ["Miss Tuttle is stuck in the burrow."]
+    expect card(tab, "tuttle")
+      == ["Stuck in the burrow", "Big enough for soup at 1:30", "The flask's holder is stuck"]
+  }
+
+  expect run(tab) == "1:30" and card(tab, "tuttle")[1] == "1 spoonful would free her"
+  tab.click("Give Miss Tuttle a spoonful")
+  expect news(tab).has("Miss Tuttle freed herself in the burrow!")
+  expect card(tab, "tuttle") == ["Must leave the burrow by 1:56"]
+  expect [run(tab), run(tab), run(tab)] == ["1:36", "1:50", "1:56"]
+  run_to(tab, "3:30")
+}
+
+test "the clock stops only once for someone who's left stuck with the flask" {
+  tab = open_game()
+  load_flask(tab, "Mr Singh", 2)
+  send_on_foot(tab, "singh")
+  run_to(tab, "1:26")
+  expect [run(tab), run(tab), run(tab), run(tab)] == ["1:27", "1:36", "1:50", "2:08"]
+  expect card(tab, "singh")[1] == "2 spoonfuls would free him"
+  run_to(tab, "3:30")
+  expect card(tab, "singh") == ["Stuck in the drain"] and tab.count(css(".offer")) == 0
+}
+
+test "sending the flask says why, if its holder can't get there" {
+  tab = open_game()
+  strand_singh(tab)
+  load_flask(tab, "Mrs Pomfret", 1)
+  tab.click("Send the flask to Mr Singh")
+  expect tab.count(css(".choice")) == 0
+  expect tab.texts(css(".refusal"))
+    == ["Mrs Pomfret would be size 5 at 1:38, and the pipe only takes up to size 2."]
+}
+
+test "the keyboard can send the flask, and carries on to the routes" {
+  tab = open_game()
+  strand_singh(tab)
+  load_flask(tab, "Miss Tuttle", 1)
+  tab.press_in("Send the flask to Mr Singh", "enter")
+  for key in ["tab", "tab", "enter"] { tab.press(key) }
+  expect card(tab, "singh")[2] == "The flask is already bound here"
+}
+
+test "a finger can carry out a rescue, on a phone" {
+  set_time_limit(120s)
+  tab = open_game()
+  tab.resize(360, 740)
+  strand_singh(tab)
+  for label in [
+    "Take flask, Miss Tuttle",
+    "Fill flask, Miss Tuttle",
+    "Send the flask to Mr Singh",
+  ] {
+    tab.tap(label)
+  }
+
+  // The routes come up under the finger, so a tap at once would count as a double press.
+  wait(1s)
+  tab.tap(css(".orders li:last-child .choice"))
+  run_to(tab, "1:45")
+  expect not tab.overflows_horizontally(css("html"))
+  tab.tap(each("Spoonful for Mr Singh", "Give Mr Singh a spoonful"))
+  expect card(tab, "singh") == ["Must leave the drain by 2:11"]
+}
