@@ -58,6 +58,10 @@ test "the flask is sent to someone who's stuck, and a spoonful frees them" {
   expect card(tab, "singh") + card(tab, "tuttle")
     == List.filled(2, "Free at 1:54, in the staff room")
   run_to(tab, "3:30")
+  expect tab.texts(css(".totals dd"))[1..] == ["8 of 9", "0"] and tab.is_visible("The rescues")
+  expect tab.texts(css(".rescue")) == [
+    "Miss Tuttle freed Mr Singh in the drain at 1:45. The pop was heard in every sink in the building.",
+  ]
 }
 
 test "a last call offers a spoonful, which is no rescue" {
@@ -72,6 +76,7 @@ test "a last call offers a spoonful, which is no rescue" {
   expect card(tab, "singh") == ["Must leave the drain by 2:22"]
   expect news(tab).is_empty() and tab.count(css(".offer")) == 0
   run_to(tab, "3:30")
+  expect tab.count(css(".rescue")) == 0
 }
 
 test "a crouton who's stuck with the flask waits to grow, and then frees herself" {
@@ -97,7 +102,17 @@ test "a crouton who's stuck with the flask waits to grow, and then frees herself
   expect news(tab).has("Miss Tuttle freed herself in the burrow!")
   expect card(tab, "tuttle") == ["Must leave the burrow by 1:56"]
   expect [run(tab), run(tab), run(tab)] == ["1:36", "1:50", "1:56"]
+
+  // She lingers, so she's stuck again by the bell.
   run_to(tab, "3:30")
+  expect tab.texts(css(".totals dd"))[1..] == ["8 of 9", "1"]
+  expect tab.texts(css(".rescue")) == [
+    "Miss Tuttle freed herself in the burrow at 1:30. The mice are calling it the best picnic that they weren't asked to.",
+  ]
+
+  // She grew and shrank in the same minute.
+  expect tab.attribute(css(".who-tuttle .growth-line"), "d")
+    == "M0 40V33H30V26V33H60V26H90V19H120V12H150V5H150V40"
 }
 
 test "the clock stops only once for someone who's left stuck with the flask" {

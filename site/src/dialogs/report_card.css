@@ -28,7 +28,7 @@ small { color: var(--faded); font: 400 0.8rem var(--font-sans) }
 ul { display: grid; grid-template-columns: repeat(auto-fit, minmax(min(22rem, 100%), 1fr)); gap: 10px 24px; margin: 0; padding: 0; list-style: none }
 li { display: grid; grid-template-columns: 34px 1fr 110px; align-items: center; gap: 10px; margin: 0 }
 li svg { overflow: visible }
-.remark { margin: 0; color: #2b3f86; font: italic 0.88rem/1.3 Georgia, serif }
+.remark, .rescue { margin: 0; color: #2b3f86; font: italic 0.88rem/1.3 Georgia, serif }
 
 @media (max-width: 560px) {
   .stamp { margin-inline: auto; font-size: 1.1rem }

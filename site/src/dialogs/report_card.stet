@@ -32,16 +32,25 @@ pub view ReportCard() {
         <dd>"{game.today.fixes.size} of {game.today.setup.troubles.size}"</dd>
       </div>
       <div>
-        <dt>"Spoonfuls left"</dt><dd>"{game.today.pot()} of {game.today.setup.spoonfuls}"</dd>
+        <dt>"Spoonfuls left"</dt><dd>"{game.today.soup_left()} of {game.today.setup.spoonfuls}"</dd>
       </div>
       <div><dt>"Teachers stuck"</dt><dd>"{report.stuck_count(game.today)}"</dd></div>
     </dl>
     <h3>
-      "The staff " <small>"with their size from lunch to the bell, and a dot for each job"</small>
+      "The staff "
+      <small>
+        "with their size from lunch to the bell, a dot for each job and an arrow for each spoonful"
+      </small>
     </h3>
     <ul>
       for who in Who.all { <Remark who={who} mention={@mentions[Int(who)]}/> }
     </ul>
+    if not game.today.rescues.is_empty() {
+      <h3>"The rescues"</h3>
+      for i, rescue in game.today.rescues key i {
+        <p class="rescue">{report_words.rescue_story(rescue)}</p>
+      }
+    }
     <h3>"The incident book"</h3>
     <IncidentBook day={game.today}/>
     <footer>

@@ -1,5 +1,5 @@
 import test_tabs { css }
-import ../playing { dispatch, open_game, run_to, win_monday }
+import ../playing { dispatch, load_flask, open_game, run_to, win_monday }
 
 with test_tabs
 
@@ -17,6 +17,7 @@ test "a perfect Monday is outstanding, and leads on to Tuesday" {
   expect tab.attribute(css(".who-tuttle .growth-line"), "d")
     == "M0 40V33H30V26H50V33H80V26H110V19H114V26H144V19H150V40"
   expect tab.count(css("dialog .who-tuttle [role=img] circle")) == 4
+  expect tab.count(css("dialog .who-tuttle polygon")) == 2 and not tab.is_visible("The rescues")
   expect tab.attribute(css("dialog .who-tuttle [role=img] circle[cx='8']"), "cy") == "33"
 
   tab.click("Play Tuesday")
@@ -52,4 +53,17 @@ test "after the bell there's only the report, which can be closed and read again
   tab.click("Try Monday again")
   expect tab.texts(css(".tag")) == ["5", "4", "4", "3", "2", "1"]
   expect tab.texts(css(".orders h2")) == ["Who'll see to it?"]
+}
+
+test "the chart has each spoonful that was swallowed, even at 1:00, and none that was only poured" {
+  tab = open_game()
+  load_flask(tab, "Mrs Pomfret", 4)
+  for name in ["Mrs Pomfret", "Mrs Pomfret", "Dr Lin"] { tab.click("Spoonful for {name}") }
+  run_to(tab, "3:30")
+  expect tab.texts(css(".totals dd"))[1] == "6 of 9"
+  expect tab.attribute(css(".who-pomfret .growth-line"), "d") == "M0 40V5V19H30V12H60V5H150V40"
+  expect tab.count(css("dialog polygon[transform^='translate(0 ']")) == 3
+  for place in ["translate(0 12)", "translate(0 19)"] {
+    expect tab.count(css("dialog .who-pomfret polygon[transform='{place}']")) == 1
+  }
 }
