@@ -33,10 +33,16 @@ pub view Welcome() {
         "It's a size every half hour. A route is refused if they'd outgrow it on the way. Don't leave anyone to grow in a drain."
       </Tip>
       <Tip icon={icons.soup} title="Soup shrinks">
-        "A spoonful in the staff room takes off one size, and starts the half hour again. The pot never refills."
+        "A spoonful from the pot in the staff room takes off one size, and starts the half hour again. The pot never refills."
       </Tip>
       <Tip icon={icons.hand_helping} title="Give lifts">
         "Short legs are slow in corridors. A colleague who's at least two sizes bigger can carry them."
+      </Tip>
+      <Tip icon={icons.milk} title="Soup travels">
+        "Take the flask, and fill it at the pot with as many spoonfuls as the holder's size. Anyone in its room can have one, or take it, once they and the holder have no orders."
+      </Tip>
+      <Tip icon={icons.life_buoy} title="Rescue the stuck">
+        "Someone who's stuck is free again once they've shrunk enough. Their card says how many spoonfuls that takes, and can send the flask."
       </Tip>
     </ul>
     <details class="wide-only">
