@@ -107,3 +107,47 @@ pub fn is_trapped(day: Day, who: Who) -> Bool {
   minute == day.now
     and exits.all(exit => size(day, who, min(minute + 3, 150)) > headroom(exit.kind))
 }
+
+// Where the soup is. A test keeps this beside the real afternoon.
+pub data Soup { pot: Int, flask: Int = 0, holder: Who? = none }
+
+// The room that they're in, if they have no orders and the bell hasn't gone.
+fn idle_in(day: Day, who: Who) -> Place? {
+  (place, minute) = ready(day, who)
+  if minute == day.now and day.now < 150 { place } else { none }
+}
+
+fn flask_room(day: Day, soup: Soup) -> Place? { idle_in(day, soup.holder else return :staff_room) }
+
+// Each of these is none if the move is refused.
+pub fn after_taking(day: Day, soup: Soup, who: Who) -> Soup? {
+  if soup.holder == who or soup.flask > size(day, who, day.now) { return none }
+  if (try idle_in(day, who)) == flask_room(day, soup) { Soup { ..soup, holder: who } } else { none }
+}
+
+pub fn after_filling(day: Day, soup: Soup) -> Soup? {
+  holder = try soup.holder
+  if idle_in(day, holder) != :staff_room or soup.pot == 0 { return none }
+  if soup.flask + 1 > size(day, holder, day.now) { return none }
+  Soup { ..soup, pot: soup.pot - 1, flask: soup.flask + 1 }
+}
+
+pub fn after_a_spoonful(day: Day, soup: Soup, who: Who) -> Soup? {
+  room = try idle_in(day, who)
+  if size(day, who, day.now) == 1 { return none }
+  (from_pot, from_flask) = (Soup { ..soup, pot: soup.pot - 1 }, Soup { ..soup, flask: soup.flask - 1 })
+  if soup.holder == who and soup.flask > 0 { return from_flask }
+  if room == :staff_room and soup.pot > 0 { return from_pot }
+  if room == flask_room(day, soup) and soup.flask > 0 { from_flask } else { none }
+}
+
+// How many spoonfuls someone who's trapped has to have, to fit a way out.
+pub fn spoonfuls_to_free(day: Day, who: Who) -> Int? {
+  place = ready(day, who).0
+  exits = Passage.all.filter(passage => passage.start == place or passage.end == place)
+  for count in 1..size(day, who, day.now) {
+    if exits.any(exit => size(day, who, day.now) - count <= headroom(exit.kind)) { return count }
+  }
+
+  none
+}

@@ -7,11 +7,13 @@ import ./school { Place }
 import ./status
 
 type Minutes = Int where 1 <= it <= 25
-type Move = spoon(Who) | send(Who, Goal, choice: u8) | wait(Minutes)
+type Move = spoon(Who) | flask(Who) | fill | send(Who, Goal, choice: u8) | wait(Minutes)
 
 fn make(edit day: Day, move: Move) {
   match move {
     :spoon(who) => if day.why_no_soup(who) is none { day.serve(who) }
+    :flask(who) => if day.why_no_taking(who) is none { day.take_flask(who) }
+    :fill => if day.why_no_filling() is none { day.fill_flask() }
     :send(who, goal, choice) => {
       offered = advise(day, who, goal).choices
       if not offered.is_empty() { day = day.after(offered[Int(choice) % offered.size].order) }

@@ -1,8 +1,12 @@
+import random
 import ./cast { Who }
+import ./choices { advise }
 import ./day { Day, Rescue }
+import ./plain_rules { Soup, is_trapped }
 import ./report
-import ./samples { load_flask, run_until, sample_day }
-import ./school { Passage }
+import ./samples { load_flask, random_day, run_until, sample_day }
+import ./school { Passage, Place }
+import ./sitting { Move, Sitting }
 import ./status { News }
 import ./steps { Duty }
 
@@ -75,4 +79,83 @@ test "someone who's freed too late to get out before the bell isn't counted as s
   day.serve(:tuttle)
   day.tick()
   expect report.stuck_count(day) == 0 and day.rescues.size == 1
+}
+
+// Makes the move if it's allowed, and expects what the plain rules say.
+fn try_move(edit day: Day, edit soup: Soup, move: Move) {
+  expected = match move {
+    :take_flask(who) => plain_rules.after_taking(day, soup, who)
+    :spoonful(who) => plain_rules.after_a_spoonful(day, soup, who)
+    else => plain_rules.after_filling(day, soup)
+  }
+
+  after = Sitting(:pot_luck, day).after(move)?.day
+  expect after.map(it => Soup { pot: it.pot(), flask: it.flask.spoonfuls, holder: it.flask.holder })
+    == expected
+  next = after else return
+  freed = Who.all.filter(who => is_trapped(day, who) and not is_trapped(next, who))
+  expect next.rescues[day.rescues.size..].map(
+    it => (some(it.holder), it.freed, it.place, it.minute)
+  ) == freed.map(who => (soup.holder, who, plain_rules.ready(day, who).0, day.now))
+  soup = expected else return
+  day = next
+}
+
+// People go into nooks and stay, and the holder mostly goes after them.
+fn send_somewhere(edit day: Day, who: Who, edit rng: random.Rng) {
+  taken = Who.all.map(other => day.teacher(other).bound_for).filter(place => place.is_nook)
+  place = match rng.below(4) {
+    0 => Place.staff_room
+    1 => Place.all[rng.below(Place.all.size)]
+    else => rng.choice(taken) else :drain
+  }
+
+  day = day.after(rng.choice(advise(day, who, :go(place)).choices)?.order else return)
+}
+
+fn stuck_with_soup(day: Day, soup: Soup) -> List<Who> {
+  Who.all.filter(
+    who => is_trapped(day, who) and plain_rules.after_a_spoonful(day, soup, who) is not none
+  )
+}
+
+// Plays an afternoon at random beside the plain rules, and returns its rescues.
+fn play_beside_the_plain_rules(seed: Int) -> List<Rescue> {
+  var rng = random.new(seed)
+  var day = random_day(edit rng)
+  var soup = Soup { pot: day.setup.spoonfuls }
+  while not day.is_over() {
+    who = Who.all[rng.below(6)]
+    match rng.below(8) {
+      0 => try_move(edit day, edit soup, :take_flask(who))
+      1 | 2 | 3 => try_move(edit day, edit soup, :fill_flask)
+      4 => try_move(edit day, edit soup, :spoonful(who))
+      else => if day.is_free(who) { send_somewhere(edit day, who, edit rng) }
+    }
+
+    for stuck in Who.all.filter(other => is_trapped(day, other)) {
+      expect status.spoonfuls_to_free(day, stuck) == plain_rules.spoonfuls_to_free(day, stuck)
+      if rng.below(4) == 0 { try_move(edit day, edit soup, :spoonful(stuck)) }
+    }
+
+    before = copy day
+    day.tick()
+    expect status.brings_soup_to_the_stuck(before, day)
+      == stuck_with_soup(day, soup).any(other => not stuck_with_soup(before, soup).has(other))
+  }
+
+  day.rescues
+}
+
+test "the flask, rescues and the stops for them agree with the plain rules" (seed: u32) {
+  set_time_limit(120s)
+  _ = play_beside_the_plain_rules(Int(seed))
+}
+
+test "those afternoons do have rescues, both of colleagues and of the holder" {
+  set_time_limit(120s)
+  var rescues = List<Rescue>()
+  for seed in 0..500 { rescues.append(play_beside_the_plain_rules(seed)) }
+  expect rescues.count(it => it.holder == it.freed) >= 5
+  expect rescues.count(it => it.holder != it.freed) >= 5
 }

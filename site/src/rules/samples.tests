@@ -50,8 +50,13 @@ pub fn random_goal(day: Day, edit rng: random.Rng) -> Goal {
   :go(Place.all[rng.below(Place.all.size)])
 }
 
-// Perhaps gives this teacher soup, and perhaps an order, which it returns.
+// Perhaps gives this teacher the flask or soup, and perhaps an order, which it returns.
 pub fn meddle(edit day: Day, who: Who, edit rng: random.Rng) -> Choice? {
+  if day.why_no_taking(who) is none and rng.below(3) == 0 { load_flask(edit day, who, 0) }
+  while day.flask.holder == who and rng.below(4) > 0 {
+    day.fill_flask() catch _ { break }
+  }
+
   while day.why_no_soup(who) is none and rng.below(2) == 0 {
     day.serve(who) catch _ { break }
   }

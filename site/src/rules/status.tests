@@ -76,7 +76,7 @@ test "nobody gets stuck without a last call or a warning on their route, and bot
   var rng = random.new(Int(seed))
   var day = random_day(edit rng)
 
-  // Those whose latest route said that it would strand them.
+  // Those whose latest route said that it would strand them, and who haven't been freed since.
   var warned = Set<Who>()
   while not day.is_over() {
     for who in Who.all {
@@ -85,7 +85,11 @@ test "nobody gets stuck without a last call or a warning on their route, and bot
         expect_a_way_out(day, who)
       }
 
-      if rng.below(12) == 0 and meddle(edit day, who, edit rng) is some(choice) {
+      if rng.below(12) > 0 { continue }
+      rescues = day.rescues.size
+      sent = meddle(edit day, who, edit rng)
+      if day.rescues.size > rescues { _ = warned.swap_remove(who) }
+      if sent is some(choice) {
         // Someone who can't get out can still do the other job in their nook.
         stays_put = choice.steps.all(step => step.from == step.to)
         expect not warned.has(who) or (choice.strands and stays_put)
