@@ -4,9 +4,10 @@
 import json
 import test_tabs { BrowserTab, css, wait }
 import ./keys
-import ./playing { dispatch, open_game, pick, run }
+import ./playing { dispatch, open_game, pick, run, soup }
 import ./rules/day { Setup }
-import ./rules/samples { run_until }
+import ./rules/samples { load_flask, run_until }
+import ./rules/steps { Duty }
 import ./saves { Bookmark }
 
 with test_tabs
@@ -15,13 +16,18 @@ test "U doesn't put a spoonful back" {
   tab = open_game()
   tab.click("Spoonful for Dr Lin")
   tab.press("u")
-  expect shown_pot(tab) == 8
+  expect soup(tab) == (8, 0)
 }
 
 test "no control or key gives more soup, unless it starts a day" {
   set_time_limit(10m)
   scene = each(Scene.served, :ordered, :running, :empty_pot, :no_room, :final_bell)
   try_everything(open_game(), scene, depth: if scene == :served { 3 } else { 2 })
+}
+
+test "nor does one pour the flask back, or put a spoonful back in it" {
+  set_time_limit(10m)
+  try_everything(open_game(), each(Scene.filled, :last_call), depth: 2)
 }
 
 test "nor does one that only a phone shows" {
@@ -38,13 +44,24 @@ test "nor does one bring back what another remembered before the spoonful" {
   try_everything(tab, :served, depth: 1)
 }
 
-type Scene = untouched | served | ordered | running | empty_pot | no_room | final_bell
+type Scene =
+  | untouched
+  | served
+  | ordered
+  | running
+  | empty_pot
+  | no_room
+  | final_bell
+  | filled
+  | last_call
 
 // This hands the page a Monday as another tab would, which is much quicker than a reload.
 fn set_scene(tab: BrowserTab, scene: Scene) {
   var day = Day(Weekday.monday.setup(0))
   if scene == :final_bell { run_until(edit day, 149) }
   if scene == :empty_pot { day = Day(Setup { ..day.setup, spoonfuls: 1 }) }
+  if scene is :filled | :last_call { load_flask(edit day, :quill, 2) }
+  if scene == :last_call { send_into_nooks(edit day) }
   if tab.count(css("dialog")) > 0 { tab.press("escape") }
   tab.set_storage_full(false)
   tab.store(:local, "soup.muted", "true")
@@ -57,6 +74,11 @@ fn set_scene(tab: BrowserTab, scene: Scene) {
   if scene != :untouched { tab.click("Spoonful for Dr Lin") }
   match scene {
     :untouched | :served | :empty_pot => {}
+    :last_call => expect tab.count(css(".offer, .send")) == 2
+    :filled => {
+      tab.click("Spoonful for Ms Quill")
+      tab.click("Fill flask, Ms Quill")
+    }
     :ordered => dispatch(tab, "tuttle")
     :running => {
       tab.click("Run the clock")
@@ -71,6 +93,22 @@ fn set_scene(tab: BrowserTab, scene: Scene) {
       tab.click("Close")
     }
   }
+}
+
+// Mr Singh is stuck in the drain, and Ms Quill is at her last call in the loft with the flask.
+fn send_into_nooks(edit day: Day) {
+  day = day.after([
+    Duty { who: :singh, task: :walk(:kitchen_door) },
+    Duty { who: :singh, task: :walk(:sink_pipe) },
+  ])
+  run_until(edit day, 5)
+  day.serve(:quill)
+  day = day.after([
+    Duty { who: :quill, task: :walk(:radiator_pipe) },
+    Duty { who: :quill, task: :walk(:library_door) },
+    Duty { who: :quill, task: :walk(:stovepipe) },
+  ])
+  run_until(edit day, 31)
 }
 
 type Press = control(name: Text, selector: Text) | shortcut(Text)
@@ -96,7 +134,7 @@ fn try_everything(tab: BrowserTab, scene: Scene, depth: Int) {
 
 // That's on the page, or in the save that a reload would bring.
 fn puts_soup_back(tab: BrowserTab, press: Press) -> Bool {
-  before = shown_pot(tab)
+  before = soup(tab)
   match press {
     :control(_, selector) if tab.count(css("{selector}:is({tags})")) > 0 => tab.click(css(selector))
 
@@ -106,7 +144,14 @@ fn puts_soup_back(tab: BrowserTab, press: Press) -> Bool {
   }
 
   wait(1s)
-  shown_pot(tab) > before or (saved_day(tab) is some(day) and day.pot() > shown_pot(tab))
+  after = soup(tab)
+  has_more(after, before)
+    or (saved_day(tab) is some(day) and has_more((day.pot(), day.flask.spoonfuls), after))
+}
+
+// That's in the pot, or in the pot and the flask together.
+fn has_more(these: (Int, Int), those: (Int, Int)) -> Bool {
+  these.0 > those.0 or these.0 + these.1 > those.0 + those.1
 }
 
 fn starts_a_day(name: Str) -> Bool {
@@ -115,10 +160,6 @@ fn starts_a_day(name: Str) -> Bool {
       or name == "Play {day.label}"
       or name.starts_with("{day.label} {day.soup} soup")
   )
-}
-
-fn shown_pot(tab: BrowserTab) -> Int {
-  tab.texts(css(".spoonfuls"))[0].cut(' ').0.to_int() else panic("the pot has no number")
 }
 
 fn saved_day(tab: BrowserTab) -> Day? {
