@@ -30,7 +30,10 @@ pub view GrowthChart(day: Day, who: Who) {
     <path class="growth-line" d={outline(day, who)}/>
     for i, serving in day.servings key i {
       if serving.who == who {
-        <polygon points="-3.5,-6.5 3.5,-6.5 0,0" transform="translate({serving.minute} {level(serving.size)})"/>
+        <polygon
+          points="-3.5,-6.5 3.5,-6.5 0,0"
+          transform="translate({serving.minute} {level(serving.size)})"
+        />
       }
     }
     for fix in day.fixes key fix.mishap {

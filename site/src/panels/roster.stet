@@ -41,7 +41,9 @@ view Card(who: Who) {
       <span class="growth">{words.growth(game.today, who)}</span>
       <span class="lines">
         <span class="doing">{words.doing(game.today, who)}</span>
-        if @needs_rescuing { <span class="remedy">{words.remedy(game.today, who)}</span> }
+        if @needs_rescuing {
+          <span class="remedy">{words.remedy(game.today, who)}</span>
+        }
         if @flask.holder == who {
           <span class="holding">"Has the flask: {@flask.spoonfuls}"</span>
         }

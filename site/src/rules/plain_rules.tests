@@ -135,7 +135,8 @@ pub fn after_filling(day: Day, soup: Soup) -> Soup? {
 pub fn after_a_spoonful(day: Day, soup: Soup, who: Who) -> Soup? {
   room = try idle_in(day, who)
   if size(day, who, day.now) == 1 { return none }
-  (from_pot, from_flask) = (Soup { ..soup, pot: soup.pot - 1 }, Soup { ..soup, flask: soup.flask - 1 })
+  (from_pot, from_flask) =
+    (Soup { ..soup, pot: soup.pot - 1 }, Soup { ..soup, flask: soup.flask - 1 })
   if soup.holder == who and soup.flask > 0 { return from_flask }
   if room == :staff_room and soup.pot > 0 { return from_pot }
   if room == flask_room(day, soup) and soup.flask > 0 { from_flask } else { none }

@@ -4,7 +4,8 @@ import ./cast { Who }
 import ./day { Day }
 import ./mishaps { Mishap, Trouble }
 import ./report
-import ./school { Kind, Passage }
+import ./school { Kind, Passage, Place }
+import ./sitting { Sitting, is_fair }
 import ./sizes
 import ./status
 import ./steps { Step }
@@ -137,4 +138,85 @@ pub proof fn a_last_call_comes_first(day: Day, next: Day, who: Who) {
 
   stuck_means_no_way_out(day, who)
   stuck_means_no_way_out(next, who)
+}
+
+pub proof fn the_soup_adds_up(day: Day) {
+  claim day.pot() >= 0 and day.flask.spoonfuls >= 0
+  claim day.pot() + day.flask.spoonfuls + day.servings.size == day.setup.spoonfuls
+  claim day.soup_left() == day.pot() + day.flask.spoonfuls
+}
+
+pub proof fn no_move_brings_soup_back(before: Day, move: sitting.Move, after: Day) {
+  require is_fair(before, move, after)
+  claim after.setup.spoonfuls == before.setup.spoonfuls and after.pot() <= before.pot()
+  claim after.servings.size == before.servings.size + (if move is :spoonful(_) { 1 } else { 0 })
+}
+
+pub proof fn nobody_holds_more_than_their_size(day: Day, who: Who, minute: Int) {
+  require day.flask.holder == who and minute >= day.now
+  claim day.flask.spoonfuls <= size_then(day, who, minute)
+}
+
+// They're in this room, and on their way nowhere.
+spec fn is_waiting_in(day: Day, who: Who, place: Place) -> Bool {
+  status.place_of(day, who) == place
+    and every step in day.agenda { not step.involves(who) or step.ends <= day.now }
+}
+
+// The flask is wherever its holder is, so this is the only other way in which it could move.
+pub proof fn the_flask_only_changes_hands_in_one_room(before: Day, move: sitting.Move, after: Day) {
+  require is_fair(before, move, after) and after.flask.holder != before.flask.holder
+  claim after.flask.holder is some(taker)
+    and if before.flask.holder is some(giver) {
+      is_waiting_in(before, giver, status.place_of(before, giver))
+        and is_waiting_in(before, taker, status.place_of(before, giver))
+    } else {
+      is_waiting_in(before, taker, :staff_room)
+    }
+}
+
+// Every step that's still to be finished is kept, and everyone in it will be the size that they
+// were going to be.
+pub proof fn a_spoonful_spoils_no_order(day: Day, fed: Who) {
+  claim if after_a_spoonful(day, fed) is some(next) {
+    next.agenda == day.agenda and every step in day.agenda {
+      every who: Who {
+        if step.ends > day.now and step.involves(who) { next.teacher(who) == day.teacher(who) }
+      }
+    }
+  }
+}
+
+pub proof fn a_spoonful_gets_nobody_stuck(day: Day, fed: Who, who: Who) {
+  claim if after_a_spoonful(day, fed) is some(next) and is_trapped(next, who) {
+    is_trapped(day, who)
+  }
+}
+
+spec fn after_a_spoonful(day: Day, who: Who) -> Day? {
+  Sitting(:monday, day).after(:spoonful(who))?.day
+}
+
+// With this many spoonfuls now, they'd fit a way out.
+spec fn would_fit(day: Day, who: Who, spoonfuls: Int) -> Bool {
+  place = day.teacher(who).bound_for
+  any passage: Passage {
+    (passage.start == place or passage.end == place)
+      and size_then(day, who, day.now) - spoonfuls <= headroom(passage.kind)
+  }
+}
+
+pub proof fn whoever_has_shrunk_enough_is_free(day: Day, who: Who) {
+  claim if after_a_spoonful(day, who) is some(next) {
+    is_trapped(next, who) == not would_fit(day, who, 1)
+  }
+}
+
+pub proof fn no_fewer_spoonfuls_would_free_them(day: Day, who: Who) {
+  claim match status.spoonfuls_to_free(day, who) {
+    some(count) => 1 <= count < size_then(day, who, day.now)
+      and would_fit(day, who, count)
+      and (count == 1 or not would_fit(day, who, count - 1))
+    none => size_then(day, who, day.now) == 1
+  }
 }

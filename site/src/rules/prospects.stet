@@ -56,7 +56,9 @@ pub fn relief(day: Day, who: Who) -> Relief {
 // Those who are stuck or at their last call, and could have a spoonful now.
 pub fn in_want_of_soup(day: Day) -> List<Who> {
   Who.all.filter(
-    who => day.why_no_soup(who) is none and status.leave_by(day, who) is some(last) and last <= day.now
+    who => day.why_no_soup(who) is none
+      and status.leave_by(day, who) is some(last)
+      and last <= day.now
   )
 }
 

@@ -29,11 +29,15 @@ pub fn quickest(body: Body, from: Place, minute: Int, clearance: Stature = 1) ->
   settled
 }
 
+pub fn roomiest_exit(place: Place) -> Passage? {
+  exits = Passage.all.filter(passage => passage.leads_from(place) is not none)
+  exits.max_by(passage => passage.kind.limit)
+}
+
 // The last minute at which someone can set off and still get out of `place`. It's none if they
 // won't outgrow its roomiest exit by the minute `horizon`.
 pub fn last_exit(body: Body, place: Place, horizon: Int) -> Int? {
-  exits = Passage.all.filter(passage => passage.leads_from(place) is not none)
-  roomiest = try exits.max_by(passage => passage.kind.limit)
+  roomiest = try roomiest_exit(place)
   if roomiest.fits(body.size_at(horizon)) { return none }
   too_big_at = body.reaches(roomiest.kind.limit + 1, 0)
   too_big_at - 1 - roomiest.minutes(body, too_big_at)

@@ -4,7 +4,7 @@ import ./day { Day, Fix, Rescue, final_bell }
 import ./mishaps { Mishap, Trouble }
 import ./routes
 import ./school { Place }
-import ./sizes { Body }
+import ./sizes
 import ./steps { Step }
 
 const warning_minutes = 20
@@ -31,15 +31,12 @@ pub fn is_doomed(day: Day, who: Who) -> Bool {
 
 pub fn is_stuck(day: Day, who: Who) -> Bool { day.is_free(who) and is_doomed(day, who) }
 
-// The fewest spoonfuls that would free a stuck teacher now. It's none if they're too small for
-// soup.
+// The fewest spoonfuls that would free a stuck teacher now, or none if they're too small for soup.
+// Someone who still fits, but not for long enough, needs one to start their half hour afresh.
 pub fn spoonfuls_to_free(day: Day, who: Who) -> Int? {
-  for size in reverse sizes.smallest..day.size_of(who) {
-    last = routes.last_exit(Body { size, since: day.now }, day.teacher(who).bound_for, final_bell)
-    if (last else final_bell) >= day.now { return day.size_of(who) - size }
-  }
-
-  none
+  if day.size_of(who) == sizes.smallest { return none }
+  way_out = try routes.roomiest_exit(day.teacher(who).bound_for)
+  max(1, day.size_of(who) - way_out.kind.limit)
 }
 
 pub fn is_stuck_with_soup(day: Day, who: Who) -> Bool {
