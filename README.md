@@ -15,7 +15,7 @@ It's a web page of HTML and SVG, written in Stet. Stet's pages are experimental,
 3. Pick a route: by corridor, hatch, pipe or mouse hole, or carried by a big colleague.
 4. Run the clock. It stops by itself when you're needed.
 
-Pick a warning that trouble is brewing to send someone there ahead of it. Picking a room, which Enter and Space do too, sends someone to its trouble, or just moves them there if it has none. While a trouble is picked, "Just go there" moves someone to its room and leaves the job open for anyone. Pick the trouble again to go back to fixing it. At 3:30 you get a report. There are five days, each harder than the last, and a pot luck that's new every time. The browser keeps your afternoon and your best grades, and `?` shows the rules and the keys.
+Pick a warning that trouble is brewing to send someone there ahead of it. Picking a room, which Enter and Space do too, sends someone to its trouble, or just moves them there if it has none. While a trouble is picked, "Just go there" moves someone to its room and leaves the job open for anyone. Pick the trouble again to go back to fixing it. A teacher's card can take the flask and fill it, so that soup travels, and a stuck teacher's card can send for it. At 3:30 you get a report. There are five days, each harder than the last, and a pot luck that's new every time. The browser keeps your afternoon and your best grades, and `?` shows the rules and the keys.
 
 ## The rules
 
@@ -79,9 +79,18 @@ Routes
 
 Soup and growing
 
-- A spoonful takes exactly one size off that teacher and one spoonful out of the pot, and starts their half hour afresh. It changes nobody else, and leaves their place, the clock, the orders and the finished jobs alone. The rules serve it exactly when the conditions above are met, and a refusal changes nothing.
-- Orders, take-backs and time leave the pot as it was, and it never goes below empty.
+- A spoonful takes exactly one size off that teacher and one spoonful out of the pot or the flask, whichever the rules above say, and starts their half hour afresh. It changes nobody else, and leaves their place, the clock, the orders and the finished jobs alone. The rules serve it exactly when the conditions above are met, and a refusal changes nothing.
+- A spoonful keeps every accepted step, and never changes the size of anyone who has one still to finish. It never gets anyone stuck.
+- The soup in the pot, in the flask and swallowed adds up to what the day began with. Neither goes below empty, and no move adds to the pot. Orders, take-backs and time leave both as they were.
 - A size comes back as each whole half hour since the soup ends, never sooner or later, up to full height.
+
+The flask and rescues
+
+- A day begins with the flask empty on the table. It never has more spoonfuls than its holder's size.
+- It's never put down, and only changes hands when the taker is in its room, and neither they nor the holder has a step to finish. It has no place of its own, so it's wherever its holder is.
+- The rules let it be taken or filled exactly when the conditions above are met, and a refusal changes nothing. Filling moves one spoonful from the pot. Both end take-backs, and change nothing else.
+- A spoonful is recorded as a rescue, with the holder, the teacher, the place and the time, exactly when that teacher was stuck and no longer is. After a spoonful, they're stuck exactly if they fit no way out.
+- The count of spoonfuls that would free someone is the fewest after which they'd fit a way out, and there's a count unless they're size 1. That their card shows it is only tested.
 
 Jobs and the grade
 
@@ -93,15 +102,15 @@ Jobs and the grade
 
 The page
 
-- A move on the page does only what a spoonful, an order, a take-back or a minute may. A take-back only drops steps that haven't begun, and never changes the clock, the pot, a size or a finished job.
+- A move on the page does only what a spoonful, a taking or filling of the flask, an order, a take-back or a minute may. A take-back only drops steps that haven't begun, and never changes the clock, the pot, the flask, a size or a finished job.
 - Only afternoon.stet can change the afternoon or save it, and only the timetable and the report can start a new day.
-- The page only erases a save straight after a yes in a dialog. That an unsaved spoonful needs that yes too is only tested.
+- The page only erases a save straight after a yes in a dialog. That an unsaved spoonful, taking or filling needs that yes too is only tested.
 
 That last group rests on Stet's experimental model of a page, and stops at afternoon.stet's other two writers: `start`, which begins a day, and `resume`, which takes up the saved one. Those are only tested. No claim can cover a new function in that file that puts an earlier afternoon back, so a test looks for one, as below.
 
 ## What's checked as it runs
 
-- A saved afternoon is checked against Day's claims as it's read, and one that breaks them is set aside. A new Monday opens in its place. That covers a time outside the afternoon, and a teacher whose times don't match their last step or spoonful. It doesn't stop someone from editing a save to get soup back, or to move a deadline or shorten a walk within the afternoon.
+- A saved afternoon is checked against Day's claims as it's read, and one that breaks them is set aside. A new Monday opens in its place. That covers a time outside the afternoon, a teacher whose times don't match their last step or spoonful, a flask that's too full, and a rescue with no spoonful. It doesn't stop someone from editing a save to get soup back, or to move the flask, or to move a deadline or shorten a walk within the afternoon.
 - No mishap comes twice in an afternoon, and lunch and the troubles are dealt at possible times. That's checked as each day begins.
 
 ## What's only tested
@@ -109,20 +118,22 @@ That last group rests on Stet's experimental model of a page, and stops at after
 - That good orders are accepted, and how long a walk takes. The route finder is compared with a search of every route.
 - That the verdict on a card and the reason for a refusal are true of that teacher at that minute. In afternoons that are played at random, they're compared with a plain version of the rules. That knows every walk, and every lift in which one colleague comes straight to fetch the rider, and a card has to give the quickest of them.
 - That a route says so exactly when it would strand someone, that nobody gets stuck without that warning or a last call, and that the way out that a last call offers is safe. Those are played at random too.
-- That each day can be won with nothing missed. Monday is played through on the page. The other days are dealt by playing them, and that play is repeated for Tuesday to Friday and for a sample of pot lucks.
+- That the clock stops when someone who's stuck can have a spoonful, and only the once. The rule is compared with a plain version in afternoons that are played at random, as taking, filling and serving are. What "Send the flask" and a last call offer is tested by example.
+- That each day can be won with nothing missed, without the flask. Monday is played through on the page. The other days are dealt by playing them, and that play is repeated for Tuesday to Friday and for a sample of pot lucks.
 - All that the page shows, including the report. The size range is read back for all 32 mishaps, in the list, the picture, the prompt and the warning that it's brewing.
-- That only starting a day gives more soup. afternoon.tests presses every control that it finds on the page and every key in keys.stet's list, so it covers any that are added later. It does that after a spoonful, after an order, with the clock running, with the pot empty, with storage full and after the bell, and goes on to the controls that a press brings up, for three presses in a row after a spoonful and two elsewhere. At a phone's size it tries single presses. It wouldn't find a key that isn't listed, a gesture such as a drag, or a click on something with no role, which `stet check` warns about.
-- That a reload, a crash, a second tab or full storage doesn't refill the pot, and that the best grades are kept. test/crash.mjs kills Chromium two seconds after each kind of save. A power cut hasn't been tried.
+- That only starting a day gives more soup, or pours the flask back. afternoon.tests presses every control that it finds on the page and every key in keys.stet's list, so it covers any that are added later. It does that after a spoonful, after an order, with the clock running, with the pot empty, with storage full, with soup in the flask, at a last call with someone stuck and after the bell, and goes on to the controls that a press brings up, for three presses in a row after a spoonful and two elsewhere. At a phone's size it tries single presses. It wouldn't find a key that isn't listed, a gesture such as a drag, or a click on something with no role, which `stet check` warns about.
+- That a reload, a crash, a second tab or full storage doesn't refill the pot or move the flask, and that the best grades are kept. test/crash.mjs kills Chromium two seconds after each kind of save. A power cut hasn't been tried.
 
 Nobody has listened to the sounds, or tried the page with a screen reader.
 
 ## Limits
 
-Each of these can undo a spoonful.
+Each of these can undo a spoonful or a filling.
 
 - A save takes a moment to reach the disk, and is lost if the browser is killed first. When that was tried, a kill at once lost it and one after 30 milliseconds didn't. A slow or busy disk takes longer.
 - If two tabs save within a few milliseconds, one save can be lost.
 - A tab that's still running a version from before saves outlasted a crash doesn't see this version's saves. Once there is one, that tab plays its own copy of the afternoon, and drops it when it's reloaded. Its grades still count.
+- A tab that's still running the version just before the flask shares this one's afternoon, but counts the flask's soup as in the pot. If it saves, that soup is back in the pot, the flask is on the table, and the report forgets the rescues so far. Reloading that tab first avoids it.
 
 ## The code
 
