@@ -6,14 +6,14 @@ import ../picks
 import ../picture/figure { Figure }
 import ../rules/cast { Who }
 import ../rules/choices { Goal }
-import ../rules/prospects
 import ../rules/day { Spill }
+import ../rules/prospects
 import ../rules/sitting { Move }
 import ../rules/sizes
 import ../rules/status
 import ../words
 
-// The label of the button that was last pressed in vain, which says why until it loses the focus.
+// The label of the button that was last pressed in vain, which says why until the focus moves.
 var refused: Text? = none
 
 pub view Roster() {
@@ -29,7 +29,7 @@ view Card(who: Who) {
   live needs_rescuing = status.is_stuck(game.today, who) and not game.today.is_over()
 
   // With a tabindex, the card takes the focus when the button that had it goes.
-  <li class="teacher who-{who.name}" tabindex="-1">
+  <li class="teacher who-{who.name}" tabindex="-1" on.focusout={@refused = none}>
     <button
       class="plain pick"
       aria-pressed={picks.teacher == who}
@@ -111,7 +111,6 @@ view SoupButton(kind: Literal, label: Str, move: Move, spill: Spill?, children: 
       @refused = spill.map(_ => Text(label))
       if spill is none { game.handle_soup(move) }
     }
-    on.blur={@refused = none}
   >
     children()
   </button>

@@ -88,4 +88,6 @@ test "so can a finger on a phone, and it's told why it can't fill any more" {
   for _ in 0..2 { tab.tap("Fill flask, Miss Tuttle") }
   expect soup(tab) == (8, 1) and tab.is_visible("Miss Tuttle can only hold 1 spoonful at size 1")
   expect not tab.overflows_horizontally(css("html"))
+  tab.tap(css(".who-lin .pick"))
+  expect tab.count(css(".why-not")) == 0
 }
