@@ -13,7 +13,7 @@ It's a web page of HTML and SVG, written in Stet. Stet's pages are experimental,
 1. Pick a trouble, or leave the one that's picked for you. It shows the sizes that can fix it, and its deadline.
 2. Pick a teacher. Each card says whether one order would do it, and how many spoonfuls that would take. A plan of several orders, such as crawling out to meet a carrier, can still work when the card says no.
 3. Pick a route: by corridor, hatch, pipe or mouse hole, or carried by a big colleague.
-4. Run the clock. It stops by itself when you're needed.
+4. Run the clock. It stops by itself when you're needed. If you ran it once too often, wind it back.
 
 Pick a warning that trouble is brewing to send someone there ahead of it. Picking a room, which Enter and Space do too, sends someone to its trouble, or just moves them there if it has none. While a trouble is picked, "Just go there" moves someone to its room and leaves the job open for anyone. Pick the trouble again to go back to fixing it. A teacher's card can take the flask and fill it, so that soup travels, and a stuck teacher's card can send for it. At 3:30 you get a report. There are five days, each harder than the last, and a pot luck that's new every time. The browser keeps your afternoon and your best grades, and `?` shows the rules and the keys.
 
@@ -31,11 +31,11 @@ It left the rest open, and this is what was decided.
 - A teacher has to fit a passage until they're out of its far end, and to stay in range for the whole of a job. Someone who's too small waits beside the job to grow, if there's time.
 - Soup is only for a teacher who has no orders, is at the pot or the flask, and is bigger than size 1. It starts their half hour afresh.
 - Small teachers are slow in corridors and on stairs. A carrier has to be at least two sizes bigger than the rider, all the way.
-- A new order starts when a teacher's earlier ones end. Orders can be taken back until the clock runs, soup is served, the flask is taken or filled, the page is reloaded or another tab saves.
+- A new order starts when a teacher's earlier ones end. Orders can be taken back until the clock runs, soup is served, the flask is taken or filled, the page is reloaded or another tab saves. Winding back undoes the first of those.
 - Someone who outgrows the drain, the burrow or a place in the roof is stuck there, until soup frees them. The clock stops for a last call first, and a route that would strand them says so. All three go by size alone, wherever the flask is.
 - Three stars need every trouble fixed and nobody stuck at 3:30. Two need three quarters fixed, and one needs half.
 - All of a browser's tabs play the same afternoon, with one pot. When one saves, the others stop their clocks and take up what it saved.
-- A reload goes back to the last spoonful, taking or filling of the flask, order, take-back or stop of the clock, and never refills the pot. Starting a day again does begin with a new pot.
+- A reload goes back to the last spoonful, taking or filling of the flask, order, take-back, wind-back or stop of the clock, and never refills the pot. Starting a day again does begin with a new pot.
 - A crash leaves the afternoon and the best grades as a reload would. They come back a moment after the page opens, and until then it may show an older afternoon, in which a move can be lost.
 - The welcome opens by itself when there's no save, and then closes by itself if one turns up, after a crash or from another tab.
 - An afternoon and grades that an earlier version saved carry on, with an empty flask on the table.
@@ -65,6 +65,25 @@ This is how it's used.
 - A last call also offers a spoonful, if that teacher can have one.
 - The clock stops whenever someone is stuck and can have a spoonful, unless both were so of that teacher a minute before. The spoonful is then offered as it is at a last call.
 - "Spoonfuls left" in the report counts the pot and the flask together, and the growth chart marks every spoonful that was swallowed.
+
+### Winding back
+
+Three more rules always hold.
+
+- Winding back, and then making the same moves, gives the same afternoon.
+- It never goes further back than the start of the last run, or into another day.
+- It never changes a best grade.
+
+This is how it's used.
+
+- The button beside "Run the clock", or W, goes back to the moment when the clock was last set running, and names that time. A run doesn't count until a minute has passed in it. It works while the clock is running too.
+- The clock is then stopped, and people, troubles and the news are as they were. Anyone who's at their last call, and has no orders, is offered the way out again.
+- Orders given since are dropped, and those that could be taken back just before that run can be taken back again.
+- It costs no stars, and the report tells only what wasn't wound back. It's saved as a take-back is, so it goes ahead even if the browser can't save, and other tabs follow.
+- There's nothing to wind back on a new day, or after a wind-back, a reload or another tab's save, until the clock has run again. There's nothing after the final bell.
+- The rules about soup and the flask outrank it. It's refused once a spoonful has been served or poured since that run began, whether from the pot or the flask, since that soup would come back. Soup from before the run is no obstacle.
+- It's refused if the flask has been taken from the table since, as it's never put down. If the flask has been handed on, it goes back only if the two were in one room when the run began, and its earlier holder could take it now. Otherwise they have to take it back first.
+- When it can't be used, it changes nothing, and a running clock runs on. The reason is in its tooltip, and a press or W shows it for a few seconds.
 
 ## What's proved
 
