@@ -6,7 +6,7 @@
   flex: 1;
   display: grid;
   grid-template-columns: 30px minmax(0, 1fr);
-  grid-template-rows: auto auto auto 1fr 22px;
+  grid-template-rows: auto auto auto 1fr minmax(22px, auto);
   gap: 1px 6px;
   padding: 6px 7px 2px;
   font-size: 0.78rem;
@@ -22,7 +22,7 @@ strong { font-size: 0.9rem; white-space: nowrap }
 .holding, .remedy { font-weight: 700 }
 .remedy { color: var(--alarm) }
 
-.verdict { grid-column: span 2; align-self: center; padding: 1px 4px; background: #eee6d6; border-radius: 99px; color: var(--faded); font-weight: 700; text-align: center; white-space: nowrap }
+.verdict { grid-column: span 2; align-self: center; padding: 1px 0; background: #eee6d6; border-radius: 10px; color: var(--faded); font-weight: 700; text-align: center }
 .verdict.ready { background: var(--all-clear); color: white }
 .verdict.soup { background: var(--custard); color: var(--ink) }
 
@@ -53,7 +53,7 @@ strong { font-size: 0.9rem; white-space: nowrap }
   strong, .lines { grid-column: 2 / span 2 }
   .lines { min-height: 0; margin: 0 }
   .growth { align-self: center; text-align: end; white-space: nowrap }
-  .verdict { grid-column: 1 / -1; width: 110px; padding-inline: 0; font-size: 0.72rem }
+  .verdict { grid-column: 1 / -1; width: 110px; font-size: 0.72rem; white-space: nowrap }
   .action { min-height: 24px; height: 24px; font-size: 0.72rem }
   .pick + .action { grid-area: 1 / 1; place-self: end; width: 106px; border-start-start-radius: 8px }
   .action.flask { grid-area: 1 / 1; place-self: start end; width: 84px; border: 0; border-end-start-radius: 8px }
@@ -68,5 +68,6 @@ strong { font-size: 0.9rem; white-space: nowrap }
   .pick { grid-template-columns: 18px minmax(0, 1fr); gap: 1px 4px; padding-inline: 4px; font-size: 0.72rem }
   .pick svg { width: 18px; height: 44px }
   strong { font-size: 0.8rem }
+  .verdict { margin-inline: -2px; font-size: 0.68rem }
   .action { font-size: 0.74rem }
 }

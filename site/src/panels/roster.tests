@@ -91,3 +91,15 @@ test "so can a finger on a phone, and it's told why it can't fill any more" {
   tab.tap(css(".who-lin .pick"))
   expect tab.count(css(".why-not")) == 0
 }
+
+test "every verdict fits its pill, and the pill its card" {
+  tab = open_game()
+  for width in [360, 320, 390, 461, 821, 1081, 1280] {
+    tab.resize(width, 740)
+    expect tab.texts(css(".who-pomfret .verdict")) == ["Needs 3 spoonfuls"]
+    expect not tab.overflows_horizontally(css(".verdict, html"))
+    pill = tab.bounding_box(css(".who-pomfret .verdict"))
+    card = tab.bounding_box(css(".teacher.who-pomfret"))
+    expect card.x <= pill.x and pill.x + pill.width <= card.x + card.width
+  }
+}
