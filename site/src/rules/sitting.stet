@@ -1,6 +1,8 @@
-// An afternoon as the player has it, with the orders that can still be taken back.
+// An afternoon as the player has it, with the orders that can still be taken back, and the run of
+// the clock that can still be wound back.
 import ./cast { Who }
 import ./day { Day, only_the_flask_differs }
+import ./status
 import ./steps { Duty }
 import ./week { Weekday }
 
@@ -13,17 +15,34 @@ pub type Move =
   | take_back
   | start_clock
   | minute
+  | wind_back
+
+// How things stood just before the clock was set running.
+type Mark { day: Day, earlier: List<Day> }
+  claim leads_up_to(@earlier, @day)
+
+type Run = none_yet | wound_back | since(Mark)
 
 pub type Sitting {
   pub readonly weekday: Weekday,
   pub readonly day: Day,
   // The afternoon before each of the latest orders, oldest first.
   earlier: List<Day> = [],
+  // A run that has only just begun. It becomes the last run if a minute passes.
+  new_run: Mark? = none,
+  last_run: Run = :none_yet,
 }
-  claim every before in @earlier { only_orders_between(before, @day) }
-  claim every i, after in @earlier {
-    every before in @earlier[..i] { only_orders_between(before, after) }
+  claim leads_up_to(@earlier, @day)
+  claim if @new_run is some(mark) { mark.day == @day }
+  claim if @last_run is :since(mark) {
+    mark.day.setup == @day.setup and (mark.day.now < @day.now or @day.is_over())
   }
+
+spec fn leads_up_to(earlier: [Day], day: Day) -> Bool {
+  (every before in earlier { only_orders_between(before, day) }) and every i, after in earlier {
+    every before in earlier[..i] { only_orders_between(before, after) }
+  }
+}
 
 // The two differ only by steps that hadn't begun.
 pub spec fn only_orders_between(before: Day, after: Day) -> Bool {
@@ -72,6 +91,11 @@ pub spec fn is_fair(before: Day, move: Move, after: Day) -> Bool {
       and after.flask == before.flask
       and after.staff == before.staff
       and after.agenda == before.agenda
+    :wind_back => after.now < before.now < 150
+      and after.servings == before.servings
+      and after.flask.spoonfuls == before.flask.spoonfuls
+      and (after.flask.holder == before.flask.holder
+        or (after.flask.holder is some(holder) and before.is_at_the_flask(holder)))
   }
 }
 
@@ -83,6 +107,44 @@ pub spec fn some_sitting() -> Sitting { Sitting(:monday, Day(Weekday.monday.setu
 
 pub fn Sitting.can_take_back(self) -> Bool { not @earlier.is_empty() }
 
+// Why the clock can't be wound back.
+pub type Snag =
+  | school_is_out
+  | not_run_today
+  | not_run_here
+  | wound_back
+  | soup_is_spent
+  | flask_is_taken
+  | flask_is_handed_on(from: Who)
+
+// The minute at which the last run began, if it's remembered.
+pub fn Sitting.last_run_began(self) -> Int? {
+  if @last_run is :since(mark) { mark.day.now } else { none }
+}
+
+pub fn Sitting.why_no_winding(self) -> Snag? {
+  if @day.is_over() { return :school_is_out }
+  match @last_run {
+    :none_yet => if @day.now == 0 { :not_run_today } else { :not_run_here }
+    :wound_back => :wound_back
+    :since(mark) => why_no_return(@day, mark.day)
+  }
+}
+
+// The rules about soup and the flask hold even when time goes backward. No soup comes back, and the
+// flask is never put down, or passed to another room.
+fn why_no_return(day: Day, then: Day) -> Snag? {
+  if day.servings != then.servings or day.flask.spoonfuls != then.flask.spoonfuls {
+    return :soup_is_spent
+  }
+
+  if day.flask.holder == then.flask.holder { return none }
+  (some(giver), some(taker)) = (then.flask.holder, day.flask.holder) else return :flask_is_taken
+  were_together = status.place_of(then, giver) == status.place_of(then, taker)
+  if were_together and day.why_no_taking(giver) is none { return none }
+  :flask_is_handed_on(giver)
+}
+
 // How things would stand after this move, or none if the rules refuse it.
 pub fn Sitting.after(self, move: Move) -> Sitting? {
   claim (result is not none) == match move {
@@ -92,13 +154,17 @@ pub fn Sitting.after(self, move: Move) -> Sitting? {
     :order(duties) => @day.after(duties) succeeds
     :take_back => @can_take_back()
     :start_clock | :minute => true
+    :wind_back => @why_no_winding() is none
   }
 
   claim if result is some(next) { next.weekday == @weekday and is_fair(@day, move, next.day) }
-  claim if result is some(next) { next.day.pot() <= @day.pot() and next.day.now >= @day.now }
-  claim if result is some(next) and move is not :order(_) | :take_back { not next.can_take_back() }
+  claim if result is some(next) { next.day.pot() <= @day.pot() }
+  claim if result is some(next) and move != :wind_back { next.day.now >= @day.now }
+  claim if result is some(next) and move is not :order(_) | :take_back | :wind_back {
+    not next.can_take_back()
+  }
 
-  var next = Sitting { weekday: @weekday, day: @day }
+  var next = Sitting { weekday: @weekday, day: @day, last_run: @last_run }
   match move {
     :spoonful(who) => next.day.serve(who) catch _ { return none }
     :take_flask(who) => next.day.take_flask(who) catch _ { return none }
@@ -111,8 +177,18 @@ pub fn Sitting.after(self, move: Move) -> Sitting? {
       next.day = try @earlier.last()
       next.earlier = @earlier[..@earlier.size - 1]
     }
-    :start_clock => {}
-    :minute => next.day.tick()
+    :start_clock => next.new_run = Mark { day: @day, earlier: @earlier }
+    :minute => {
+      next.day.tick()
+      if @new_run is some(mark) { next.last_run = :since(mark) }
+    }
+    :wind_back => {
+      :since(mark) = @last_run else return none
+      if @why_no_winding() is not none { return none }
+      next.day = mark.day
+      next.earlier = mark.earlier
+      next.last_run = :wound_back
+    }
   }
 
   next
