@@ -17,6 +17,8 @@ const milliseconds_a_minute = 330.0
 pub live weekday = afternoon.current.weekday
 pub live today = afternoon.current.day
 pub live can_take_back = afternoon.current.can_take_back()
+pub live last_run_began = afternoon.current.last_run_began()
+pub live why_no_winding = afternoon.current.why_no_winding()
 pub var is_running = false
 
 // How much of the current minute has gone. Only the picture uses this, to move people smoothly.
@@ -24,6 +26,9 @@ pub var fraction = 0.0
 
 // The latest things to have happened. They stay up until there's more.
 pub var bulletin: List<News> = status.news(@today)
+
+// What was up when the last run began. It may be older than that minute, so the day can't tell.
+var bulletin_before_run: List<News> = []
 
 pub fn start(chosen: Weekday) {
   stop_clock()
@@ -71,6 +76,25 @@ pub fn give(order: [Duty]) {
 
 pub fn take_back() {
   if afternoon.play(:take_back) == :made { picks.clear() }
+}
+
+// It doesn't stop the clock first, since that would save the minutes that are about to be undone,
+// and a refusal has to change nothing.
+pub fn wind_back() {
+  if afternoon.play(:wind_back) != :made { return explain_winding() }
+  explain_winding.stop()
+  @is_running = false
+  @fraction = 0.0
+  @bulletin = @bulletin_before_run
+  picks.clear()
+  offer_way_out(status.news(@today))
+}
+
+// While this runs, the page says why the clock can't be wound back.
+pub action explain_winding() {
+  restart if running
+
+  await sleep(6s)
 }
 
 // Serves a spoonful, or takes or fills the flask.
@@ -130,6 +154,7 @@ task run_clock {
 fn pass_minute() {
   before = @today
   _ = afternoon.play(:minute)
+  if @last_run_began == before.now { @bulletin_before_run = @bulletin }
   @fraction -= 1.0
   announce(status.news(@today))
   if @today.is_over()
@@ -144,8 +169,12 @@ fn pass_minute() {
 
 fn announce(news: List<News>) {
   if not news.is_empty() { @bulletin = news }
+  for item in news { sound.play(noise_of(item)) }
+  offer_way_out(news)
+}
+
+fn offer_way_out(news: List<News>) {
   for item in news {
-    sound.play(noise_of(item))
     if item is :last_call(who, _) { picks.suggest_leaving(who) }
   }
 }

@@ -17,6 +17,19 @@ pub fn dispatch(tab: BrowserTab, surname: Str) {
   tab.click(css(".orders li:first-child .choice"))
 }
 
+// Sends a teacher to the picked goal by the quickest way that isn't a lift.
+pub fn send_on_foot(tab: BrowserTab, surname: Str) {
+  pick(tab, surname)
+  choose_to_walk(tab)
+}
+
+pub fn choose_to_walk(tab: BrowserTab) {
+  titles = tab.texts(css(".choice strong"))
+  position =
+    titles.find_where(title => title.starts_with("By ")) else panic("there's no way on foot")
+  tab.click(css(".orders li:nth-child({position + 1}) .choice"))
+}
+
 // Has a teacher take the flask, and fill it so many times.
 pub fn load_flask(tab: BrowserTab, name: Str, spoonfuls: Int) {
   tab.click("Take flask, {name}")
@@ -28,6 +41,8 @@ pub fn soup(tab: BrowserTab) -> (Int, Int) {
   counts = tab.texts(css(".spoonfuls, .in-flask")).filter_map(text => text.cut(' ').0.to_int())
   (counts[0], counts[1])
 }
+
+pub fn news(tab: BrowserTab) -> List<Text> { tab.texts(css(".bulletin p")) }
 
 // Runs the clock until it stops by itself, and returns the time.
 pub fn run(tab: BrowserTab) -> Text {

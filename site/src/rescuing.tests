@@ -1,26 +1,11 @@
 import test_tabs { BrowserTab, css, wait }
-import ./playing { load_flask, open_game, pick, run, run_to, soup }
+import ./playing { choose_to_walk, load_flask, news, open_game, run, run_to, send_on_foot, soup }
 
 with test_tabs
-
-// Sends a teacher to the picked goal by the quickest way that isn't a lift.
-fn send_on_foot(tab: BrowserTab, surname: Str) {
-  pick(tab, surname)
-  choose_to_walk(tab)
-}
-
-fn choose_to_walk(tab: BrowserTab) {
-  titles = tab.texts(css(".choice strong"))
-  position =
-    titles.find_where(title => title.starts_with("By ")) else panic("there's no way on foot")
-  tab.click(css(".orders li:nth-child({position + 1}) .choice"))
-}
 
 fn card(tab: BrowserTab, surname: Str) -> List<Text> {
   tab.texts(css(".who-{surname} :is(.doing, .remedy, .relief, .send)"))
 }
-
-fn news(tab: BrowserTab) -> List<Text> { tab.texts(css(".bulletin p")) }
 
 // It's 1:36, and he's size 3.
 fn strand_singh(tab: BrowserTab) {

@@ -2,6 +2,7 @@
 import ./rules/cast { Who }
 import ./rules/day { Day, Rescue, Spill }
 import ./rules/mishaps { Mishap }
+import ./rules/sitting { Snag }
 import ./rules/status { News }
 import ./stories
 
@@ -48,6 +49,18 @@ pub fn spill(reason: Spill) -> Text {
     :far_from_the_pot => "The flask can only be filled in the staff room"
     :too_much(who, size) =>
       "{who.full_name()} can only hold {size.with_noun("spoonful", "spoonfuls")} at size {size}"
+  }
+}
+
+pub fn snag(reason: Snag) -> Text {
+  match reason {
+    :school_is_out => "The final bell has rung"
+    :not_run_today => "The clock hasn't run yet today"
+    :not_run_here => "The clock hasn't run since this page was loaded, or another tab saved"
+    :wound_back => "It only goes back one run, so the clock has to run again first"
+    :soup_is_spent => "Soup has been served or poured since the clock ran, and it never goes back"
+    :flask_is_taken => "The flask has been taken since the clock ran, and it's never put down"
+    :flask_is_handed_on(from) => "{from.full_name()} has to take the flask back first"
   }
 }
 

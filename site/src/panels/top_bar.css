@@ -28,25 +28,40 @@ progress::-moz-progress-bar { background: var(--custard) }
 .soup { fill: var(--soup); transition: y 0.4s, height 0.4s }
 
 .run { min-width: 10.5rem; min-height: 42px; background: var(--custard); border: 0; color: var(--ink); font-weight: 700 }
-.run:focus-visible { outline-color: white }
+.run:focus-visible, .wind-back:focus-visible { outline-color: white }
+
+.winders { position: relative; display: flex; flex: none; gap: 8px }
+.wind-back { gap: 5px; width: 6.4rem; min-height: 42px; padding: 0 4px 0 9px; background: none; border: 1px solid #c9dfd0; color: var(--paper); font-size: 0.78rem; line-height: 1.15; text-align: start; white-space: normal }
+.wind-back:hover { background: #ffffff24 }
+.wind-back[aria-disabled=true] { opacity: 0.7 }
+.snag { position: absolute; inset: calc(100% + 6px) 0 auto; z-index: 4; margin: 0; padding: 6px 10px; background: var(--ink); border-radius: 8px; font-size: 0.85rem; line-height: 1.3; pointer-events: none }
 
 nav { display: flex; gap: 2px }
 nav button { color: var(--paper) }
 nav button:hover { background: #ffffff24 }
 nav button:focus-visible { outline-color: white }
 
-@media (max-width: 900px) {
+@media (max-width: 1080px) {
   header { gap: 4px 12px; padding: 6px 10px }
   progress, .bell { display: none }
 }
 
-@media (max-width: 720px) {
-  header { display: grid; grid-template-columns: auto 1fr auto; gap: 2px 8px }
-  hgroup { grid-column: span 2 }
+@media (max-width: 920px) {
   h1 { font-size: 1.05rem }
-  nav { grid-area: 1 / 3; justify-self: end }
   time { font-size: 1.4rem }
   .pot { font-size: 0.85rem }
   .pot svg { width: 30px }
   .run { min-width: 9.2rem; padding-inline: 8px }
+}
+
+@media (max-width: 820px) {
+  header { display: grid; grid-template-columns: auto 1fr auto; gap: 2px 8px }
+  hgroup { grid-column: span 2 }
+  nav { grid-area: 1 / 3; justify-self: end }
+}
+
+/* On a phone, the clock's two buttons have a row to themselves. */
+@media (max-width: 500px) {
+  .winders { grid-column: 1 / -1 }
+  .winders button { flex: 1; min-height: 38px }
 }

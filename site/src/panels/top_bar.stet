@@ -1,4 +1,4 @@
-// The bar along the top: the day, the time, the pot and the button that runs the clock.
+// The bar along the top: the day, the time, the pot and the buttons that work the clock.
 import icons { Icon }
 import ../game
 import ../rules/day { final_bell }
@@ -35,7 +35,7 @@ pub view TopBar() {
         on.press={sound.toggle()}
       />
     </nav>
-    <RunButton/>
+    <div class="winders"><WindBackButton/><RunButton/></div>
   </header>
 }
 
@@ -43,6 +43,28 @@ view Tool(label: Str, icon: icons.Drawing, on.press) {
   <button class="ghost icon" aria-label={label} data-tip={label} on.click={on.press()}>
     <Icon name={icon}/>
   </button>
+}
+
+// As on a card, it takes the focus even when it's refused, and a press says why.
+view WindBackButton() {
+  live reason = game.why_no_winding.map(it => words.snag(it))
+
+  <button
+    class="wind-back"
+    data-tip={if game.explain_winding.running { none } else { @reason }}
+    aria-disabled={@reason is not none}
+    on.click={game.wind_back()}
+  >
+    <Icon name={icons.rewind}/>
+    match game.last_run_began {
+      some(minute) if @reason is none => "Wind back to {words.clock_time(minute)}"
+      some(_) if not game.today.is_over() => "Can't wind back now"
+      else => "Nothing to wind back"
+    }
+  </button>
+  if game.explain_winding.running and @reason is some(reason) {
+    <p class="snag" role="alert">{reason}</p>
+  }
 }
 
 view RunButton() {

@@ -1,0 +1,135 @@
+import test_tabs { BrowserTab, css, wait }
+import ./playing { choose_to_walk, dispatch, news, open_game, pick, run, run_to, send_on_foot }
+
+with test_tabs
+
+fn time(tab: BrowserTab) -> Text { tab.texts(css("time")).join("") }
+
+fn label(tab: BrowserTab) -> Text { tab.texts(css(".wind-back")).join("") }
+
+// Tries to wind back in vain, and returns the reason that the page gives.
+fn refusal(tab: BrowserTab) -> Text {
+  facts = css("time, .pot, .bulletin, .agenda, .orders, .roster, .run")
+  before = (tab.texts(facts), tab.stored(:unsent, "soup.afternoon"))
+  expect tab.is_disabled(label(tab))
+  tab.press("w")
+  expect (tab.texts(facts), tab.stored(:unsent, "soup.afternoon")) == before
+  tab.texts(css(".snag")).join("|")
+}
+
+// Sets the clock running, and returns with it still running at `until`.
+fn run_past(tab: BrowserTab, until: Str) {
+  tab.set_frame_rate(20)
+  tab.click("Run the clock")
+  while time(tab) < until { wait(100ms) }
+  expect time(tab) == until and tab.is_visible("Stop the clock")
+}
+
+test "winding back undoes a run once, and the order before it can be taken back" {
+  tab = open_game()
+  expect label(tab) == "Nothing to wind back" and refusal(tab) == "The clock hasn't run yet today"
+  tab.click(css(".trouble", showing: "Noisy class"))
+  dispatch(tab, "pomfret")
+  expect run(tab) == "1:17" and tab.is_visible("1 fixed, 0 missed")
+  tab.click("Wind back to 1:00")
+  expect time(tab) == "1:00" and tab.is_visible("0 fixed, 0 missed")
+  expect tab.texts(css(".who-pomfret .doing")) == ["Free at 1:17, in the classroom"]
+  expect label(tab) == "Nothing to wind back" and tab.count(css(".snag")) == 0
+  expect refusal(tab) == "It only goes back one run, so the clock has to run again first"
+  tab.click("Take back the last order")
+  expect tab.texts(css(".who-pomfret .doing")) == ["In the staff room"]
+  expect tab.texts(css(".trouble.open strong")) == ["Key down the drain", "Noisy class"]
+}
+
+test "a last call that was run past is offered again, and the report forgets who was stuck" {
+  tab = open_game()
+  send_on_foot(tab, "singh")
+  expect [run(tab), run(tab), run(tab), run(tab)] == ["1:14", "1:20", "1:26", "1:36"]
+  expect tab.texts(css(".who-singh :is(.size, .doing)")) == ["3 satchel", "Stuck in the drain"]
+  expect tab.is_visible("1 fixed, 1 missed")
+
+  tab.click("Wind back to 1:26")
+  expect tab.texts(css(".who-singh .size")) == ["2 teacup"] and tab.is_visible("1 fixed, 0 missed")
+  expect tab.texts(css(".trouble strong")) == ["Noisy class", "Jammed bell"]
+  expect tab.texts(css(".rumor span")) == ["Something in the kitchen, at 1:36"]
+  expect news(tab) == ["Mr Singh is outgrowing the drain. It's now or never!"]
+  expect tab.texts(css(".orders h2")) == ["Mr Singh → the staff room"]
+  expect tab.texts(css(".choice .ends")).last() == "there at 1:34"
+  choose_to_walk(tab)
+  run_to(tab, "3:30")
+  expect tab.texts(css(".totals dd")) == ["1 of 9", "9 of 9", "0"]
+}
+
+test "orders given since the run are dropped, and the same run comes out the same" {
+  tab = open_game()
+  expect run(tab) == "1:20"
+  first_time = tab.screen()
+  tab.click(css(".trouble", showing: "Jammed bell"))
+  dispatch(tab, "singh")
+  pick(tab, "lin")
+  tab.press("w")
+  expect time(tab) == "1:00" and tab.texts(css(".doing")) == List.filled(6, "In the staff room")
+  expect not tab.is_visible("Take back the last order") and tab.is_visible("Who'll see to it?")
+  expect tab.texts(css(".rumor span")) == ["Something in the belfry, at 1:20"]
+  expect run(tab) == "1:20" and tab.screen() == first_time
+}
+
+test "a run in which no minute passed doesn't count" {
+  tab = open_game()
+  opening = news(tab)
+  expect run(tab) == "1:20"
+  tab.click("Run the clock")
+  tab.click("Stop the clock")
+  expect time(tab) == "1:20"
+  tab.click("Wind back to 1:00")
+  expect time(tab) == "1:00" and news(tab) == opening
+}
+
+test "it stops a running clock, but a refusal leaves one running" {
+  tab = open_game()
+  tab.click("Run the clock")
+  expect refusal(tab) == "The clock hasn't run yet today" and tab.is_visible("Stop the clock")
+  tab.click("Stop the clock")
+  run_past(tab, "1:05")
+  expect tab.count(css(".snag")) == 0
+  tab.click("Wind back to 1:00")
+  wait(10s)
+  expect time(tab) == "1:00" and tab.is_visible("Run the clock")
+}
+
+test "older news comes back too, but a last call that was answered isn't offered again" {
+  tab = open_game()
+  send_on_foot(tab, "singh")
+  run_to(tab, "1:26")
+  last_call = news(tab)
+  choose_to_walk(tab)
+  if each(false, true) {
+    run_past(tab, "1:28")
+    tab.click("Stop the clock")
+  }
+
+  expect run(tab) == "1:34" and news(tab) != last_call
+  tab.press("w")
+  expect news(tab) == last_call and tab.count(css(".choice")) == 0
+}
+
+test "the reason is a tooltip too, and goes by itself after a press" {
+  tab = open_game()
+  tab.focus("Nothing to wind back")
+  expect tab.attribute("Nothing to wind back", "data-tip") == "The clock hasn't run yet today"
+  tab.press("enter")
+  expect tab.texts(css(".snag")) == ["The clock hasn't run yet today"]
+  wait(7s)
+  expect tab.count(css(".snag")) == 0
+}
+
+test "at any width, the top bar has room for all of it, and the buttons are side by side" {
+  tab = open_game()
+  expect run(tab) == "1:20"
+  for width in [320, 360, 500, 501, 820, 821, 920, 921, 1080, 1081, 1280] {
+    tab.resize(width, 740)
+    expect not tab.overflows_horizontally(css("html, .top header, .clock, .winders button"))
+    (back, on) = (tab.bounding_box("Wind back to 1:00"), tab.bounding_box("Run the clock"))
+    expect back.y == on.y and back.x + back.width < on.x
+  }
+}
