@@ -9,6 +9,11 @@ pub fn open_game() -> BrowserTab {
   tab
 }
 
+pub fn choose_day(tab: BrowserTab, weekday: Str) {
+  tab.click("Choose a day")
+  tab.click(css(".tile.soup-{weekday}"))
+}
+
 pub fn pick(tab: BrowserTab, surname: Str) { tab.click(css(".who-{surname} .pick")) }
 
 // Sends a teacher the first way that's offered.

@@ -1,6 +1,8 @@
 import random
 import test_tabs { BrowserTab, css, open_blank_tab, open_tab, wait }
-import ./playing { dispatch, load_flask, open_game, pick, run, run_to, soup, win_monday }
+import ./playing {
+  choose_day, dispatch, load_flask, open_game, pick, run, run_to, soup, win_monday,
+}
 import ./rules/mishaps { Trouble }
 import ./rules/samples { run_until, sample_day }
 import ./rules/steps { Duty }
@@ -233,11 +235,6 @@ test "another tab's Monday doesn't replace an afternoon that's being played with
   first.click("Spoonful for Mrs Pomfret")
   second.reload()
   expect pot(first) == "5 spoonfuls" and pot(second) == "8 spoonfuls"
-}
-
-fn choose_day(tab: BrowserTab, weekday: Str) {
-  tab.click("Choose a day")
-  tab.click(css(".tile.soup-{weekday}"))
 }
 
 test "agreeing to lose one afternoon doesn't give up the save of a later one" {

@@ -1,5 +1,8 @@
-import test_tabs { BrowserTab, css, wait }
-import ./playing { choose_to_walk, dispatch, news, open_game, pick, run, run_to, send_on_foot }
+import test_tabs { BrowserTab, css, open_tab, wait }
+import ./playing {
+  choose_day, choose_to_walk, dispatch, load_flask, news, open_game, pick, run, run_to,
+  send_on_foot, soup, win_monday,
+}
 
 with test_tabs
 
@@ -132,4 +135,148 @@ test "at any width, the top bar has room for all of it, and the buttons are side
     (back, on) = (tab.bounding_box("Wind back to 1:00"), tab.bounding_box("Run the clock"))
     expect back.y == on.y and back.x + back.width < on.x
   }
+}
+
+test "a finger can run past a last call and wind back, on a phone that never scrolls sideways" {
+  set_time_limit(120s)
+  tab = open_game()
+  tab.resize(360, 740)
+  tab.set_frame_rate(5)
+  touch(tab, "Nothing to wind back")
+  expect tab.is_visible("The clock hasn't run yet today")
+  touch(tab, css(".who-singh .pick"))
+  touch(tab, css(".orders li:last-child .choice"))
+  for stop in ["1:14", "1:20", "1:26", "1:36"] { expect run_by_touch(tab) == stop }
+  touch(tab, "Wind back to 1:26")
+  expect tab.texts(css(".who-singh .size")) == ["2 teacup"] and tab.is_visible("1 fixed, 0 missed")
+  touch(tab, css(".orders li:last-child .choice"))
+  expect tab.texts(css(".who-singh .doing")) == ["Free at 1:34, in the staff room"]
+  while run_by_touch(tab) < "3:30" {}
+  expect tab.texts(css(".totals dd")) == ["1 of 9", "9 of 9", "0"]
+}
+
+// It waits afterward, since two taps at once would count as a double press.
+fn touch(tab: BrowserTab, target: Str) {
+  tab.tap(target)
+  wait(1s)
+  expect not tab.overflows_horizontally(css("html"))
+}
+
+fn run_by_touch(tab: BrowserTab) -> Text {
+  touch(tab, "Run the clock")
+  while tab.is_visible("Stop the clock") { wait(1s) }
+  time(tab)
+}
+
+test "a second tab follows it, and so does a reload" {
+  first = open_game()
+  second = open_tab("/")
+  if each(false, true) {
+    expect run(first) == "1:20" and time(second) == "1:20"
+  } else {
+    run_past(first, "1:05")
+  }
+
+  first.click("Wind back to 1:00")
+  expect time(first) == "1:00" and time(second) == "1:00" and time(open_tab("/")) == "1:00"
+  first.reload()
+  expect time(first) == "1:00" and label(first) == "Nothing to wind back"
+}
+
+const not_run_here = "The clock hasn't run since this page was loaded, or another tab saved"
+
+test "there's nothing to wind back after a reload, after the bell or on a new day" {
+  set_time_limit(120s)
+  tab = open_game()
+  expect run(tab) == "1:20"
+  tab.reload()
+  expect time(tab) == "1:20" and label(tab) == "Nothing to wind back"
+  expect refusal(tab) == not_run_here
+  run_to(tab, "3:30")
+  tab.click("Close")
+  expect label(tab) == "Nothing to wind back" and refusal(tab) == "The final bell has rung"
+  choose_day(tab, "monday")
+  expect run(tab) == "1:20"
+  choose_day(tab, "tuesday")
+  expect label(tab) == "Nothing to wind back" and refusal(tab) == "The clock hasn't run yet today"
+}
+
+test "nor after another tab's save, even one that this tab slept through" {
+  first = open_game()
+  expect run(first) == "1:20"
+  second = open_tab("/")
+  second.click("Spoonful for Dr Lin")
+  expect label(first) == "Nothing to wind back" and refusal(first) == not_run_here
+
+  fed = first.stored(:unsent, "soup.afternoon")
+  choose_day(first, "monday")
+  expect run(first) == "1:20"
+  first.store(:unsent, "soup.afternoon", fed, is_heard: false)
+  first.click("Wind back to 1:00")
+  expect time(first) == "1:20" and soup(first) == (8, 0) and first.is_visible(not_run_here)
+  expect first.stored(:unsent, "soup.afternoon") == fed
+}
+
+test "like a take-back, it goes ahead when it can't be saved" {
+  tab = open_game()
+  expect run(tab) == "1:20"
+  tab.set_storage_full(true)
+  tab.click("Wind back to 1:00")
+  expect time(tab) == "1:00" and tab.count(css("dialog")) == 0
+  tab.reload()
+  expect time(tab) == "1:20"
+}
+
+test "it won't bring soup back, but the next run can be wound back with that soup still spent" {
+  (button, left) = each(
+    ("Spoonful for Dr Lin", (7, 1)),
+    ("Spoonful for Ms Quill", (8, 0)),
+    ("Fill flask, Ms Quill", (7, 2)),
+  )
+  tab = open_game()
+  load_flask(tab, "Ms Quill", 1)
+  expect run(tab) == "1:20"
+  tab.click(button)
+  expect label(tab) == "Can't wind back now"
+  expect refusal(tab)
+    == "Soup has been served or poured since the clock ran, and it never goes back"
+  expect run(tab) == "1:36"
+  tab.click("Wind back to 1:20")
+  expect time(tab) == "1:20" and soup(tab) == left
+}
+
+test "it won't put the flask down, or pass it to another room" {
+  tab = open_game()
+  expect run(tab) == "1:20"
+  tab.click("Take flask, Ms Quill")
+  expect refusal(tab) == "The flask has been taken since the clock ran, and it's never put down"
+
+  tab.click("The kitchen")
+  send_on_foot(tab, "lin")
+  expect run(tab) == "1:23"
+  tab.click("The kitchen")
+  send_on_foot(tab, "quill")
+  expect run(tab) == "1:27"
+  tab.click("Take flask, Dr Lin")
+  expect refusal(tab) == "Ms Quill has to take the flask back first"
+  tab.click("Take flask, Ms Quill")
+  tab.click("Wind back to 1:23")
+  expect tab.texts(css(".teacher:has(.holding) strong")) == ["Ms Quill"]
+}
+
+test "it costs no stars, and leaves the best grades alone" {
+  set_time_limit(120s)
+  tab = open_game()
+  expect run(tab) == "1:20"
+  tab.press("w")
+  expect tab.stored(:unsent, "soup.record") is none
+  win_monday(tab)
+  expect tab.count(css(".stamp .won")) == 3
+  best = tab.stored(:unsent, "soup.record")
+  tab.click("Close")
+  tab.press("w")
+  choose_day(tab, "monday")
+  expect run(tab) == "1:20"
+  tab.click("Wind back to 1:00")
+  expect best is not none and tab.stored(:unsent, "soup.record") == best
 }
