@@ -62,7 +62,8 @@ test "a new player is told how to play, and one who's back goes straight to thei
   expect tab.is_visible("Something got into the soup")
   expect tab.texts(css(".lineup small"))
     == ["corridors only", "corridors only", "fits a hatch", "fits a pipe", "fits a mouse hole"]
-  expect tab.texts(css(".advice strong"))[4..] == ["Soup travels", "Rescue the stuck"]
+  expect tab.texts(css(".advice strong"))[4..]
+    == ["Soup travels", "Rescue the stuck", "Wind the clock back"]
   tab.click("To the staff room")
   tab.click("Spoonful for Dr Lin")
   tab.reload()

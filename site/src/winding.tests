@@ -126,6 +126,16 @@ test "the reason is a tooltip too, and goes by itself after a press" {
   expect tab.count(css(".snag")) == 0
 }
 
+test "the help lists its key, which does nothing behind a dialog" {
+  tab = open_game()
+  expect run(tab) == "1:20"
+  tab.click("How to play")
+  tab.click("Keys")
+  expect tab.has_text(css("dialog details"), "Wind the clock back")
+  tab.press("w")
+  expect time(tab) == "1:20"
+}
+
 test "at any width, the top bar has room for all of it, and the buttons are side by side" {
   tab = open_game()
   expect run(tab) == "1:20"

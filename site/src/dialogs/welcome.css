@@ -9,6 +9,7 @@ li { margin: 0 }
 
 .advice { grid-template-columns: repeat(auto-fit, minmax(min(20rem, 100%), 1fr)); gap: 14px 28px }
 .advice li { display: grid; grid-template-columns: 30px 1fr; align-content: start; gap: 0 10px }
+.advice li:last-child { grid-column: 1 / -1 }
 .advice :global(svg) { grid-row: span 2; width: 28px; height: 28px; color: var(--all-clear) }
 .advice p { margin: 0; font-size: 0.92rem }
 

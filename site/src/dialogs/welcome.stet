@@ -44,6 +44,9 @@ pub view Welcome() {
       <Tip icon={icons.life_buoy} title="Rescue the stuck">
         "Someone who's stuck is free again once they've shrunk enough. Their card says how many spoonfuls that takes, and can send the flask."
       </Tip>
+      <Tip icon={icons.rewind} title="Wind the clock back">
+        "Ran it once too often? The button beside it, or W, goes back to when it was last set running, at no cost in stars. That drops any orders since, and only goes back one run. It can't undo a spoonful or a filling, or put the flask down."
+      </Tip>
     </ul>
     <details class="wide-only">
       <summary>"Keys"</summary>
