@@ -97,6 +97,7 @@ play("every other kind of save outlasts a crash", async (player) => {
     [".who-tuttle .pick", ".choice"],
     [".who-pomfret .pick", ".choice", ".who-pomfret .recall", ".take-back"],
     ["#run", ".bulletin .good", "#run"], // The clock runs until the key is found.
+    [".wind-back"],
     ["[aria-label='Choose a day']", ".tile.soup-pot_luck"],
   ]) {
     const earlier = await player.texts(facts);

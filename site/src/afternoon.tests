@@ -30,6 +30,11 @@ test "nor does one pour the flask back, or put a spoonful back in it" {
   try_everything(open_game(), each(Scene.filled, :last_call), depth: 2)
 }
 
+test "nor does one that undoes a run of the clock, with the soup that came after it" {
+  set_time_limit(10m)
+  try_everything(open_game(), each(Scene.served_after_run, :drunk_after_run), depth: 1)
+}
+
 test "nor does one that only a phone shows" {
   set_time_limit(10m)
   tab = open_game()
@@ -54,13 +59,15 @@ type Scene =
   | final_bell
   | filled
   | last_call
+  | served_after_run
+  | drunk_after_run
 
 // This hands the page a Monday as another tab would, which is much quicker than a reload.
 fn set_scene(tab: BrowserTab, scene: Scene) {
   var day = Day(Weekday.monday.setup(0))
   if scene == :final_bell { run_until(edit day, 149) }
   if scene == :empty_pot { day = Day(Setup { ..day.setup, spoonfuls: 1 }) }
-  if scene is :filled | :last_call { load_flask(edit day, :quill, 2) }
+  if scene is :filled | :last_call | :drunk_after_run { load_flask(edit day, :quill, 2) }
   if scene == :last_call { send_into_nooks(edit day) }
   if tab.count(css("dialog")) > 0 { tab.press("escape") }
   tab.set_storage_full(false)
@@ -83,6 +90,12 @@ fn set_scene(tab: BrowserTab, scene: Scene) {
     :running => {
       tab.click("Run the clock")
       wait(1s)
+    }
+    :served_after_run | :drunk_after_run => {
+      tab.click("Run the clock")
+      wait(1s)
+      expect tab.is_enabled("Wind back to 1:00")
+      tab.click("Spoonful for {if scene == :served_after_run { "Dr Lin" } else { "Ms Quill" }}")
     }
     :no_room => {
       tab.set_storage_full(true)

@@ -1,9 +1,11 @@
-import ./samples { sample_day }
+import random
+import ./choices { advise }
+import ./samples { random_day, random_goal, sample_day }
 
 fn stroll(who: Who) -> Move { :order([Duty { who, task: :walk(:staff_door) }]) }
 
-fn played(moves: [Move]) -> Sitting {
-  var sitting = Sitting(:monday, sample_day())
+fn played(moves: [Move], from: Day = sample_day()) -> Sitting {
+  var sitting = Sitting(:monday, from)
   for move in moves {
     sitting = sitting.after(move) else panic("a move was refused")
   }
@@ -104,4 +106,67 @@ test "the flask isn't put back on the table, and only goes back between two peop
   apart = held + [stroll(:lin)] + run_for(9) + [stroll(:lin)]
   expect snag(apart + handed_on) == :flask_is_handed_on(:quill)
   expect winds_back_to(apart, handed_on + [:take_flask(:quill)])
+}
+
+// The plain rule keeps every move. Winding back tears off those from the start of the last run, and
+// plays the rest again from lunch.
+fn start_of_last_run(moves: [Move]) -> Int? {
+  for i in reverse 1..moves.size {
+    if moves[i - 1] == :start_clock and moves[i] == :minute { return i - 1 }
+  }
+
+  none
+}
+
+fn random_moves(day: Day, edit rng: random.Rng) -> List<Move> {
+  who = Who.all[rng.below(6)]
+  match rng.below(12) {
+    0 => [:spoonful(who)]
+    1 => [:take_flask(who)]
+    2 => [:fill_flask]
+    3 => [:take_back]
+    4 | 5 => advise(day, who, random_goal(day, edit rng)).choices.map(it => Move.order(it.order))
+    6 | 7 | 8 => run_for(rng.below(3) * rng.below(9))
+    else => [:wind_back]
+  }
+}
+
+test "winding back is the same as never having made those moves, in afternoons played at random" {
+  set_time_limit(120s)
+  var rng = random.new(each(0..30))
+  lunch = random_day(edit rng)
+  var sitting = Sitting(:monday, lunch), kept = List<Move>(), windings = 0
+
+  // A run that began before this many moves is out of reach.
+  var floor = 0
+  for _ in 0..200 {
+    for move in random_moves(sitting.day, edit rng) {
+      next = sitting.after(move)
+      if move != :wind_back {
+        sitting = next else continue
+        kept.push(move)
+        continue
+      }
+
+      start = floor + (start_of_last_run(kept[floor..]) else {
+        expect next is none
+        continue
+      })
+
+      then = played(kept[..start], from: lunch)
+      is_too_late =
+        sitting.day.now == 150 or kept[start..].any(it => it is :spoonful(_) | :fill_flask)
+      if is_too_late or then.day.flask.holder == sitting.day.flask.holder {
+        expect (next is none) == is_too_late
+      }
+
+      sitting = next else continue
+      expect sitting.day == then.day and sitting.earlier == then.earlier
+      kept.truncate(start)
+      floor = start
+      windings += 1
+    }
+  }
+
+  expect windings > 0
 }
