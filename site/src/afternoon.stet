@@ -31,7 +31,7 @@ pub fn play(move: Move) -> Outcome {
   claim (result == :refused) == ((old @current).after(move) is none)
   claim @current.weekday == old @current.weekday
   claim if result == :made {
-    is_fair(old @current.day, move, @current.day)
+    is_fair(old @current.day, move, @current.day) and (old @current).after(move) == @current
   } else {
     @current == old @current
   }

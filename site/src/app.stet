@@ -27,6 +27,9 @@ claim never uses Storage.set except [saves.keep, saves.give_up, saves.note_stars
 // A new pot only comes from a button in the timetable or the report.
 claim never uses afternoon.start except [Timetable, ReportCard]
 
+// A grade is only recorded as a minute passes, so winding back can't touch one.
+claim never uses saves.note_stars except [game.pass_minute]
+
 // A save is only given up for want of room, or erased at all, when the player has just agreed.
 claim before saves.give_up() { dialog.confirm returned true }
 claim before Storage.set(_, _, text) { text is not none or dialog.confirm returned true }

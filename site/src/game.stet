@@ -81,6 +81,8 @@ pub fn take_back() {
 // It doesn't stop the clock first, since that would save the minutes that are about to be undone,
 // and a refusal has to change nothing.
 pub fn wind_back() {
+  claim never uses saves.note_stars
+
   if afternoon.play(:wind_back) != :made { return explain_winding() }
   explain_winding.stop()
   @is_running = false

@@ -95,7 +95,10 @@ pub spec fn is_fair(before: Day, move: Move, after: Day) -> Bool {
       and after.servings == before.servings
       and after.flask.spoonfuls == before.flask.spoonfuls
       and (after.flask.holder == before.flask.holder
-        or (after.flask.holder is some(holder) and before.is_at_the_flask(holder)))
+        or (before.flask.holder is some(giver)
+          and after.flask.holder is some(taker)
+          and before.is_at_the_flask(taker)
+          and status.place_of(after, giver) == status.place_of(after, taker)))
   }
 }
 
@@ -192,4 +195,74 @@ pub fn Sitting.after(self, move: Move) -> Sitting? {
   }
 
   next
+}
+
+// How things would stand after all of these moves, or none if one is refused.
+spec fn Sitting.after_all(self, moves: [Move]) -> Sitting? {
+  last = moves.last() else return self
+  (try @after_all(moves[..moves.size - 1])).after(last)
+}
+
+// They have the same afternoon, and the same orders to take back.
+spec fn are_alike(one: Sitting, other: Sitting) -> Bool {
+  one.weekday == other.weekday and one.day == other.day and one.earlier == other.earlier
+}
+
+// None of these winds back, or begins a run in which a minute passes.
+spec fn has_no_new_run(moves: [Move]) -> Bool {
+  not moves.has(:wind_back)
+    and every i in 1..moves.size { moves[i - 1] != :start_clock or moves[i] != :minute }
+}
+
+proof fn the_last_run_is_kept(start: Sitting, moves: [Move]) {
+  require start.new_run is none and has_no_new_run(moves)
+  claim if start.after_all(moves) is some(end) {
+    end.weekday == start.weekday
+      and end.last_run == start.last_run
+      and (end.new_run is none or moves.last() == :start_clock)
+  }
+
+  if moves.size > 0 { the_last_run_is_kept(start, moves[..moves.size - 1]) }
+}
+
+// Whatever has been done since a run began, winding back goes to just before it. Only the bell, the
+// soup or the flask can stand in the way.
+pub proof fn winding_back_undoes_the_last_run(start: Sitting, since: [Move]) {
+  require has_no_new_run(since)
+
+  spec running = start.after(:start_clock)?.after(:minute)
+  claim if running?.after_all(since) is some(end) {
+    end.last_run_began() == start.day.now and match end.after(:wind_back) {
+      some(wound) => are_alike(wound, start)
+      none => end.day.now == 150
+        or end.day.servings != start.day.servings
+        or end.day.flask != start.day.flask
+    }
+  }
+
+  if running is some(it) { the_last_run_is_kept(it, since) }
+}
+
+// There's nothing to wind back in a day that's been started or taken up, or after winding back,
+// until the clock has run.
+pub proof fn there_is_no_way_further_back(start: Sitting, before: Sitting, moves: [Move]) {
+  require start == Sitting(before.weekday, before.day) or before.after(:wind_back) == start
+  require has_no_new_run(moves)
+  claim if start.after_all(moves) is some(end) { end.after(:wind_back) is none }
+
+  the_last_run_is_kept(start, moves)
+}
+
+// So nothing that was wound back leaves a trace in what follows.
+pub proof fn the_same_moves_give_the_same_afternoon(one: Sitting, other: Sitting, moves: [Move]) {
+  require are_alike(one, other) and not moves.has(:wind_back)
+  claim match (one.after_all(moves), other.after_all(moves)) {
+    (some(this), some(that)) => are_alike(this, that)
+    (none, none) => true
+    else => false
+  }
+
+  if moves.size > 0 {
+    the_same_moves_give_the_same_afternoon(one, other, moves[..moves.size - 1])
+  }
 }
