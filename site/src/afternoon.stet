@@ -46,7 +46,10 @@ pub fn play(move: Move) -> Outcome {
 // A move is saved before it's shown. The clock is saved when it stops.
 fn record(move: Move, next: Sitting) -> Outcome {
   if move is :start_clock | :minute { return :made }
-  match saves.keep(next.weekday, next.day) {
+
+  // Winding back a running clock comes to the very afternoon that's already saved.
+  stamp = if move == :wind_back { some(Random.below(1_000_000_000)) } else { none }
+  match saves.keep(next.weekday, next.day, stamp: stamp) {
     :kept | :forgotten => :made
     :overtaken => :overtaken
     :no_room => if move is :spoonful(_) | :take_flask(_) | :fill_flask { :unsaved } else { :made }

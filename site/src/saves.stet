@@ -4,7 +4,8 @@ import storage
 import ./rules/day { Day }
 import ./rules/week { Weekday }
 
-pub data Bookmark { weekday: Weekday, day: Day }
+// Other tabs only notice a save that differs from the last. A `stamp` makes sure that it does.
+pub data Bookmark { weekday: Weekday, day: Day, stamp: Int? = none }
 Bookmark is Json
 
 data Shelf { bookmark: Bookmark? = none }
@@ -72,11 +73,11 @@ pub type Saving = kept | forgotten | overtaken | no_room
 
 // It never saves over another tab's moves. It looks for them first, since a tab that was asleep
 // isn't told of them.
-pub fn keep(weekday: Weekday, day: Day) -> Saving {
+pub fn keep(weekday: Weekday, day: Day, stamp: Int? = none) -> Saving {
   look()
   if @is_overtaken { return :overtaken }
   if @is_given_up and stored() != @seen { return :forgotten }
-  @shelf.set(Shelf { bookmark: Bookmark { weekday, day } })
+  @shelf.set(Shelf { bookmark: Bookmark { weekday, day, stamp } })
   if @shelf.has_failed {
     return if @is_given_up { :forgotten } else { :no_room }
   }

@@ -227,6 +227,21 @@ test "nor after another tab's save, even one that this tab slept through" {
   expect first.stored(:unsent, "soup.afternoon") == fed
 }
 
+test "another tab hears of it even when it comes back to what was saved, and goes no further" {
+  first = open_game()
+  expect run(first) == "1:20"
+  second = open_tab("/")
+  run_past(second, "1:22")
+  second.click("Wind back to 1:20")
+  expect label(first) == "Nothing to wind back" and refusal(first) == not_run_here
+
+  // It stops the other's clock too.
+  first.click("Run the clock")
+  run_past(second, "1:22")
+  second.click("Wind back to 1:20")
+  expect time(first) == "1:20" and first.is_visible("Run the clock")
+}
+
 test "like a take-back, it goes ahead when it can't be saved" {
   tab = open_game()
   expect run(tab) == "1:20"
