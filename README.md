@@ -31,7 +31,7 @@ It left the rest open, and this is what was decided.
 - A teacher has to fit a passage until they're out of its far end, and to stay in range for the whole of a job. Someone who's too small waits beside the job to grow, if there's time.
 - Soup is only for a teacher who has no orders, is at the pot or the flask, and is bigger than size 1. It starts their half hour afresh.
 - Small teachers are slow in corridors and on stairs. A carrier has to be at least two sizes bigger than the rider, all the way.
-- A new order starts when a teacher's earlier ones end. Orders can be taken back until the clock runs, soup is served, the flask is taken or filled, the page is reloaded or another tab saves. Winding back undoes the first of those.
+- A new order starts when a teacher's earlier ones end. Orders can be taken back until the clock runs, soup is served, the flask is taken or filled, the page is reloaded or another tab saves. Winding back a run brings back those that it made final.
 - Someone who outgrows the drain, the burrow or a place in the roof is stuck there, until soup frees them. The clock stops for a last call first, and a route that would strand them says so. All three go by size alone, wherever the flask is.
 - Three stars need every trouble fixed and nobody stuck at 3:30. Two need three quarters fixed, and one needs half.
 - All of a browser's tabs play the same afternoon, with one pot. When one saves, the others stop their clocks and take up what it saved.
@@ -100,7 +100,7 @@ Soup and growing
 
 - A spoonful takes exactly one size off that teacher and one spoonful out of the pot or the flask, whichever the rules above say, and starts their half hour afresh. It changes nobody else, and leaves their place, the clock, the orders and the finished jobs alone. The rules serve it exactly when the conditions above are met, and a refusal changes nothing.
 - A spoonful keeps every accepted step, and never changes the size of anyone who has one still to finish. It never gets anyone stuck.
-- The soup in the pot, in the flask and swallowed adds up to what the day began with. Neither goes below empty, and no move adds to the pot. Orders, take-backs and time leave both as they were.
+- The soup in the pot, in the flask and swallowed adds up to what the day began with. Neither goes below empty, and no move adds to the pot. Orders, take-backs, wind-backs and time leave both as they were.
 - A size comes back as each whole half hour since the soup ends, never sooner or later, up to full height.
 
 The flask and rescues
@@ -119,9 +119,17 @@ Jobs and the grade
 - The counts of fixed and missed troubles and of stuck teachers are right, and the stars follow from them as the rules above say. Stuck means having no orders, and outgrowing every way out before getting through it and by the final bell.
 - Someone who's free and could still get out isn't stuck a minute later unless the news has a last call for them, and the rules ask for the clock to stop. That the page then stops it is only tested.
 
+Winding back
+
+- It brings back exactly the afternoon, and the orders that could be taken back, from just before the last run in which a minute passed. So it stays in the same day. The same moves from there give the same afternoon, up to the next wind-back, which this covers in turn.
+- After such a run, it's only refused if the final bell has rung, or the soup or the flask has changed. Which hand-overs of the flask it allows is only tested.
+- It's refused after the final bell. In a day that's been started or taken up, and after a wind-back, it's refused until a minute has passed in a new run.
+- It never brings back a spoonful, or puts the flask down. It only hands the flask back between two people who are in one room both before and after it.
+- It never records a grade, which only happens as a minute passes.
+
 The page
 
-- A move on the page does only what a spoonful, a taking or filling of the flask, an order, a take-back or a minute may. A take-back only drops steps that haven't begun, and never changes the clock, the pot, the flask, a size or a finished job.
+- A move on the page does only what a spoonful, a taking or filling of the flask, an order, a take-back, a wind-back or a minute may. A take-back only drops steps that haven't begun, and never changes the clock, the pot, the flask, a size or a finished job.
 - Only afternoon.stet can change the afternoon or save it, and only the timetable and the report can start a new day.
 - The page only erases a save straight after a yes in a dialog. That an unsaved spoonful, taking or filling needs that yes too is only tested.
 
@@ -139,8 +147,9 @@ That last group rests on Stet's experimental model of a page, and stops at after
 - That a route says so exactly when it would strand someone, that nobody gets stuck without that warning or a last call, and that the way out that a last call offers is safe. Those are played at random too.
 - That the clock stops when someone who's stuck can have a spoonful, and only the once. The rule is compared with a plain version in afternoons that are played at random, as taking, filling and serving are. What "Send the flask" and a last call offer is tested by example.
 - That each day can be won with nothing missed, without the flask. Monday is played through on the page. The other days are dealt by playing them, and that play is repeated for Tuesday to Friday and for a sample of pot lucks.
+- That winding back stops the clock, brings back the news and a last call's way out, and reaches other tabs and a reload. The afternoon that it gives is also compared with a replay from 1:00, in afternoons that are played at random.
 - All that the page shows, including the report. The size range is read back for all 32 mishaps, in the list, the picture, the prompt and the warning that it's brewing.
-- That only starting a day gives more soup, or pours the flask back. afternoon.tests presses every control that it finds on the page and every key in keys.stet's list, so it covers any that are added later. It does that after a spoonful, after an order, with the clock running, with the pot empty, with storage full, with soup in the flask, at a last call with someone stuck and after the bell, and goes on to the controls that a press brings up, for three presses in a row after a spoonful and two elsewhere. At a phone's size it tries single presses. It wouldn't find a key that isn't listed, a gesture such as a drag, or a click on something with no role, which `stet check` warns about.
+- That only starting a day gives more soup, or pours the flask back. afternoon.tests presses every control that it finds on the page and every key in keys.stet's list, so it covers any that are added later. It does that after a spoonful, after an order, with the clock running, with the pot empty, with storage full, with soup in the flask, at a last call with someone stuck and after the bell, and goes on to the controls that a press brings up, for three presses in a row after a spoonful and two elsewhere. At a phone's size, and after a spoonful that follows a run, it tries single presses. It wouldn't find a key that isn't listed, a gesture such as a drag, or a click on something with no role, which `stet check` warns about.
 - That a reload, a crash, a second tab or full storage doesn't refill the pot or move the flask, and that the best grades are kept. test/crash.mjs kills Chromium two seconds after each kind of save. A power cut hasn't been tried.
 
 Nobody has listened to the sounds, or tried the page with a screen reader.
@@ -164,4 +173,4 @@ Each of these can undo a spoonful or a filling.
 | panels/, dialogs/ | The controls round it, the welcome and the report |
 | stories.stet and the words files | What the page says |
 
-It uses Stet's look, icons, dialog, tooltips, shortcuts, data_table and zoomable. It leaves out undo, so that a claim can say what a take-back may bring back. It leaves out toasts, which go away by themselves and would cover the routes, when the news has to stay up while the clock is stopped. It leaves out tabs too, so that the report reads as one sheet.
+It uses Stet's look, icons, dialog, tooltips, shortcuts, data_table and zoomable. It leaves out undo, so that a claim can say what a take-back or a wind-back may bring back. It leaves out toasts, which go away by themselves and would cover the routes, when the news has to stay up while the clock is stopped. A toast would also outlast the reason why winding back was refused, so that's shown under its button, and only while it's true. It leaves out tabs too, so that the report reads as one sheet.
