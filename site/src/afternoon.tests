@@ -76,6 +76,10 @@ fn set_scene(tab: BrowserTab, scene: Scene) {
   bookmark = Bookmark { weekday: :monday, day }
   tab.store(:unsent, "soup.afternoon", "\{\"bookmark\":{json.encode(bookmark)}\}")
 
+  // Controls are found by their position, which a refusal that's left from the last try would
+  // shift.
+  while tab.count(css(".snag")) > 0 { wait(1s) }
+
   // A tab that has agreed to play on without saving ignores other tabs.
   if scene == :no_room { tab.reload() }
   if scene != :untouched { tab.click("Spoonful for Dr Lin") }
