@@ -97,7 +97,6 @@ play("every other kind of save outlasts a crash", async (player) => {
     [".who-tuttle .pick", ".choice"],
     [".who-pomfret .pick", ".choice", ".who-pomfret .recall", ".take-back"],
     ["#run", ".bulletin .good", "#run"], // The clock runs until the key is found.
-    [".wind-back"],
     ["[aria-label='Choose a day']", ".tile.soup-pot_luck"],
   ]) {
     const earlier = await player.texts(facts);
@@ -107,6 +106,14 @@ play("every other kind of save outlasts a crash", async (player) => {
     await player.crash();
     await player.sees(facts, before);
   }
+});
+
+play("a crash doesn't bring back a run that was wound back", async (player) => {
+  await player.click("dialog .primary", "#run");
+  await player.sees("time, #run", ["1:20", "Run the clock"]);
+  await player.click(".wind-back");
+  await player.crash();
+  await player.sees("time, .wind-back, dialog h2", ["1:00", "Nothing to wind back"]);
 });
 
 // It's 1:20, and the pot has 8 spoonfuls.
