@@ -147,7 +147,7 @@ That last group rests on Stet's experimental model of a page, and stops at after
 - That a route says so exactly when it would strand someone, that nobody gets stuck without that warning or a last call, and that the way out that a last call offers is safe. Those are played at random too.
 - That the clock stops when someone who's stuck can have a spoonful, and only the once. The rule is compared with a plain version in afternoons that are played at random, as taking, filling and serving are. What "Send the flask" and a last call offer is tested by example.
 - That each day can be won with nothing missed, without the flask. Monday is played through on the page. The other days are dealt by playing them, and that play is repeated for Tuesday to Friday and for a sample of pot lucks.
-- That winding back stops the clock, brings back the news and a last call's way out, and reaches other tabs and a reload. The afternoon that it gives is also compared with a replay from 1:00, in afternoons that are played at random.
+- That each press of "Run the clock" begins a run, and that winding back stops the clock, brings back the news and a last call's way out, and reaches other tabs and a reload. The afternoon that it gives is also compared with a replay from 1:00, in afternoons that are played at random.
 - All that the page shows, including the report. The size range is read back for all 32 mishaps, in the list, the picture, the prompt and the warning that it's brewing.
 - That only starting a day gives more soup, or pours the flask back. afternoon.tests presses every control that it finds on the page and every key in keys.stet's list, so it covers any that are added later. It does that after a spoonful, after an order, with the clock running, with the pot empty, with storage full, with soup in the flask, at a last call with someone stuck and after the bell, and goes on to the controls that a press brings up, for three presses in a row after a spoonful and two elsewhere. At a phone's size, and after a spoonful that follows a run, it tries single presses. It wouldn't find a key that isn't listed, a gesture such as a drag, or a click on something with no role, which `stet check` warns about.
 - That a reload, a crash, a second tab or full storage doesn't refill the pot or move the flask, and that the best grades are kept. test/crash.mjs kills Chromium two seconds after each kind of save. A power cut hasn't been tried.
