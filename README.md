@@ -87,53 +87,61 @@ This is how it's used.
 
 ## What's proved
 
-These hold for any afternoon and any sequence of moves, for calls that return. The claims are in choices.stet, day.stet, promises.stet, sitting.stet, sizes.stet, status.stet and report.stet in site/src/rules, and in afternoon.stet and app.stet in site/src.
+These hold for any afternoon and any sequence of moves in one tab. A move is an order, a take-back, a spoonful, a taking or filling of the flask, a minute passing or a wind-back. An order is made of steps, each of which is one passage or one job.
+
+The proofs are about the game's rules. What the page shows is only tested, and that includes a job's size range. So are starting a day, a reload, a crash and other tabs, which can put soup back in the rare cases under [Limits](#limits). Nothing proves that a move never fails with an error.
 
 Routes
 
 - Everyone on an accepted route, rider or carrier, fits each passage at every minute from reaching it to leaving it.
-- Each step starts where the teacher's last one ended, and no sooner. Every step lies between 1:00 and 3:30.
+- Each step starts where the teacher's last one ended, and only once it has ended. Every step lies between 1:00 and 3:30.
 - A carrier is at least two sizes bigger than the rider at every minute of a lift.
-- No route that's offered for just going to a room has any work in it, for anyone. That "Just go there" asks for those routes, and that there are any, is only tested.
+- A route for just going to a room never sets anyone to work. That "Just go there" offers those routes is only tested.
+- That a good route is offered and accepted is only tested.
 
 Soup and growing
 
-- A spoonful takes exactly one size off that teacher and one spoonful out of the pot or the flask, whichever the rules above say, and starts their half hour afresh. It changes nobody else, and leaves their place, the clock, the orders and the finished jobs alone. The rules serve it exactly when the conditions above are met, and a refusal changes nothing.
-- A spoonful keeps every accepted step, and never changes the size of anyone who has one still to finish. It never gets anyone stuck.
-- The soup in the pot, in the flask and swallowed adds up to what the day began with. Neither goes below empty, and no move adds to the pot. Orders, take-backs, wind-backs and time leave both as they were.
-- A size comes back as each whole half hour since the soup ends, never sooner or later, up to full height.
+- A spoonful takes exactly one size off that teacher, and starts their half hour afresh. It takes one spoonful out of the pot or the flask, whichever the rules above say. It changes nobody else, and leaves their place, the clock, the orders and the finished jobs alone.
+- A spoonful is allowed exactly when the rules above say, and a refusal changes nothing.
+- A spoonful never cancels an order, changes the size of anyone who has orders, or gets anyone stuck.
+- The soup in the pot, in the flask and swallowed adds up to what the day began with. Neither the pot nor the flask goes below empty, and no move adds to the pot. Orders, take-backs, wind-backs and time change neither amount.
+- A teacher grows one size for each whole half hour since they last had soup, up to full height.
 
 The flask and rescues
 
 - A day begins with the flask empty on the table. It never has more spoonfuls than its holder's size.
-- It's never put down, and only changes hands when the taker is in its room, and neither they nor the holder has a step to finish. It has no place of its own, so it's wherever its holder is.
-- The rules let it be taken or filled exactly when the conditions above are met, and a refusal changes nothing. Filling moves one spoonful from the pot. Both end take-backs, and change nothing else.
-- A spoonful is recorded as a rescue, with the holder, the teacher, the place and the time, exactly when that teacher was stuck and no longer is. After a spoonful, they're stuck exactly if they fit no way out.
-- The count of spoonfuls that would free someone is the fewest after which they'd fit a way out, and there's a count unless they're size 1. That their card shows it is only tested.
+- Once taken, it's never put down, and it's wherever its holder is. It only passes to someone in its room, when neither they nor the holder has orders. Winding back has a gap here, as below.
+- Taking and filling are allowed exactly when the rules above say, and a refusal changes nothing. Filling moves one spoonful from the pot. Both make the orders so far final, and change nothing else in the afternoon.
+- A spoonful counts as a rescue exactly when that teacher was stuck and no longer is. It's recorded with the holder, the teacher, the place and the time. After a spoonful, a teacher is stuck exactly if they fit no way out.
+- The number of spoonfuls that would free someone is the fewest after which they'd fit a way out, whether or not that much soup can reach them. There's such a number for anyone bigger than size 1.
 
 Jobs and the grade
 
 - A worker is in the job's room, and within its size range at every minute of the work.
 - A job is taken on at most once. It's worked at for its full time, after it comes to light, and ends by its deadline.
 - The jobs that are recorded as fixed are exactly those whose work has ended, each once, with who did it and when.
-- The counts of fixed and missed troubles and of stuck teachers are right, and the stars follow from them as the rules above say. Stuck means having no orders, and outgrowing every way out before getting through it and by the final bell.
-- Someone who's free and could still get out isn't stuck a minute later unless the news has a last call for them, and the rules ask for the clock to stop. That the page then stops it is only tested.
+- The counts of fixed and missed troubles and of stuck teachers are right, and the stars follow from them as the rules above say. A teacher is stuck if they have no orders, and would be too big for every way out before they got through it. Growing after the final bell doesn't count.
+- A teacher who has no orders gets a last call in the news, in the minute before they'd be stuck. That the clock then stops on the page is only tested. So are the way out that's offered, and the warning on a route that would leave someone stuck as it ends.
 
 Winding back
 
-- It brings back exactly the afternoon, and the orders that could be taken back, from just before the last run in which a minute passed. So it stays in the same day. The same moves from there give the same afternoon, up to the next wind-back, which this covers in turn.
-- After such a run, it's only refused if the final bell has rung, or the soup or the flask has changed. Which hand-overs of the flask it allows is only tested.
-- It's refused after the final bell. In a day that's been started or taken up, and after a wind-back, it's refused until a minute has passed in a new run.
-- It never brings back a spoonful, or puts the flask down. It only hands the flask back between two people who are in one room both before and after it.
-- It never records a grade, which only happens as a minute passes.
+- It brings back exactly the afternoon, and the orders that could be taken back, from just before the last run in which a minute passed. So it stays in the same day, and the same moves from there give the same afternoon, up to the next wind-back.
+- It's refused after the final bell. On a new day, and after a reload, another tab's save or a wind-back, it's refused until a minute has passed in a new run.
+- Otherwise it's only refused if the soup or the flask has changed since that run began.
+- It never brings back a spoonful, or puts the flask down.
+- It only hands the flask back between two people who are in one room, with no orders. That they were also in one room when the run began is only partly proved: someone who was partway through a passage counts as still in the room that they'd left. Which hand-overs it does allow is only tested.
+- It never records a grade, which only happens as a minute passes. That its save leaves the best grades alone is only tested.
 
 The page
 
-- A move on the page does only what a spoonful, a taking or filling of the flask, an order, a take-back, a wind-back or a minute may. A take-back only drops steps that haven't begun, and never changes the clock, the pot, the flask, a size or a finished job.
-- Only afternoon.stet can change the afternoon or save it, and only the timetable and the report can start a new day.
-- The page only erases a save straight after a yes in a dialog. That an unsaved spoonful, taking or filling needs that yes too is only tested.
+- A move on the page changes the afternoon just as the rules say, or not at all. A take-back only drops steps that haven't begun, and never changes the clock, the pot, the flask, a size or a finished job.
+- The only buttons that start a day are in the timetable and the report. A new Monday also opens by itself when there's no save that can be read.
+- The page only deletes a save after a yes in a dialog. Writing over one needs no yes, so choosing a day replaces the saved afternoon at once. That the page asks before an unsaved spoonful, taking or filling is only tested.
+- Only afternoon.stet can change the afternoon or save it. A function that's added there could still put an earlier afternoon back, so a test looks for one, as below.
 
-That last group rests on Stet's experimental model of a page, and stops at afternoon.stet's other two writers: `start`, which begins a day, and `resume`, which takes up the saved one. Those are only tested. No claim can cover a new function in that file that puts an earlier afternoon back, so a test looks for one, as below.
+That last group rests on Stet's experimental model of a page.
+
+The claims are in choices.stet, day.stet, promises.stet, sitting.stet, sizes.stet, status.stet and report.stet in site/src/rules, and in afternoon.stet, app.stet and game.stet in site/src.
 
 ## What's checked as it runs
 
