@@ -46,3 +46,51 @@ These look deliberate, and each was tried.
 
 - Holding R starts and stops the clock at each repeat of the key.
 - At 1280 by 640, once the cards need a scroll bar, the "Spoonful" button covers the end of "Needs 3 spoonfuls".
+
+## 2027-01-09, a second review, of 043231d
+
+Four more bugs, all seen on the built page in Chromium. None breaks the brief's three rules. The code hasn't changed since the review above, so its three are still open.
+
+### What was tried
+
+- Rescues, which the random play above never reached. 323 afternoons of all six kinds were played at random on the page, leaning toward the drain, the burrow and the roof. They had 114 rescues, 439 stops for a last call and about 1,400 wind-backs. Who's stuck, what would free them, who can have soup, each stop of the clock, the warnings and the report were compared with a separate count. Nothing differed.
+- Four earlier versions, built from the history with today's toolchain. The afternoon and the grades that each saved carried on. Each was also left open in a tab beside this one.
+- Storage that's turned off, high contrast, Tab in narrow windows, Caps Lock and other keyboard layouts, pinching and dragging the school, and double clicks on buttons that close a dialog or give an order.
+- A Friday with 355 orders, which ran, wound back and reloaded without delay. With the processor slowed six times, a day is dealt in under half a second.
+
+### Bugs, worst first
+
+**1. On a phone, the clock stops for a rescue, but the spoonful is offered off the screen.**
+
+- Input: a touch screen of 360 by 640, or 390 by 844. On a new Monday, have Miss Tuttle take the flask and fill it once, and send her to the burrow on foot. Scroll to the top to watch, run the clock to her last call at 1:26, and run it again.
+- Right: the spoonful comes into view, as her way out did at 1:26. README.md says that the clock stops, and "the spoonful is then offered as it is at a last call".
+- Seen: it stops at 1:30, and the only news is "Class 3B has been picked up by a seismograph." The offer is over 1,200 pixels down the page, under the cards, and nothing points to it. The clock only stops for it once, so a player who runs on leaves her stuck. The same happens when she brings the flask to Mr Singh in the drain at 1:45, where the news is still the custard from 1:36. Wide windows show the offer.
+
+**2. After a wind-back, a tab that's still on the previous version can't save.**
+
+- Input: start Monday in a tab of the version just before winding back (825d316), and leave it open. In a tab of this version, run the clock and wind back. In the first tab, send Mrs Pomfret to the noisy class, run the clock to 1:17, and reload.
+- Right: it's 1:17 with 1 fixed in both tabs, as it is if the second tab takes an order back instead. The ticket says that a wind-back is "saved as a take-back is, and other tabs follow", and README.md's limits only name older versions.
+- Seen: the first tab says "Your changes couldn't be saved on this device", the second stays at 1:00, and the reload goes back to 1:00. A spoonful there is told "The browser's storage is full or turned off", though it's neither. Agreeing to play on does then save. It only affects a tab that's been open since before the update.
+
+**3. In a narrow window, the keyboard's focus goes under the routes, where Enter spends soup unseen.**
+
+- Input: a window of 960 by 900, or 1024 by 700. On a new Monday, press 5 to pick Mr Singh. Press Tab past his routes and on to Mrs Pomfret's "Spoonful", which is 35 presses in all, and press Enter.
+- Right: the button that has the focus can be seen. The flask's ticket asked that all of it work by keyboard, and a spoonful can't be undone.
+- Seen: the routes cover the button, so no focus shows, and one route is still lit in yellow. Enter takes the pot from 9 to 8. All twelve "Spoonful" and "Take flask" buttons are hidden when they have the focus, and at 1024 by 700 so are the cards.
+
+**4. In high contrast, the list shows every size as able to do a job.**
+
+- Input: turn on forced colors, as Windows' contrast themes do, and open a new Monday. This was emulated in Chromium.
+- Right: the noisy class shows sizes 4 and 5. The brief goes by a job's "shown size range".
+- Seen: its row shows "1 2 3 4 5", all alike. The row that's picked is right, and so are the picture and the prompt.
+
+### For the owner to decide
+
+- **The flask can be sent, and its spoonful offered, when it hasn't enough.** Leave Mr Singh in the drain until 2:08, when he needs 2 spoonfuls. Have Miss Tuttle drink one from the pot, and put 1 in the flask. "Send the flask" and her routes give no warning. At 2:17 he's offered the spoonful, and is still stuck after it. The cards do show both numbers.
+- **A last call's way out isn't offered again after a take-back or a reload,** though it is after a wind-back. Send Mr Singh for the key on foot, take his way out at 1:26, and press Z. The panel asks "Who'll see to it?" about the jammed bell. The news still warns.
+
+### Small things
+
+- The first review's bug 1 also just reaches a small upright phone. At 375 by 553, Miss Tuttle's six routes to the library on a new Monday are 3 pixels taller than the room under the top bar.
+- On a phone that can't save, the notice covers all three of the report's buttons until it's dismissed.
+- At 1100 by 600, the last letter of "Mrs Pomfret" is cut off on her card.
