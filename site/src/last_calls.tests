@@ -1,5 +1,9 @@
+import random
 import test_tabs { BrowserTab, css }
-import ./playing { choose_to_walk, open_game, run, run_to, send_on_foot }
+import ./playing { choose_to_walk, open_game, pick, run, run_to, send_on_foot, take_up }
+import ./rules/cast { Who }
+import ./rules/samples { day_before_last_calls }
+import ./rules/school { Place }
 
 with test_tabs
 
@@ -43,4 +47,80 @@ test "both can be declined, and winding back offers both again" {
     == ["Stuck in the drain", "Stuck in the burrow"]
   tab.click("Wind back to 1:26")
   send_both_out(tab)
+}
+
+test "however last calls are answered, each teacher who still needs a way out is offered it once" {
+  set_time_limit(120s)
+  var rng = random.new(each(0..12))
+  places: List<Place> = [:staff_room, :drain, :belfry, :belfry, :burrow, :loft]
+  rooms = [Place.belfry] + List.filled_by(5, _ => places[rng.below(places.size)])
+  called = Who.all.filter(who => rooms[Int(who)].is_nook)
+  tab = open_game()
+  take_up(tab, day_before_last_calls(rooms, :pomfret))
+  expect run(tab) == "1:26"
+  if rng.below(2) == 0 {
+    // Running on drops the offers, and winding back brings them all back.
+    if rng.below(2) == 0 { tab.press("escape") }
+    expect run(tab) == "1:27" and offered(tab) is none
+    tab.press("w")
+  }
+
+  var owed = called
+  var answer = Answer.send
+  while not owed.is_empty() {
+    who = offered(tab) else panic("{owed.size} had no offer")
+    expect owed.has(who) and tab.count(css(".choice")) > 0
+    owed.retain(other => other != who)
+
+    // Soup for someone else answers their call, and leaves this one up.
+    if owed.first() is some(other) and rng.below(3) == 0 and give_spoonful(tab, other) {
+      _ = owed.remove(0)
+      expect offered(tab) == who
+    }
+
+    answer = Answer.all[rng.below(Answer.all.size)]
+    match answer {
+      :send => choose_to_walk(tab)
+      :never_mind => tab.click("Never mind")
+      :escape => tab.press("escape")
+      :spoonful => if not give_spoonful(tab, who) { tab.press("escape") }
+      :send_elsewhere => {
+        tab.press_in("The hall", "enter")
+        expect heading(tab) == "{who.full_name()} → the hall"
+        choose_to_walk(tab)
+      }
+      :look_at_another => {
+        pick(tab, Who.all[(Int(who) + 1) % 6].name)
+        tab.press_in("The gym", "enter")
+        tab.press("escape")
+      }
+      :send_another => {
+        other = owed.pop() else who
+        tab.click("Back to the pot, {other.full_name()}")
+      }
+    }
+  }
+
+  expect answer == :spoonful or heading(tab) == "All in hand"
+}
+
+type Answer =
+  | send
+  | never_mind
+  | escape
+  | spoonful
+  | send_elsewhere
+  | look_at_another
+  | send_another
+
+// Whose way out is up.
+fn offered(tab: BrowserTab) -> Who? {
+  Who.all.first_where(who => heading(tab) == "{who.full_name()} → the staff room")
+}
+
+fn give_spoonful(tab: BrowserTab, who: Who) -> Bool {
+  label = "Give {who.full_name()} a spoonful"
+  if not tab.is_visible(label) { return false }
+  tab.click(label)
+  true
 }

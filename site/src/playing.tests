@@ -1,5 +1,8 @@
 // What a player does, for the page tests.
+import json
 import test_tabs { BrowserTab, css, open_tab, wait }
+import ./rules/day { Day }
+import ./saves { Bookmark }
 
 // The sound goes off, since the simulated browser has none, and Chromium is slower.
 pub fn open_game() -> BrowserTab {
@@ -7,6 +10,13 @@ pub fn open_game() -> BrowserTab {
   tab.click("To the staff room")
   tab.store(:local, "soup.muted", "true")
   tab
+}
+
+// Hands the page an afternoon, as another tab would.
+pub fn take_up(tab: BrowserTab, day: Day) {
+  bookmark = Bookmark { weekday: :monday, day }
+  tab.store(:unsent, "soup.afternoon", none)
+  tab.store(:unsent, "soup.afternoon", "\{\"bookmark\":{json.encode(bookmark)}\}")
 }
 
 pub fn choose_day(tab: BrowserTab, weekday: Str) {

@@ -4,6 +4,7 @@ import ./cast { Who }
 import ./choices { Choice, Goal, advise }
 import ./day { Day, Setup }
 import ./mishaps { Mishap, Trouble }
+import ./routes
 import ./school { Place }
 import ./sizes { Body }
 import ./status
@@ -24,6 +25,23 @@ pub fn load_flask(edit day: Day, who: Who, spoonfuls: Int) {
   for _ in 0..spoonfuls {
     day.fill_flask() catch _ { panic("the flask couldn't be filled") }
   }
+}
+
+// It's 1:25, and each teacher has gone to their room in `rooms`, as big as its way out allows. So
+// those in nooks have a last call at 1:26, and are stuck from 1:27. The flask is full.
+pub fn day_before_last_calls(rooms: [Place], holder: Who, troubles: List<Trouble> = []) -> Day {
+  exits = rooms.filter_map(room => routes.roomiest_exit(room))
+  lunch = exits.map(exit => Body { size: exit.kind.limit, since: 0 })
+  var day = Day(Setup { lunch, spoonfuls: 9, troubles })
+  load_flask(edit day, holder, day.size_of(holder))
+  for who in Who.all {
+    ways = advise(day, who, :go(rooms[Int(who)])).choices
+    walk = ways.first_where(way => way.carrier is none) else continue
+    day = day.after(walk.order) catch _ { panic("an order that was offered has been refused") }
+  }
+
+  run_until(edit day, 25)
+  day
 }
 
 // Any mix of sizes, with every mishap. Some deadlines are roomy, and some can't be met.
