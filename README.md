@@ -33,6 +33,7 @@ It left the rest open, and this is what was decided.
 - Small teachers are slow in corridors and on stairs. A carrier has to be at least two sizes bigger than the rider, all the way.
 - A new order starts when a teacher's earlier ones end. Orders can be taken back until the clock runs, soup is served, the flask is taken or filled, the page is reloaded or another tab saves. Winding back a run brings back those that it made final.
 - Someone who outgrows the drain, the burrow or a place in the roof is stuck there, until soup frees them. The clock stops for a last call first, and a route that would strand them says so. All three go by size alone, wherever the flask is.
+- Last calls in one minute are offered their ways out in turn, each once. Giving an order, a spoonful for someone at their last call, "Never mind" or Escape brings up the next who's still at a last call with no orders. Picking something else doesn't lose those who are waiting, but running the clock does. A spoonful or "Back to the pot" for someone else, or a take-back, leaves up the way out that's showing.
 - Three stars need every trouble fixed and nobody stuck at 3:30. Two need three quarters fixed, and one needs half.
 - All of a browser's tabs play the same afternoon, with one pot. When one saves, the others stop their clocks and take up what it saved.
 - A reload goes back to the last spoonful, taking or filling of the flask, order, take-back, wind-back or stop of the clock, and never refills the pot. Starting a day again does begin with a new pot.
@@ -77,7 +78,7 @@ Three more rules always hold.
 This is how it's used.
 
 - The button beside "Run the clock", or W, goes back to the moment when the clock was last set running, and names that time. A run doesn't count until a minute has passed in it. It works while the clock is running too.
-- The clock is then stopped, and people, troubles and the news are as they were. Anyone who's at their last call, and has no orders, is offered the way out again.
+- The clock is then stopped, and people, troubles and the news are as they were. Anyone who's at their last call, and has no orders, is offered the way out again, in turn.
 - Orders given since are dropped, and those that could be taken back just before that run can be taken back again.
 - It costs no stars, and the report tells only what wasn't wound back. It's saved as a take-back is, so it goes ahead even if the browser can't save, and other tabs follow.
 - There's nothing to wind back on a new day, or after a wind-back, a reload or another tab's save, until the clock has run again. There's nothing after the final bell.

@@ -3,6 +3,7 @@ import widgets/dialog
 import ./afternoon
 import ./picks
 import ./rules/cast { Who }
+import ./rules/prospects
 import ./rules/report
 import ./rules/sitting { Move }
 import ./rules/status { News }
@@ -75,7 +76,7 @@ pub fn give(order: [Duty]) {
 }
 
 pub fn take_back() {
-  if afternoon.play(:take_back) == :made { picks.clear() }
+  if afternoon.play(:take_back) == :made { picks.finish_order() }
 }
 
 // It doesn't stop the clock first, since that would save the minutes that are about to be undone,
@@ -89,7 +90,7 @@ pub fn wind_back() {
   @fraction = 0.0
   @bulletin = @bulletin_before_run
   picks.clear()
-  offer_way_out(status.news(@today))
+  picks.offer_ways_out()
 }
 
 // While this runs, the page says why the clock can't be wound back.
@@ -104,13 +105,17 @@ pub action handle_soup(move: Move) {
   skip if running
 
   stop_clock()
+  before = @today
   var outcome = afternoon.play(move)
   if outcome == :unsaved and await agrees_to_play_unsaved(move) {
     saves.give_up()
     outcome = afternoon.play(move)
   }
 
-  if outcome == :made and move is :spoonful(who) { announce_spoonful(who) }
+  if outcome == :made and move is :spoonful(who) {
+    announce_spoonful(who)
+    if prospects.has_last_call(before, who) { picks.offer_next_way_out() }
+  }
 }
 
 // A spoonful answers that teacher's last call, and may be a rescue.
@@ -164,6 +169,7 @@ fn pass_minute() {
       or status.brings_soup_to_the_stuck(before, @today) {
     stop_clock()
     @fraction = 0.0
+    picks.offer_ways_out()
   }
 
   if @today.is_over() { ring_final_bell() }
@@ -172,13 +178,6 @@ fn pass_minute() {
 fn announce(news: List<News>) {
   if not news.is_empty() { @bulletin = news }
   for item in news { sound.play(noise_of(item)) }
-  offer_way_out(news)
-}
-
-fn offer_way_out(news: List<News>) {
-  for item in news {
-    if item is :last_call(who, _) { picks.suggest_leaving(who) }
-  }
 }
 
 fn noise_of(item: News) -> sound.Noise {

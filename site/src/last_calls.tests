@@ -49,6 +49,32 @@ test "both can be declined, and winding back offers both again" {
   send_both_out(tab)
 }
 
+test "the keyboard goes from one way out to the next, and only then to the clock" {
+  tab = open_at_two_last_calls()
+  tab.press_in(css(".orders li:last-child .choice"), "enter")
+  expect heading(tab) == "Mr Singh → the staff room" and tab.is_focused(css("#orders"))
+  for key in ["tab", "tab", "enter"] { tab.press(key) }
+  expect heading(tab) == "Who'll see to it?" and tab.is_focused("Run the clock")
+}
+
+test "taking back the first order leaves the second offer up" {
+  tab = open_at_two_last_calls()
+  choose_to_walk(tab)
+  tab.press("z")
+  expect tab.texts(css(".who-tuttle .doing")) == ["Must leave the burrow by 1:26"]
+  expect heading(tab) == "Mr Singh → the staff room"
+  tab.press("escape")
+  expect heading(tab) == "Who'll see to it?"
+}
+
+test "a way out that the player has found for themselves isn't offered again" {
+  tab = open_at_two_last_calls()
+  pick(tab, "singh")
+  expect heading(tab) == "Mr Singh → the staff room"
+  tab.click("Never mind")
+  expect heading(tab) == "Who'll see to it?"
+}
+
 test "however last calls are answered, each teacher who still needs a way out is offered it once" {
   set_time_limit(120s)
   var rng = random.new(each(0..12))
@@ -72,9 +98,10 @@ test "however last calls are answered, each teacher who still needs a way out is
     expect owed.has(who) and tab.count(css(".choice")) > 0
     owed.retain(other => other != who)
 
-    // Soup for someone else answers their call, and leaves this one up.
-    if owed.first() is some(other) and rng.below(3) == 0 and give_spoonful(tab, other) {
-      _ = owed.remove(0)
+    // Soup or an order for someone else answers their call, and leaves this one up.
+    if rng.below(3) == 0 and owed.pop() is some(other) {
+      is_fed = rng.below(2) == 0 and give_spoonful(tab, other)
+      if not is_fed { tab.click("Back to the pot, {other.full_name()}") }
       expect offered(tab) == who
     }
 
@@ -94,10 +121,7 @@ test "however last calls are answered, each teacher who still needs a way out is
         tab.press_in("The gym", "enter")
         tab.press("escape")
       }
-      :send_another => {
-        other = owed.pop() else who
-        tab.click("Back to the pot, {other.full_name()}")
-      }
+      :send_by_card => tab.click("Back to the pot, {who.full_name()}")
     }
   }
 
@@ -111,7 +135,7 @@ type Answer =
   | spoonful
   | send_elsewhere
   | look_at_another
-  | send_another
+  | send_by_card
 
 // Whose way out is up.
 fn offered(tab: BrowserTab) -> Who? {

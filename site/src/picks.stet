@@ -11,6 +11,9 @@ pub var teacher: Who? = none
 var chosen_goal: Goal? = none
 var pointed_at: Choice? = none
 
+// Those who have had a last call this minute, but haven't yet been offered their way out.
+var still_to_offer: List<Who> = []
+
 // Until the player picks something else, it's the most urgent trouble that wants an answer.
 pub live goal = current_goal()
 pub live advice = current_advice()
@@ -33,8 +36,39 @@ fn current_preview() -> Choice? {
 pub fn point_at(choice: Choice) { @pointed_at = choice }
 
 pub fn clear() {
+  @still_to_offer = []
+  move_on()
+}
+
+// Drops what's picked, and brings up the next last call if there is one.
+pub fn move_on() {
+  if is_showing_a_way_out() { @still_to_offer.retain(who => who != @teacher) }
   @teacher = none
   @chosen_goal = none
+  offer_next_way_out()
+}
+
+// After an order or a take-back, someone else's way out still wants its answer.
+pub fn finish_order() {
+  if not is_showing_a_way_out() { move_on() }
+}
+
+pub fn offer_ways_out() {
+  @still_to_offer = Who.all.filter(who => prospects.has_last_call(game.today, who))
+  offer_next_way_out()
+}
+
+// It doesn't replace a way out that's still waiting for its answer.
+pub fn offer_next_way_out() {
+  if is_showing_a_way_out() { return }
+  next = @still_to_offer.last_where(who => prospects.has_last_call(game.today, who)) else return
+  @still_to_offer.retain(who => who != next)
+  suggest_leaving(next)
+}
+
+fn is_showing_a_way_out() -> Bool {
+  who = @teacher else return false
+  prospects.has_last_call(game.today, who) and @goal == :go(prospects.refuge(game.today, who))
 }
 
 pub fn choose_teacher(who: Who) {
@@ -60,7 +94,7 @@ pub fn just_go_to(mishap: Mishap) {
   @chosen_goal = :go(mishap.place)
 }
 
-pub fn suggest_leaving(who: Who) {
+fn suggest_leaving(who: Who) {
   @teacher = who
   @chosen_goal = :go(prospects.refuge(game.today, who))
 }
@@ -73,10 +107,11 @@ pub fn suggest_sending(holder: Who, place: Place) {
   Window.focus("orders")
 }
 
+// The focus only goes on to the clock once there's no last call left to answer.
 pub fn send(choice: Choice) {
   game.give(choice.order)
-  clear()
-  Window.focus("run")
+  finish_order()
+  Window.focus(if is_showing_a_way_out() { "orders" } else { "run" })
 }
 
 // If they can't walk back, this shows the lifts that there are, or the reason.

@@ -15,7 +15,7 @@ pub view Orders() {
       _ if game.today.is_over() => <Prompt title="School's out" text="The report has the details."/>
       (some(who), some(goal)) => {
         <h2 class="who-{who.name}"><b>{who.full_name()}</b>" → {goal_title(goal)}"</h2>
-        <button class="ghost icon small dismiss" aria-label="Never mind" on.click={picks.clear()}>
+        <button class="ghost icon small dismiss" aria-label="Never mind" on.click={picks.move_on()}>
           <Icon name={icons.x}/>
         </button>
         if picks.advice is some(advice) { <Options who={who} goal={goal} advice={advice}/> }

@@ -33,6 +33,10 @@ pub fn way_home(day: Day, who: Who) -> Choice? {
   advise(day, who, :go(:staff_room)).choices.first_where(choice => choice.carrier is none)
 }
 
+pub fn has_last_call(day: Day, who: Who) -> Bool {
+  status.news(day).has(:last_call(who, day.teacher(who).bound_for))
+}
+
 // Where to send someone who has to leave a nook. That's the staff room, unless the final bell is so
 // near that they can only reach the nearest proper room.
 pub fn refuge(day: Day, who: Who) -> Place {
