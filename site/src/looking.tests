@@ -1,0 +1,60 @@
+// What a player can see in a window of some size, for the page tests. These all need Chromium.
+import test_tabs { BoundingBox, BrowserTab, css, open_blank_tab, wait }
+
+pub data Screen { tab: BrowserTab, width: Int, height: Int }
+
+pub fn open_screen(width: Int, height: Int, has_touch: Bool = false) -> Screen {
+  tab = open_blank_tab()
+  if has_touch { tab.add_touch_screen() }
+  tab.resize(width, height)
+  tab.visit("/")
+  tab.click("To the staff room")
+  tab.store(:local, "soup.muted", "true")
+  Screen { tab, width, height }
+}
+
+// Whether all of this is in the window, and is neither cut off by what's round it, nor under
+// the top bar or the orders.
+pub fn Screen.shows(self, selector: Str) -> Bool {
+  window = BoundingBox { x: 0.0, y: 0.0, width: F64(@width), height: F64(@height) }
+  frames = @tab.bounding_boxes(css(":is(main, main :not(.side)):has(:is({selector}))")) + [window]
+  covers = [".top", ".orders"]
+    .filter(cover => @tab.count(css(":is({selector}):is({cover} *)")) == 0)
+    .map(cover => @tab.bounding_box(css(cover)))
+  is_in_bar = @tab.count(css(":is({selector}):is(.top *)")) > 0
+  box = inside(@tab.bounding_box(css(selector)))
+  frames.all(frame => holds(frame, box))
+    and (is_in_bar or not covers.any(cover => cover.overlaps(box)))
+}
+
+// The browser scrolls by whole pixels, so an edge may be out by part of one.
+fn inside(box: BoundingBox) -> BoundingBox {
+  BoundingBox { x: box.x + 1.0, y: box.y + 1.0, width: box.width - 2.0, height: box.height - 2.0 }
+}
+
+fn holds(frame: BoundingBox, box: BoundingBox) -> Bool {
+  frame.x <= box.x
+    and frame.y <= box.y
+    and box.x + box.width <= frame.x + frame.width
+    and box.y + box.height <= frame.y + frame.height
+}
+
+// The top bar doesn't scroll, so the wheel there moves the page.
+pub fn Screen.scroll_page(self, pixels: F64) { @tab.scroll_by(css("time"), 0.0, pixels) }
+
+// Turns the wheel over the orders until this is in view, and returns false if it never is.
+pub fn Screen.scroll_orders_to(self, selector: Str) -> Bool {
+  for _ in 0..60 {
+    if @shows(selector) { return true }
+    @tab.scroll_by(css("#orders"), 0.0, 12.0)
+  }
+
+  false
+}
+
+// It waits first, since a tap on what has only just come up would count as a double press.
+pub fn Screen.tap(self, selector: Str) {
+  wait(1s)
+  expect @shows(selector)
+  @tab.tap(css(selector))
+}
