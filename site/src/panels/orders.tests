@@ -1,6 +1,9 @@
+import random
 import test_tabs { css }
-import ../looking { Screen, open_screen }
-import ../playing { dispatch, pick }
+import ../looking { Screen, open_screen, windows }
+import ../playing { dispatch, pick, take_up }
+import ../rules/choices
+import ../rules/samples { random_day, random_goal, run_until }
 
 with test_tabs
 
@@ -44,4 +47,40 @@ test "so can six routes on a small upright phone" {
   expect_routes_in_reach(screen)
   screen.tap(".dismiss")
   expect screen.tab.texts(css(".doing, .choice")) == List.filled(6, "In the staff room")
+}
+
+test "in any window, wherever it's scrolled, any routes can be read, reached and closed" {
+  set_time_limit(5m)
+  (width, height) = each(windows)
+  screen = open_screen(width, height, has_touch: width < 960)
+  tab = screen.tab
+  var rng = random.new(width * height)
+  for scroll in [-5000.0, 300.0, 5000.0] {
+    var day = random_day(edit rng)
+    run_until(edit day, rng.below(100))
+    errands = List.filled_by(40, _ => (Who.all[rng.below(6)], random_goal(day, edit rng)))
+    (who, goal) = errands.max_by(((who, goal)) => choices.advise(day, who, goal).choices.size)
+      else panic("no errands")
+    take_up(tab, day)
+    if scroll > 0.0 {
+      // This leaves an order to take back.
+      tab.press_in("The hall", "enter")
+      tab.press(if who == :pomfret { "2" } else { "1" })
+      tab.press_in(css(".orders li:last-child .choice"), "enter")
+    }
+
+    match goal {
+      :fix(mishap) => tab.press_in(css(".trouble", showing: mishap.title), "enter")
+      :go(place) => tab.press_in("The {place.label}", "enter")
+    }
+
+    if tab.is_visible("Just go there") and goal is :go(_) { tab.press_in("Just go there", "enter") }
+    tab.press("{Int(who) + 1}")
+    screen.scroll_page(scroll)
+    expect tab.count(css(".choice")) > 0
+    expect_routes_in_reach(screen)
+    saved = tab.stored(:unsent, "soup.afternoon")
+    screen.tap(".dismiss")
+    expect tab.count(css(".choice")) == 0 and tab.stored(:unsent, "soup.afternoon") == saved
+  }
 }
