@@ -43,6 +43,12 @@ It left the rest open, and this is what was decided.
 - If the browser can't save, a notice says so and the game goes on, but a reload goes back to the last save that worked. So a spoonful that can't be saved stays where it is, and the flask isn't taken or filled, unless the player agrees to play on without saving.
 - Agreeing erases the old save, so a reload loses that afternoon, and other tabs begin a new Monday. The tab that agreed keeps its afternoon whatever they do, and saves it once there's room, unless one of them has saved first. The player is asked again after that, or on a new day.
 
+### What stays in view
+
+These hold in any window from 320 pixels wide and 320 high.
+
+- On a small screen the page scrolls, with the top bar held above it and the routes below. Routes that don't all fit scroll under their heading and "Never mind", which stay put.
+
 ### The flask
 
 Three more rules always hold.

@@ -9,6 +9,7 @@ main {
 .top { grid-area: top }
 .staff { grid-area: staff }
 .agenda { min-height: 6rem; margin: -4px; padding: 4px; overflow-y: auto }
+.orders { flex: none; display: flex; flex-direction: column; max-height: calc(100% - 7rem) }
 .stage { grid-area: stage; position: relative; overflow: hidden; background: linear-gradient(#9fd4ee, #e6f4f7 75%) }
 .news { grid-area: stage; z-index: 1; place-self: start; max-width: 42%; margin: 8px; pointer-events: none }
 .side { grid-area: side; display: flex; flex-direction: column; gap: 16px; padding: 14px; overflow-y: auto; border-inline-start: 4px solid #5b3d2a }
@@ -21,14 +22,24 @@ main {
   .staff { display: grid; overflow-y: auto }
 }
 
-/* On a small screen the page scrolls, with the clock held at the top and the routes at the bottom. */
+/* On a small screen the page scrolls, with the clock held at the top and the routes at the bottom.
+   in_view.stet has the same test. */
 @media (max-width: 1080px), (max-height: 560px) {
-  main { grid-template: "top" "stage" "news" "agenda" "staff" "orders" 1fr / minmax(0, 1fr); height: auto; min-height: 100dvh }
+  main { grid-template: "top" "stage" "news" "agenda" "staff" "orders" 1fr / minmax(0, 1fr); height: auto; min-height: 100dvh; --room: calc(100dvh - var(--bar)) }
   .top { position: sticky; top: 0; z-index: 3 }
   .stage { width: 100%; max-height: 75dvh; aspect-ratio: 11 / 7 }
   .news { grid-area: news; max-width: none; min-height: 2rem; margin-bottom: 0 }
   .side { display: contents }
   .agenda { grid-area: agenda; margin: 0; padding: 8px }
-  .orders { grid-area: orders; align-self: start; padding: 8px }
-  .orders:has(:global(.choice)) { position: sticky; bottom: 0; z-index: 2; padding: 0; box-shadow: 0 -8px 24px rgb(0 0 0 / 0.45) }
+  .orders { grid-area: orders; align-self: start; max-height: none; padding: 8px }
+
+  /* The routes leave some of the page showing, unless they'd have too little room themselves. */
+  .orders:has(:global(.choice)) {
+    position: sticky;
+    bottom: 0;
+    z-index: 2;
+    max-height: max(var(--room) - 8rem, min(var(--room), 13rem));
+    padding: 0;
+    box-shadow: 0 -8px 24px rgb(0 0 0 / 0.45);
+  }
 }

@@ -6,6 +6,7 @@ import ./dialogs/report_card { ReportCard }
 import ./dialogs/timetable { Timetable }
 import ./dialogs/welcome { Welcome }
 import ./game
+import ./in_view
 import ./keys
 import ./panels/bulletin { Bulletin }
 import ./panels/orders { Orders }
@@ -35,7 +36,7 @@ claim before saves.give_up() { dialog.confirm returned true }
 claim before Storage.set(_, _, text) { text is not none or dialog.confirm returned true }
 
 view Page() {
-  <main class="light soup-{game.weekday.name}" on.keydown={keys.press(event)}>
+  <main class="light soup-{game.weekday.name}" style.--bar="{in_view.bar_height}px" on.keydown={keys.press(event)}>
     <div class="top"><TopBar/></div>
     <div class="stage">
       <Zoomable label="The school" fills={true} most={4.0}><SchoolMap/></Zoomable>

@@ -46,7 +46,7 @@ pub fn Screen.scroll_page(self, pixels: F64) { @tab.scroll_by(css("time"), 0.0, 
 pub fn Screen.scroll_orders_to(self, selector: Str) -> Bool {
   for _ in 0..60 {
     if @shows(selector) { return true }
-    @tab.scroll_by(css("#orders"), 0.0, 12.0)
+    @tab.scroll_by(css(".question"), 0.0, 12.0)
   }
 
   false

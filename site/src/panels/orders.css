@@ -1,5 +1,12 @@
-section { position: relative; display: grid; gap: 8px; padding: 12px; background: var(--board); border: 4px solid #a5733f; border-radius: var(--radius); color: var(--paper) }
-h2 { padding-inline-end: 24px; font-size: 1.02rem; line-height: 1.45 }
+section { display: flex; flex-direction: column; gap: 8px; min-height: 0; padding: 12px; background: var(--board); border: 4px solid #a5733f; border-radius: var(--radius); color: var(--paper) }
+section > * { flex: none; margin-block: 0 }
+header { display: flex; align-items: start; justify-content: space-between; margin: -6px -6px -6px 0 }
+header h2 { margin: 0; padding-block: 6px }
+
+/* The padding is for the ring round whatever has the focus. */
+.question { flex: initial; display: grid; grid-auto-rows: max-content; gap: 8px; margin: -4px; padding: 4px; overflow-y: auto; scroll-padding: 4px }
+
+h2 { font-size: 1.02rem; line-height: 1.45 }
 h2 b { padding: 2px 7px; background: var(--coat); border-radius: 6px; color: white; white-space: nowrap }
 p { margin: 0; font-size: 0.86rem; line-height: 1.35 }
 .prompt { color: #d5e7da }
@@ -35,6 +42,15 @@ li { margin: 0 }
 .offer { display: grid; gap: 6px; padding-top: 8px; border-top: 1px solid #ffffff40 }
 .offer button { background: color-mix(in srgb, var(--soup) 45%, white); border: 0; color: var(--ink); font-size: 0.88rem; font-weight: 700 }
 .just-go { justify-self: start; border: 1px solid currentColor; color: var(--paper); font-size: 0.85rem }
-.take-back { justify-self: start; display: flex; align-items: center; gap: 5px; color: var(--custard); font-size: 0.85rem }
-.dismiss { position: absolute; top: 6px; right: 6px; color: var(--paper) }
+.take-back { align-self: start; display: flex; align-items: center; gap: 5px; color: var(--custard); font-size: 0.85rem }
+.dismiss { flex: none; color: var(--paper) }
 .dismiss:hover, .just-go:hover { background: #ffffff24 }
+
+/* In a low window, the room goes to what can be pressed. */
+@media (max-height: 460px) {
+  section { gap: 6px; padding: 6px 8px; border-width: 2px }
+  h2 { font-size: 0.9rem }
+  ol { grid-template-columns: repeat(auto-fit, minmax(min(19rem, 100%), 1fr)) }
+  li { display: grid }
+  section:has(.choice) .prompt { display: none }
+}

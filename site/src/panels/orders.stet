@@ -11,14 +11,31 @@ import ../words
 pub view Orders() {
   // With a tabindex, the panel takes the focus when the button that had it goes.
   <section id="orders" aria-label="Orders" tabindex="-1">
-    match (picks.teacher, picks.goal) {
-      _ if game.today.is_over() => <Prompt title="School's out" text="The report has the details."/>
-      (some(who), some(goal)) => {
+    if picks.teacher is some(who) and picks.goal is some(goal) {
+      <header>
         <h2 class="who-{who.name}"><b>{who.full_name()}</b>" → {goal_title(goal)}"</h2>
         <button class="ghost icon small dismiss" aria-label="Never mind" on.click={picks.move_on()}>
           <Icon name={icons.x}/>
         </button>
-        if picks.advice is some(advice) { <Options who={who} goal={goal} advice={advice}/> }
+      </header>
+    }
+    <Question key={(picks.teacher, picks.goal)}/>
+    for who in prospects.in_want_of_soup(game.today) { <Offer who={who}/> }
+    if game.can_take_back {
+      <button class="link take-back" on.click={game.take_back()}>
+        <Icon name={icons.undo_2}/>"Take back the last order"
+      </button>
+    }
+  </section>
+}
+
+// This is the part that scrolls when there's too little room. Each new pick starts it at the top.
+view Question() {
+  <div class="question">
+    match (picks.teacher, picks.goal) {
+      _ if game.today.is_over() => <Prompt title="School's out" text="The report has the details."/>
+      (some(who), some(goal)) => if picks.advice is some(advice) {
+        <Options who={who} goal={goal} advice={advice}/>
       }
       (some(who), none) => <Prompt
         title="Where should {who.full_name()} go?"
@@ -43,13 +60,7 @@ pub view Orders() {
         <Icon name={icons.footprints}/>"Just go there"
       </button>
     }
-    for who in prospects.in_want_of_soup(game.today) { <Offer who={who}/> }
-    if game.can_take_back {
-      <button class="link take-back" on.click={game.take_back()}>
-        <Icon name={icons.undo_2}/>"Take back the last order"
-      </button>
-    }
-  </section>
+  </div>
 }
 
 fn goal_title(goal: Goal) -> Text {

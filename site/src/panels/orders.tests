@@ -1,8 +1,8 @@
 import random
-import test_tabs { css }
+import test_tabs { BrowserTab, css }
 import ../looking { Screen, open_screen, windows }
 import ../playing { dispatch, pick, take_up }
-import ../rules/choices
+import ../rules/choices { Goal }
 import ../rules/samples { random_day, random_goal, run_until }
 
 with test_tabs
@@ -64,17 +64,12 @@ test "in any window, wherever it's scrolled, any routes can be read, reached and
     take_up(tab, day)
     if scroll > 0.0 {
       // This leaves an order to take back.
-      tab.press_in("The hall", "enter")
+      aim_at(tab, :go(:hall))
       tab.press(if who == :pomfret { "2" } else { "1" })
       tab.press_in(css(".orders li:last-child .choice"), "enter")
     }
 
-    match goal {
-      :fix(mishap) => tab.press_in(css(".trouble", showing: mishap.title), "enter")
-      :go(place) => tab.press_in("The {place.label}", "enter")
-    }
-
-    if tab.is_visible("Just go there") and goal is :go(_) { tab.press_in("Just go there", "enter") }
+    aim_at(tab, goal)
     tab.press("{Int(who) + 1}")
     screen.scroll_page(scroll)
     expect tab.count(css(".choice")) > 0
@@ -82,5 +77,15 @@ test "in any window, wherever it's scrolled, any routes can be read, reached and
     saved = tab.stored(:unsent, "soup.afternoon")
     screen.tap(".dismiss")
     expect tab.count(css(".choice")) == 0 and tab.stored(:unsent, "soup.afternoon") == saved
+  }
+}
+
+fn aim_at(tab: BrowserTab, goal: Goal) {
+  match goal {
+    :fix(mishap) => tab.press_in(css(".trouble", showing: mishap.title), "enter")
+    :go(place) => {
+      tab.press_in("The {place.label}", "enter")
+      if tab.is_visible("Just go there") { tab.press_in("Just go there", "enter") }
+    }
   }
 }
