@@ -1,5 +1,8 @@
 import test_tabs { BrowserTab, css, wait }
-import ./playing { choose_to_walk, load_flask, news, open_game, run, run_to, send_on_foot, soup }
+import ./looking { Screen, open_screen }
+import ./playing {
+  choose_to_walk, find_all, load_flask, news, open_game, run, run_to, send_on_foot, soup,
+}
 
 with test_tabs
 
@@ -150,4 +153,49 @@ test "a finger can carry out a rescue, on a phone" {
   expect not tab.overflows_horizontally(css("html"))
   tab.tap(each("Spoonful for Mr Singh", "Give Mr Singh a spoonful"))
   expect card(tab, "singh") == ["Must leave the drain by 2:11"]
+}
+
+const spoonful_offered = ".offer button:last-child"
+
+test "when the clock stops for a rescue, the spoonful can be tapped without scrolling" {
+  set_time_limit(120s)
+  (width, height) = each((360, 640), (390, 844), (740, 360), (960, 900))
+  screen = open_screen(width, height, has_touch: true)
+  tab = screen.tab
+  load_flask(tab, "Miss Tuttle", 1)
+  tab.press_in("The burrow", "enter")
+  send_on_foot(tab, "tuttle")
+  screen.scroll_page(-5000.0)
+  run_to(tab, "1:26")
+  expect run(tab) == "1:30" and tab.texts(css(spoonful_offered)) == ["Give Miss Tuttle a spoonful"]
+  screen.tap(spoonful_offered)
+  expect tab.texts(css(".who-tuttle .size")) == ["1 crouton"] and soup(tab) == (8, 0)
+}
+
+test "so can one that the flask has come for, and it doesn't keep the player from the cards" {
+  set_time_limit(120s)
+  screen = open_screen(360, 640, has_touch: true)
+  tab = screen.tab
+  strand_singh(tab)
+  load_flask(tab, "Miss Tuttle", 2)
+  tab.tap("Send the flask to Mr Singh")
+  wait(1s)
+  choose_to_walk(tab)
+  screen.scroll_page(-5000.0)
+  expect run(tab) == "1:45" and tab.texts(css(spoonful_offered)) == ["Give Mr Singh a spoonful"]
+  expect screen.shows(spoonful_offered)
+  expect_cards_in_reach(screen)
+  screen.tap(spoonful_offered)
+  expect tab.texts(css(".who-singh .size")) == ["2 teacup"] and soup(tab) == (7, 1)
+}
+
+fn expect_cards_in_reach(screen: Screen) {
+  buttons = find_all(screen.tab, "button", parent: ".roster")
+  expect buttons.size >= 18
+  for button in buttons {
+    // This puts it just under the top bar, or as near as the page will go.
+    bar = screen.tab.bounding_box(css(".top"))
+    screen.scroll_page(screen.tab.bounding_box(css(button)).y - bar.height)
+    expect screen.shows(button)
+  }
 }
