@@ -1,9 +1,10 @@
 import random
 import test_tabs { BrowserTab, css }
 import ../looking { Screen, open_screen, windows }
-import ../playing { dispatch, pick, take_up }
+import ../playing { dispatch, find_all, pick, run, take_up }
 import ../rules/choices { Goal }
-import ../rules/samples { random_day, random_goal, run_until }
+import ../rules/samples { day_before_last_calls, random_day, random_goal, run_until }
+import ../rules/school { Place }
 
 with test_tabs
 
@@ -88,4 +89,37 @@ fn aim_at(tab: BrowserTab, goal: Goal) {
       if tab.is_visible("Just go there") { tab.press_in("Just go there", "enter") }
     }
   }
+}
+
+test "in any window, wherever it's scrolled, everyone the clock stops for gets an offer in view" {
+  set_time_limit(5m)
+  (width, height) = each(windows)
+  screen = open_screen(width, height, has_touch: width < 960)
+  tab = screen.tab
+  var rng = random.new(width * height)
+  several = 2 + rng.below(4)
+
+  // So many are in the belfry with the flask. Some are stuck, and the rest have their last call.
+  for (count, stuck) in [(1, 1), (6, 6), (6, 0), (several, 1 + rng.below(several - 1))] {
+    rooms = Who.all.map(who => if Int(who) < count { Place.belfry } else { :staff_room })
+    take_up(tab, day_before_last_calls(rooms, :pomfret, early: Who.all[..stuck]))
+    screen.scroll_page(-5000.0)
+    screen.scroll_page(F64(rng.below(3) * 500))
+    expect run(tab) == "1:26"
+    for who in Who.all[stuck..count].reversed() {
+      expect tab.texts(css(".orders h2")) == ["{who.full_name()} → the staff room"]
+      expect screen.shows(".orders h2") and screen.shows(".orders li:first-child .choice")
+      expect shows_spoonful(screen, who)
+      screen.tap(".dismiss")
+    }
+
+    for who in Who.all[..stuck] { expect shows_spoonful(screen, who) }
+  }
+}
+
+fn shows_spoonful(screen: Screen, who: Who) -> Bool {
+  find_all(screen.tab, "button", parent: ".orders").any(
+    button => screen.tab.texts(css(button)) == ["Give {who.full_name()} a spoonful"]
+      and screen.shows(button)
+  )
 }

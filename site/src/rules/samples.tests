@@ -28,11 +28,12 @@ pub fn load_flask(edit day: Day, who: Who, spoonfuls: Int) {
 }
 
 // It's 1:25, and each teacher has gone to their room in `rooms`, as big as its way out allows. So
-// those in nooks have a last call at 1:26, and are stuck from 1:27. The flask is full.
-pub fn day_before_last_calls(rooms: [Place], holder: Who, troubles: List<Trouble> = []) -> Day {
+// those in nooks have a last call at 1:26, and are stuck from 1:27, or a minute sooner if they're
+// `early`. The flask is full.
+pub fn day_before_last_calls(rooms: [Place], holder: Who, early: List<Who> = []) -> Day {
   exits = rooms.filter_map(room => routes.roomiest_exit(room))
-  lunch = exits.map(exit => Body { size: exit.kind.limit, since: 0 })
-  var day = Day(Setup { lunch, spoonfuls: 9, troubles })
+  lunch = Who.all.map(who => Body { size: exits[Int(who)].kind.limit, since: if early.has(who) { -1 } else { 0 } })
+  var day = Day(Setup { lunch, spoonfuls: 9, troubles: [] })
   load_flask(edit day, holder, day.size_of(holder))
   for who in Who.all {
     ways = advise(day, who, :go(rooms[Int(who)])).choices
