@@ -48,6 +48,8 @@ It left the rest open, and this is what was decided.
 These hold in any window from 320 pixels wide and 320 high.
 
 - On a small screen the page scrolls, with the top bar held above it and the routes below. Routes that don't all fit scroll under their heading and "Never mind", which stay put.
+- When the clock stops for a rescue, a small screen brings the spoonful up where the routes would be, for everyone who can have one. It stays until it's given, or is declined by "Not now", by Escape once the routes are closed, or by running the clock. It's then at the foot of the page. Winding back brings up any rescue that can be made at that minute.
+- A last call's spoonful is shown under its routes. If there's no room for other teachers' spoonfuls too, they scroll, and each is shown in its turn.
 
 ### The flask
 

@@ -33,13 +33,15 @@ main {
   .agenda { grid-area: agenda; margin: 0; padding: 8px }
   .orders { grid-area: orders; align-self: start; max-height: none; padding: 8px }
 
-  /* The routes leave some of the page showing, unless they'd have too little room themselves. */
-  .orders:has(:global(.choice)) {
+  /* The routes, or a rescue's offer, leave some of the page showing, unless they'd have too little room themselves. */
+  .orders:has(:global(.choice), :global(.urgent)) {
     position: sticky;
     bottom: 0;
     z-index: 2;
-    max-height: max(var(--room) - 8rem, min(var(--room), 13rem));
+    max-height: max(var(--room) - 8rem, min(var(--room), var(--least, 13rem)));
     padding: 0;
     box-shadow: 0 -8px 24px rgb(0 0 0 / 0.45);
   }
+
+  .orders:has(:global(.offer)) { --least: 20rem }
 }

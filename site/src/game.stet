@@ -91,6 +91,7 @@ pub fn wind_back() {
   @bulletin = @bulletin_before_run
   picks.clear()
   picks.offer_ways_out()
+  picks.urge_rescue()
 }
 
 // While this runs, the page says why the clock can't be wound back.
@@ -164,12 +165,12 @@ fn pass_minute() {
   if @last_run_began == before.now { @bulletin_before_run = @bulletin }
   @fraction -= 1.0
   announce(status.news(@today))
-  if @today.is_over()
-      or status.needs_a_decision(@today)
-      or status.brings_soup_to_the_stuck(before, @today) {
+  has_rescue = status.brings_soup_to_the_stuck(before, @today)
+  if @today.is_over() or status.needs_a_decision(@today) or has_rescue {
     stop_clock()
     @fraction = 0.0
     picks.offer_ways_out()
+    if has_rescue { picks.urge_rescue() }
   }
 
   if @today.is_over() { ring_final_bell() }

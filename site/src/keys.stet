@@ -31,7 +31,7 @@ pub fn press(event: KeyEvent) {
     :wind_back => game.wind_back()
     :take_back => game.take_back()
     :pick(who) => picks.choose_teacher(who)
-    :cancel => picks.move_on()
+    :cancel => picks.never_mind()
     :help => showing.open(:welcome)
   }
 }

@@ -61,6 +61,6 @@ pub fn Screen.tap(self, selector: Str) {
 
 // The least that's promised, phones both ways up, and the corners of each layout in app.css.
 pub const windows: List<(Int, Int)> = [
-  (320, 320), (320, 568), (500, 320), (501, 320), (740, 360), (821, 320), (960, 900), (1080, 561),
+  (320, 320), (320, 461), (320, 568), (500, 320), (501, 320), (740, 360), (821, 320), (960, 900), (1080, 561),
   (1400, 560), (1081, 561), (1280, 620),
 ]

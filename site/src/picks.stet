@@ -14,6 +14,10 @@ var pointed_at: Choice? = none
 // Those who have had a last call this minute, but haven't yet been offered their way out.
 var still_to_offer: List<Who> = []
 
+// A rescue is pressed on the player from when the clock stops for it, until they decline it.
+var may_urge_rescue = false
+pub live is_urging_rescue = @may_urge_rescue and Who.all.any(who => status.is_stuck_with_soup(game.today, who))
+
 // Until the player picks something else, it's the most urgent trouble that wants an answer.
 pub live goal = current_goal()
 pub live advice = current_advice()
@@ -37,11 +41,22 @@ pub fn point_at(choice: Choice) { @pointed_at = choice }
 
 pub fn clear() {
   @still_to_offer = []
+  decline_rescue()
+  move_on()
+}
+
+pub fn urge_rescue() { @may_urge_rescue = true }
+
+pub fn decline_rescue() { @may_urge_rescue = false }
+
+// The routes go first, and a rescue's offer only once they have.
+pub fn never_mind() {
+  if @advice is none { decline_rescue() }
   move_on()
 }
 
 // Drops what's picked, and brings up the next last call if there is one.
-pub fn move_on() {
+fn move_on() {
   if is_showing_a_way_out() { @still_to_offer.retain(who => who != @teacher) }
   @teacher = none
   @chosen_goal = none

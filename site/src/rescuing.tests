@@ -189,6 +189,34 @@ test "so can one that the flask has come for, and it doesn't keep the player fro
   expect tab.texts(css(".who-singh .size")) == ["2 teacup"] and soup(tab) == (7, 1)
 }
 
+test "a rescue that's declined gets out of the way, and comes back if the clock is wound back" {
+  set_time_limit(120s)
+  screen = open_screen(360, 640, has_touch: true)
+  tab = screen.tab
+  load_flask(tab, "Mr Singh", 1)
+  send_on_foot(tab, "singh")
+  run_to(tab, "1:27")
+  screen.scroll_page(-5000.0)
+  expect screen.shows(spoonful_offered)
+  match each("button", "key", "clock") {
+    "button" => screen.tap(".not-now")
+    "key" => {
+      // The first Escape only closes the routes.
+      tab.press("1")
+      tab.press("escape")
+      expect screen.shows(spoonful_offered)
+      tab.press("escape")
+    }
+    else => expect run(tab) == "1:36"
+  }
+
+  expect tab.bounding_box(css(".orders")).y > 640.0 and tab.is_visible("Give Mr Singh a spoonful")
+  if tab.texts(css("time")) == ["1:27"] { expect run(tab) == "1:36" }
+  tab.click("Wind back to 1:27")
+  screen.tap(spoonful_offered)
+  expect news(tab).has("Mr Singh freed himself in the drain!")
+}
+
 fn expect_cards_in_reach(screen: Screen) {
   buttons = find_all(screen.tab, "button", parent: ".roster")
   expect buttons.size >= 18

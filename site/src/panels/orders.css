@@ -4,7 +4,12 @@ header { display: flex; align-items: start; justify-content: space-between; marg
 header h2 { margin: 0; padding-block: 6px }
 
 /* The padding is for the ring round whatever has the focus. */
-.question { flex: initial; display: grid; grid-auto-rows: max-content; gap: 8px; margin: -4px; padding: 4px; overflow-y: auto; scroll-padding: 4px }
+.question, .spoons { display: grid; grid-auto-rows: max-content; margin: -4px; padding: 4px; overflow-y: auto; scroll-padding: 4px }
+.question { flex: 0 1000 auto; gap: 8px }
+
+/* However many spoonfuls are on offer, the first route still shows. */
+section:has(.spoons > * + *) { --first-route: 6.75rem }
+.question:has(.choice, .just-go, .refusal) { min-height: var(--first-route, 3.75rem) }
 
 h2 { font-size: 1.02rem; line-height: 1.45 }
 h2 b { padding: 2px 7px; background: var(--coat); border-radius: 6px; color: white; white-space: nowrap }
@@ -39,12 +44,22 @@ li { margin: 0 }
 
 .refusal { display: grid; grid-template-columns: auto 1fr; gap: 7px; color: #ffc9bf }
 
-.offer { display: grid; gap: 6px; padding-top: 8px; border-top: 1px solid #ffffff40 }
-.offer button { background: color-mix(in srgb, var(--soup) 45%, white); border: 0; color: var(--ink); font-size: 0.88rem; font-weight: 700 }
+.offer { flex: initial; display: grid; grid-template: auto minmax(0, 1fr) / 1fr auto; align-items: center; min-height: 0; padding-top: 8px; border-top: 1px solid #ffffff40 }
+.offer .prompt, .not-now { margin-bottom: 6px }
+.not-now { display: none; min-height: 24px; color: var(--custard); font-size: 0.85rem }
+.spoons { grid-area: 2 / 1 / auto / -1; align-self: stretch; grid-template-columns: repeat(auto-fit, minmax(8rem, 1fr)); gap: 6px }
+.spoons button { padding: 2px 8px; line-height: 1.15; white-space: normal; background: color-mix(in srgb, var(--soup) 45%, white); border: 0; color: var(--ink); font-size: 0.88rem; font-weight: 700 }
 .just-go { justify-self: start; border: 1px solid currentColor; color: var(--paper); font-size: 0.85rem }
 .take-back { align-self: start; display: flex; align-items: center; gap: 5px; color: var(--custard); font-size: 0.85rem }
 .dismiss { flex: none; color: var(--paper) }
 .dismiss:hover, .just-go:hover { background: #ffffff24 }
+
+/* On a small screen a rescue comes up by itself, as just its offer. app.css has the same test. */
+@media (max-width: 1080px), (max-height: 560px) {
+  .not-now { display: block }
+  section:has(.not-now) > .question { display: none }
+  .offer:has(.not-now) { padding-top: 0; border-top: 0 }
+}
 
 /* In a low window, the room goes to what can be pressed. */
 @media (max-height: 460px) {
@@ -53,4 +68,13 @@ li { margin: 0 }
   ol { grid-template-columns: repeat(auto-fit, minmax(min(19rem, 100%), 1fr)) }
   li { display: grid }
   section:has(.choice) .prompt { display: none }
+  .question { --first-route: 3.75rem }
+  .offer { padding-top: 0; border-top: 0 }
+  .spoons { gap: 4px }
+  .spoons button { min-height: 36px; gap: 4px; padding-inline: 4px; font-size: 0.8rem }
+}
+
+/* There's only room for this again once the routes or the offer have gone. */
+@media (max-width: 500px) and (max-height: 360px) {
+  header ~ .offer ~ .take-back { display: none }
 }

@@ -6,6 +6,7 @@ import ../picks
 import ../rules/cast { Who }
 import ../rules/choices { Advice, Choice, Goal }
 import ../rules/prospects
+import ../rules/status
 import ../words
 
 pub view Orders() {
@@ -14,13 +15,17 @@ pub view Orders() {
     if picks.teacher is some(who) and picks.goal is some(goal) {
       <header>
         <h2 class="who-{who.name}"><b>{who.full_name()}</b>" → {goal_title(goal)}"</h2>
-        <button class="ghost icon small dismiss" aria-label="Never mind" on.click={picks.move_on()}>
+        <button
+          class="ghost icon small dismiss"
+          aria-label="Never mind"
+          on.click={picks.never_mind()}
+        >
           <Icon name={icons.x}/>
         </button>
       </header>
     }
     <Question key={(picks.teacher, picks.goal)}/>
-    for who in prospects.in_want_of_soup(game.today) { <Offer who={who}/> }
+    <Offer/>
     if game.can_take_back {
       <button class="link take-back" on.click={game.take_back()}>
         <Icon name={icons.undo_2}/>"Take back the last order"
@@ -75,12 +80,25 @@ view Prompt(title: Str, text: Str) {
   <p class="prompt">{text}</p>
 }
 
-view Offer(who: Who) {
-  <div class="offer">
-    <p class="prompt">"There's soup in the {game.today.teacher(who).bound_for.label}."</p>
-    <button on.click={game.handle_soup(:spoonful(who))}>
-      <Icon name={icons.soup}/>"Give {who.full_name()} a spoonful"
-    </button>
+// They're all in the flask's room. If there isn't space for every button, the picked teacher's
+// comes first, and then those of the stuck.
+view Offer() {
+  live wanting = prospects.in_want_of_soup(game.today)
+    .sorted_by(who => (picks.teacher != who, not status.is_stuck(game.today, who)))
+
+  if @wanting.is_empty() { return }
+  <div class="offer" class.urgent={picks.is_urging_rescue}>
+    <p class="prompt">"There's soup in the {game.today.flask_bound_for().label}."</p>
+    if picks.is_urging_rescue and picks.advice is none {
+      <button class="link not-now" on.click={picks.decline_rescue()}>"Not now"</button>
+    }
+    <div class="spoons" key={picks.teacher}>
+      for who in @wanting {
+        <button on.click={game.handle_soup(:spoonful(who))}>
+          <Icon name={icons.soup}/>"Give {who.full_name()} a spoonful"
+        </button>
+      }
+    </div>
   </div>
 }
 

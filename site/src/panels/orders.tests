@@ -110,7 +110,7 @@ test "in any window, wherever it's scrolled, everyone the clock stops for gets a
       expect tab.texts(css(".orders h2")) == ["{who.full_name()} → the staff room"]
       expect screen.shows(".orders h2") and screen.shows(".orders li:first-child .choice")
       expect shows_spoonful(screen, who)
-      screen.tap(".dismiss")
+      screen.tap(if rng.below(2) == 0 { ".dismiss" } else { ".orders li:first-child .choice" })
     }
 
     for who in Who.all[..stuck] { expect shows_spoonful(screen, who) }
