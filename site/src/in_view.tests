@@ -1,6 +1,9 @@
-import test_tabs { css }
-import ./looking { Screen, open_screen }
-import ./playing { soup }
+import test_tabs { css, wait }
+import ./looking { Screen, open_screen, windows }
+import ./playing { run, soup, take_up }
+import ./rules/cast { Who }
+import ./rules/samples { day_before_last_calls }
+import ./rules/school { Place }
 
 with test_tabs
 
@@ -29,4 +32,76 @@ test "with the routes up in a narrow window, whatever Tab reaches is in view" {
     == 12
   expect tab_through(screen, "shift+tab", last, first).size == names.size
   expect soup(screen.tab) == (9, 0) and screen.shows(".dismiss")
+}
+
+test "in any window, the focus can be seen with the routes or a rescue up, or the school zoomed" {
+  set_time_limit(5m)
+  (width, height) = each(windows)
+  screen = open_screen(width, height)
+  tab = screen.tab
+  (first, last) = ("Choose a day", "Take flask, Miss Tuttle")
+  tab.press_in("The library", "enter")
+  tab.press("6")
+  expect tab.count(css(".choice")) == 6
+  expect tab_through(screen, "tab", first, last).size >= 48
+  _ = tab_through(screen, "shift+tab", last, first)
+
+  await_rescue(screen)
+  expect run(tab) == "1:26"
+  tab.press_in("Zoom in", "enter")
+  _ = tab_through(screen, "shift+tab", last, first)
+}
+
+// At 1:26, Mrs Pomfret will be stuck in the belfry with the flask.
+fn await_rescue(screen: Screen) {
+  rooms = Who.all.map(who => if who == :pomfret { Place.belfry } else { :staff_room })
+  take_up(screen.tab, day_before_last_calls(rooms, :pomfret, early: [:pomfret]))
+}
+
+test "nor is it hidden by routes or a rescue that come up over it, or lost when they go" {
+  set_time_limit(5m)
+  (width, height) = each(windows)
+  screen = open_screen(width, height)
+  tab = screen.tab
+  for (control, key) in [
+    ("Spoonful for Dr Lin", "5"),
+    (css(".who-tuttle .pick"), "enter"),
+    ("The drain", "6"),
+  ] {
+    focus_at_the_foot(screen, control)
+    tab.press(key)
+    expect screen.shows(":focus")
+      and screen.shows(".dismiss")
+      and screen.shows("li:first-child > .choice")
+    tab.press("escape")
+    expect screen.shows(":focus")
+  }
+
+  tab.press("5")
+  tab.press_in("Never mind", "enter")
+  expect screen.shows(":focus")
+
+  await_rescue(screen)
+  focus_at_the_foot(screen, "Spoonful for Dr Lin")
+  tab.press("r")
+  wait(1s)
+  expect screen.shows(":focus") and screen.shows(".spoons button")
+}
+
+fn focus_at_the_foot(screen: Screen, control: Str) {
+  screen.tab.focus(control)
+  screen.tab.press("tab")
+  screen.tab.press("shift+tab")
+  box = screen.tab.bounding_box(control)
+  screen.scroll_page(box.y + box.height - F64(screen.height))
+}
+
+test "nor by the buttons at the foot of a dialog" {
+  set_time_limit(120s)
+  (width, height) = each((320, 320), (740, 360), (360, 640), (1081, 561))
+  screen = open_screen(width, height)
+  screen.tab.press_in("Choose a day", "enter")
+  (first, last) = (css(".tile.soup-monday"), "Back to Monday")
+  expect tab_through(screen, "tab", first, last).size == 6
+  _ = tab_through(screen, "shift+tab", last, first)
 }

@@ -14,17 +14,27 @@ pub fn open_screen(width: Int, height: Int, has_touch: Bool = false) -> Screen {
 }
 
 // Whether all of this is in the window, and is neither cut off by what's round it, nor under
-// the top bar or the orders.
+// the top bar, the orders or a dialog's buttons.
 pub fn Screen.shows(self, selector: Str) -> Bool {
   window = BoundingBox { x: 0.0, y: 0.0, width: F64(@width), height: F64(@height) }
-  frames = @tab.bounding_boxes(css(":is(main, main :not(.side)):has(:is({selector}))")) + [window]
-  covers = [".top", ".orders"]
-    .filter(cover => @tab.count(css(":is({selector}):is({cover} *)")) == 0)
-    .map(cover => @tab.bounding_box(css(cover)))
-  is_in_bar = @tab.count(css(":is({selector}):is(.top *)")) > 0
+  frames = @tab.bounding_boxes(css("main :not(.side):has(:is({selector}))")) + [window]
+  covers: List<Text> = if @is_in("dialog footer, .top", selector) {
+    []
+  } else if @is_in("dialog", selector) {
+    ["dialog > footer"]
+  } else if @is_in(".orders", selector) {
+    [".top"]
+  } else {
+    [".top", ".orders"]
+  }
+
   box = inside(@tab.bounding_box(css(selector)))
   frames.all(frame => holds(frame, box))
-    and (is_in_bar or not covers.any(cover => cover.overlaps(box)))
+    and not covers.any(cover => @tab.bounding_box(css(cover)).overlaps(box))
+}
+
+fn Screen.is_in(self, part: Str, selector: Str) -> Bool {
+  @tab.count(css(":is({part}) :is({selector})")) > 0
 }
 
 // The browser scrolls by whole pixels, so an edge may be out by part of one.
