@@ -36,7 +36,7 @@
 }
 
 /* Every dialog is a sheet of school paper, with its buttons kept in view. */
-.paper { --background: var(--paper); --card: var(--paper); --popover: var(--paper); width: min(56rem, 100% - 16px); max-width: none; padding: 24px 24px 0; background: var(--paper); color: var(--ink) }
+.paper { --background: var(--paper); --card: var(--paper); --popover: var(--paper); width: min(56rem, 100% - 16px); max-width: none; padding: 24px 24px 0; scroll-padding-block: 5px 5rem; background: var(--paper); color: var(--ink) }
 .paper[open] { display: grid; grid-template-columns: minmax(0, 1fr); grid-auto-rows: max-content; gap: 16px }
 .paper > * { margin-block: 0 }
 .paper h2 { font: 700 clamp(1.5rem, 5vw, 2.1rem) / 1.15 var(--font-heading); outline: none }

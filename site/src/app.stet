@@ -1,4 +1,3 @@
-import extra/zoomable { Zoomable }
 import widgets/dialog
 import widgets/tooltips
 import ./afternoon
@@ -13,7 +12,7 @@ import ./panels/orders { Orders }
 import ./panels/roster { Roster }
 import ./panels/top_bar { TopBar }
 import ./panels/troubles { Troubles }
-import ./picture/school_map { SchoolMap }
+import ./picture/school_frame { SchoolFrame }
 import ./rules/sitting { Sitting }
 import ./saves
 import ./showing
@@ -36,13 +35,22 @@ claim before saves.give_up() { dialog.confirm returned true }
 claim before Storage.set(_, _, text) { text is not none or dialog.confirm returned true }
 
 view Page() {
-  <main class="light soup-{game.weekday.name}" style.--bar="{in_view.bar_height}px" on.keydown={keys.press(event)}>
+  <main
+    class="light soup-{game.weekday.name}"
+    style.--bar="{in_view.bar_height}px"
+    on.keydown={keys.press(event)}
+    on.focusin={in_view.note_focus()}
+    on.focusout={in_view.note_focus()}
+  >
     <div class="top"><TopBar/></div>
-    <div class="stage">
-      <Zoomable label="The school" fills={true} most={4.0}><SchoolMap/></Zoomable>
-    </div>
+    <div class="stage"><SchoolFrame/></div>
     <div class="news"><Bulletin/></div>
-    <div class="side"><div class="agenda"><Troubles/></div><div class="orders"><Orders/></div></div>
+    <div class="side">
+      <div class="agenda"><Troubles/></div>
+      <div class="orders" class.docked={in_view.is_docked} style.bottom="{-in_view.tuck}px">
+        <Orders/>
+      </div>
+    </div>
     <div class="staff"><Roster/></div>
     match showing.sheet {
       some(:report) => <ReportCard/>

@@ -1,4 +1,4 @@
-import test_tabs { css, wait }
+import test_tabs { css, role, wait }
 import ./looking { Screen, open_screen, windows }
 import ./playing { run, soup, take_up }
 import ./rules/cast { Who }
@@ -26,7 +26,7 @@ test "with the routes up in a narrow window, whatever Tab reaches is in view" {
   (width, height) = each((960, 900), (1024, 700))
   screen = open_screen(width, height)
   screen.tab.press("5")
-  (first, last) = ("Choose a day", "Take flask, Miss Tuttle")
+  (first, last) = (role(:button, "Choose a day"), "Take flask, Miss Tuttle")
   names = tab_through(screen, "tab", first, last)
   expect names.count(name => name.starts_with("Spoonful for") or name.starts_with("Take flask"))
     == 12
@@ -39,7 +39,7 @@ test "in any window, the focus can be seen with the routes or a rescue up, or th
   (width, height) = each(windows)
   screen = open_screen(width, height)
   tab = screen.tab
-  (first, last) = ("Choose a day", "Take flask, Miss Tuttle")
+  (first, last) = (role(:button, "Choose a day"), "Take flask, Miss Tuttle")
   tab.press_in("The library", "enter")
   tab.press("6")
   expect tab.count(css(".choice")) == 6
@@ -94,6 +94,19 @@ fn focus_at_the_foot(screen: Screen, control: Str) {
   screen.tab.press("shift+tab")
   box = screen.tab.bounding_box(control)
   screen.scroll_page(box.y + box.height - F64(screen.height))
+}
+
+test "nor by the news, where that lies over the school" {
+  set_time_limit(120s)
+  (width, height) = each((1081, 561), (1280, 620), (1280, 800))
+  tab = open_screen(width, height).tab
+  take_up(tab, day_before_last_calls(List.filled(6, Place.belfry), :pomfret))
+  expect run(tab) == "1:26" and tab.count(css(".bulletin p")) == 6
+  tab.focus("The school")
+  for place in Place.all {
+    tab.press("tab")
+    expect not tab.bounding_box(css(".news")).overlaps(tab.bounding_box("The {place.label}"))
+  }
 }
 
 test "nor by the buttons at the foot of a dialog" {

@@ -16,7 +16,9 @@ var still_to_offer: List<Who> = []
 
 // A rescue is pressed on the player from when the clock stops for it, until they decline it.
 var may_urge_rescue = false
-pub live is_urging_rescue = @may_urge_rescue and Who.all.any(who => status.is_stuck_with_soup(game.today, who))
+
+pub live is_urging_rescue =
+  @may_urge_rescue and Who.all.any(who => status.is_stuck_with_soup(game.today, who))
 
 // Until the player picks something else, it's the most urgent trouble that wants an answer.
 pub live goal = current_goal()

@@ -87,7 +87,7 @@ view Offer() {
     .sorted_by(who => (picks.teacher != who, not status.is_stuck(game.today, who)))
 
   if @wanting.is_empty() { return }
-  <div class="offer" class.urgent={picks.is_urging_rescue}>
+  <div class="offer">
     <p class="prompt">"There's soup in the {game.today.flask_bound_for().label}."</p>
     if picks.is_urging_rescue and picks.advice is none {
       <button class="link not-now" on.click={picks.decline_rescue()}>"Not now"</button>

@@ -50,6 +50,7 @@ view Target(place: Place) {
 
   <rect
     class="target"
+    class.west={@room.middle() * 2 < layout.width}
     x={@room.left}
     y={@room.top()}
     width={@room.width}

@@ -32,7 +32,11 @@ pub fn load_flask(edit day: Day, who: Who, spoonfuls: Int) {
 // `early`. The flask is full.
 pub fn day_before_last_calls(rooms: [Place], holder: Who, early: List<Who> = []) -> Day {
   exits = rooms.filter_map(room => routes.roomiest_exit(room))
-  lunch = Who.all.map(who => Body { size: exits[Int(who)].kind.limit, since: if early.has(who) { -1 } else { 0 } })
+  lunch = Who.all.map(who => Body {
+    size: exits[Int(who)].kind.limit,
+    since: if early.has(who) { -1 } else { 0 },
+  })
+
   var day = Day(Setup { lunch, spoonfuls: 9, troubles: [] })
   load_flask(edit day, holder, day.size_of(holder))
   for who in Who.all {
