@@ -15,6 +15,7 @@ const focus_on_page = "main :focus-visible:not(.top *, .docked *, dialog, dialog
 const ring = 5.0
 
 var is_small = false
+var window_size = (0, 0)
 var came_by_keyboard = false
 
 // Whether the orders are held at the foot of a small screen.
@@ -29,6 +30,7 @@ pub var bar_height = 0.0
 task watch_window {
   loop {
     @is_small = Window.matches_media(small_screen)
+    @window_size = Window.size()
     await Window.wait_for(["resize"])
   }
 }
@@ -65,19 +67,19 @@ fn show_focus() {
 }
 
 fn top_of_dock() -> F64 {
-  F64(Window.size().1) - (page.rect(".docked")?.height else 0.0)
+  F64(@window_size.1) - (page.rect(".docked")?.height else 0.0)
 }
 
 // Someone who clicked on a thing and has scrolled away isn't taken back to it for pressing a key.
 fn is_focus_wanted() -> Bool {
   focus = focus_box() else return false
-  @came_by_keyboard or top_of_dock() - focus.height < focus.y < F64(Window.size().1)
+  @came_by_keyboard or top_of_dock() - focus.height < focus.y < F64(@window_size.1)
 }
 
-// A move or a run of the clock can make the cards or the orders taller.
+// The cards, the orders and the window can all change size while the focus stays where it is.
 task follow_moves {
   run while @is_small and not game.is_running
-  restart on game.today, @is_docked
+  restart on game.today, @is_docked, @window_size
 
   await next_draw()
   if is_focus_wanted() { show_focus() }

@@ -96,6 +96,18 @@ fn focus_at_the_foot(screen: Screen, control: Str) {
   screen.scroll_page(box.y + box.height - F64(screen.height))
 }
 
+test "nor when the screen is turned on its side, and back" {
+  screen = open_screen(360, 740)
+  screen.tab.press("5")
+  focus_at_the_foot(screen, "Spoonful for Dr Lin")
+  for (width, height) in [(740, 360), (360, 740)] {
+    screen.tab.resize(width, height)
+    wait(100ms)
+    turned = Screen { tab: screen.tab, width, height }
+    expect turned.shows(":focus") and turned.shows(".dismiss")
+  }
+}
+
 test "nor by the news, where that lies over the school" {
   set_time_limit(120s)
   (width, height) = each((1081, 561), (1280, 620), (1280, 800))
