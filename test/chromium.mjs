@@ -1,4 +1,5 @@
-// A real Chromium that can be killed and opened again on the same profile, which a page test's can't.
+// A real Chromium that can be killed and opened again on the same profile, or have its colors
+// forced, which a page test's can't.
 import { spawn } from "node:child_process";
 import { once } from "node:events";
 import { existsSync } from "node:fs";
@@ -65,6 +66,20 @@ export async function launch(profile) {
   const { sessionId } = await send("Target.attachToTarget", { targetId, flatten: true });
   return {
     visit: (url) => send("Page.navigate", { url }, sessionId),
+
+    // Sets media features, such as { "forced-colors": "active" }.
+    emulate(media) {
+      const features = Object.entries(media).map(([name, value]) => ({ name, value }));
+      return send("Emulation.setEmulatedMedia", { features }, sessionId);
+    },
+
+    resize(width, height) {
+      const metrics = { width, height, deviceScaleFactor: 1, mobile: false };
+      return send("Emulation.setDeviceMetricsOverride", metrics, sessionId);
+    },
+
+    // A PNG of the window, in base64.
+    screenshot: async () => (await send("Page.captureScreenshot", {}, sessionId)).data,
 
     // Calls a function in the page.
     async run(code, ...values) {
