@@ -48,6 +48,9 @@ test "each mishap's row, marker and prompt show the range that the rules use" {
     row = ".agenda li:nth-child({i + 1}) .trouble"
     lit = [1, 2, 3, 4, 5].filter(size => mishap.least <= size <= mishap.most)
     expect tab.texts(css("{row} .fits")) == lit.map(size => "{size}")
+
+    // No other size is written at all, so no style or theme can bring one out.
+    expect tab.texts(css("{row} .range i")).join("") == lit.map(size => "{size}").join("")
     expect tab.attribute(css("{row} .range"), "aria-label") == "Size {range(mishap)}"
     expect hangs_in_its_room(tab, ".marker:nth-last-child({32 - i})", mishap)
     tab.click(css(row))
