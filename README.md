@@ -52,6 +52,7 @@ These hold in any window from 320 pixels wide and 320 high.
 - A last call's spoonful is shown under its routes. If there's no room for other teachers' spoonfuls too, they scroll, and each is shown in its turn.
 - Whatever has the keyboard's focus is scrolled clear of the top bar, the routes, an offer and a dialog's buttons. If there's no room for both, the routes slide down until the focus moves on, and new routes or a rescue take the focus. A card that's taller than the room under the top bar is shown from its top.
 - A zoomed school follows the keyboard from room to room, and the news moves off the room that has the focus.
+- In high contrast, a trouble's row shows just the sizes that can fix it, and the picked trouble, card and route keep the theme's colors and get a thick edge.
 
 ### The flask
 

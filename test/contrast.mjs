@@ -26,7 +26,7 @@ await click("dialog .primary");
 
 async function fire(type, selector, index = 0) {
   const send = (type, selector, index) =>
-    document.querySelectorAll(selector)[index]?.dispatchEvent(new Event(type, { bubbles: true }));
+    document.querySelectorAll(selector)[index]?.dispatchEvent(new PointerEvent(type, { bubbles: true }));
   const isSent = async () => (await browser.run(send, type, selector, index)) !== undefined;
   assert(await becomesTrue(isSent), `no ${selector}`);
   await browser.run(async () => {

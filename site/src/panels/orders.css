@@ -78,3 +78,7 @@ li { margin: 0 }
 @media (max-width: 500px) and (max-height: 360px) {
   header ~ .offer ~ .take-back { display: none }
 }
+
+@media (forced-colors: active) {
+  .choice.previewed { padding: 4px 7px; border: 4px solid Highlight }
+}

@@ -71,3 +71,9 @@ strong { font-size: 0.9rem; white-space: nowrap }
   .verdict { margin-inline: -2px; font-size: 0.68rem }
   .action { font-size: 0.74rem }
 }
+
+/* As in troubles.css, a pick keeps the theme's colors and gets a thick edge. */
+@media (forced-colors: active) {
+  .pick[aria-pressed=true] { forced-color-adjust: auto; background: Canvas; color: CanvasText }
+  .teacher:has([aria-pressed=true]) { outline: 5px solid Highlight; outline-offset: -1px }
+}

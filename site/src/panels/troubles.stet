@@ -70,7 +70,9 @@ view Rumor(trouble: Trouble) {
 view SizeRange(mishap: Mishap) {
   <span class="range" role="img" aria-label="Size {words.size_range(mishap)}">
     for size in sizes.smallest..=sizes.full_height {
-      <i class.fits={mishap.suits(size)} style.height="{12 + size * 4}px">"{size}"</i>
+      <i class.fits={mishap.suits(size)} style.height="{12 + size * 4}px">
+        if mishap.suits(size) { "{size}" }
+      </i>
     }
   </span>
 }
