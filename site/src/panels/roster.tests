@@ -103,3 +103,11 @@ test "every verdict fits its pill, and the pill its card" {
     expect card.x <= pill.x and pill.x + pill.width <= card.x + card.width
   }
 }
+
+test "Mrs Pomfret's name fits her card" {
+  tab = open_game()
+  for width in [320, 1081, 1100] {
+    tab.resize(width, 740)
+    expect not tab.overflows_horizontally(css(".who-pomfret .pick strong, html"))
+  }
+}
