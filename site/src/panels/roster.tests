@@ -111,3 +111,15 @@ test "Mrs Pomfret's name fits her card" {
     expect not tab.overflows_horizontally(css(".who-pomfret .pick strong, html"))
   }
 }
+
+test "at any width, nothing on any card is cut off at its side" {
+  set_time_limit(120s)
+  tab = open_game()
+  load_flask(tab, "Mrs Pomfret", 1)
+  height = each(600, 700)
+  for width in 320..=1800 by 20 {
+    // The cards are narrowest just past a change of layout, which comes at a round number.
+    tab.resize(if width == 320 { width } else { width + 1 }, height)
+    expect not tab.overflows_horizontally(css("html, .teacher, .teacher > *, .pick > :not(svg)"))
+  }
+}
