@@ -15,7 +15,7 @@
 }
 
 .pick svg { grid-row: span 3; width: 30px; height: 56px; overflow: visible; border-bottom: 2px solid #d9c9ad }
-strong { font-size: 0.9rem; white-space: nowrap }
+strong { font-size: 0.9rem }
 .size b { display: inline-block; width: 1.45em; border-radius: 50%; background: var(--coat); color: white; line-height: 1.45; text-align: center }
 .growth { color: var(--faded) }
 .lines { grid-column: span 2; display: grid; align-content: start; align-self: start; min-height: 2.5em; margin-top: 3px }
