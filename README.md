@@ -5,7 +5,7 @@ Something got into the lunch, and six teachers now range from full height to the
 It's a web page of HTML and SVG, written in Stet. Stet's pages are experimental, and this one has only been tried in Chromium. It needs Node 22.15 or later to run or test.
 
     stet run --watch    # serves it at http://127.0.0.1:8080
-    stet test           # runs the tests, and with --scripts kills a real browser too
+    stet test           # runs the tests, and with --scripts kills a real browser and tries high contrast
     stet prove          # proves the claims
 
 ## How to play
@@ -75,7 +75,7 @@ This is how it's used.
 - A spoonful that frees someone who's stuck is a rescue. It makes the news, and the report says who held the flask, who was freed, where and when. They get a new last call if they linger.
 - A stuck teacher's card says the fewest spoonfuls that would free them now, or at size 1 when they'll be big enough for soup. "Send the flask" picks the holder, and just going to that room. If the flask is empty, or its holder is stuck or already bound there, the card says the first of those that's true. After the bell it says none of this.
 - A last call also offers a spoonful, if that teacher can have one.
-- The clock stops whenever someone is stuck and can have a spoonful, unless both were so of that teacher a minute before. The spoonful is then offered as it is at a last call.
+- The clock stops whenever someone is stuck and can have a spoonful, unless both were so of that teacher a minute before. The spoonful is then offered, and brought into view.
 - "Spoonfuls left" in the report counts the pot and the flask together, and the growth chart marks every spoonful that was swallowed.
 
 ### Winding back
@@ -94,7 +94,7 @@ This is how it's used.
 - It costs no stars, and the report tells only what wasn't wound back. It's saved as a take-back is, so it goes ahead even if the browser can't save, and other tabs follow.
 - There's nothing to wind back on a new day, or after a wind-back, a reload or another tab's save, until the clock has run again. There's nothing after the final bell.
 - The rules about soup and the flask outrank it. It's refused once a spoonful has been served or poured since that run began, whether from the pot or the flask, since that soup would come back. Soup from before the run is no obstacle.
-- It's refused if the flask has been taken from the table since, as it's never put down. If the flask has been handed on, it goes back only if the two were in one room when the run began, and its earlier holder could take it now. Otherwise they have to take it back first.
+- It's refused if the flask has been taken from the table since, as it's never put down. If the flask has been handed on, it goes back only if the two were in one room when the run began, and its earlier holder could take it now. Otherwise they have to take it back first. For this, someone who was partway through a passage counts as in the room that they'd left.
 - When it can't be used, it changes nothing, and a running clock runs on. The reason is in its tooltip, and a press or W shows it for a few seconds.
 
 ## What's proved
@@ -122,7 +122,7 @@ Soup and growing
 The flask and rescues
 
 - A day begins with the flask empty on the table. It never has more spoonfuls than its holder's size.
-- Once taken, it's never put down, and it's wherever its holder is. It only passes to someone in its room, when neither they nor the holder has orders. Winding back has a gap here, as below.
+- Once taken, it's never put down, and it's wherever its holder is. It only passes to someone in its room, when neither they nor the holder has orders. Winding back has its own rule, below.
 - Taking and filling are allowed exactly when the rules above say, and a refusal changes nothing. Filling moves one spoonful from the pot. Both make the orders so far final, and change nothing else in the afternoon.
 - A spoonful counts as a rescue exactly when that teacher was stuck and no longer is. It's recorded with the holder, the teacher, the place and the time. After a spoonful, a teacher is stuck exactly if they fit no way out.
 - The number of spoonfuls that would free someone is the fewest after which they'd fit a way out, whether or not that much soup can reach them. There's such a number for anyone bigger than size 1.
@@ -141,7 +141,7 @@ Winding back
 - It's refused after the final bell. On a new day, and after a reload, another tab's save or a wind-back, it's refused until a minute has passed in a new run.
 - Otherwise it's only refused if the soup or the flask has changed since that run began.
 - It never brings back a spoonful, or puts the flask down.
-- It only hands the flask back between two people who are in one room, with no orders. That they were also in one room when the run began is only partly proved: someone who was partway through a passage counts as still in the room that they'd left. Which hand-overs it does allow is only tested.
+- It only hands the flask back between two people who are in one room, with no orders. They were also in one room when the run began, where someone who was partway through a passage counts as in the room that they'd left. Which hand-overs it does allow is only tested.
 - It never records a grade, which only happens as a minute passes. That its save leaves the best grades alone is only tested.
 
 The page
@@ -168,6 +168,8 @@ The claims are in choices.stet, day.stet, promises.stet, sitting.stet, sizes.ste
 - That the clock stops when someone who's stuck can have a spoonful, and only the once. The rule is compared with a plain version in afternoons that are played at random, as taking, filling and serving are. What "Send the flask" and a last call offer is tested by example.
 - That each day can be won with nothing missed, without the flask. Monday is played through on the page. The other days are dealt by playing them, and that play is repeated for Tuesday to Friday and for a sample of pot lucks.
 - That each press of "Run the clock" begins a run, and that winding back stops the clock, brings back the news and a last call's way out, and reaches other tabs and a reload. The afternoon that it gives is also compared with a replay from 1:00, in afternoons that are played at random.
+- That last calls in one minute are each offered once. Up to six at a time are answered at random on the page.
+- What stays in view. The routes, the offers and the focus are measured in Chromium, in twelve windows from 320 by 320 up, and the cards at every 20 pixels of width. test/contrast.mjs reads the pixels with forced colors, light and dark. Those colors and touch are emulated, and no real phone or contrast theme has been tried.
 - All that the page shows, including the report. The size range is read back for all 32 mishaps, in the list, the picture, the prompt and the warning that it's brewing.
 - That only starting a day gives more soup, or pours the flask back. afternoon.tests presses every control that it finds on the page and every key in keys.stet's list, so it covers any that are added later. It does that after a spoonful, after an order, with the clock running, with the pot empty, with storage full, with soup in the flask, at a last call with someone stuck and after the bell, and goes on to the controls that a press brings up, for three presses in a row after a spoonful and two elsewhere. At a phone's size, and after a spoonful that follows a run, it tries single presses. It wouldn't find a key that isn't listed, a gesture such as a drag, or a click on something with no role, which `stet check` warns about.
 - That a reload, a crash, a second tab or full storage doesn't refill the pot or move the flask, and that the best grades are kept. test/crash.mjs kills Chromium two seconds after each kind of save. A power cut hasn't been tried.
@@ -175,6 +177,8 @@ The claims are in choices.stet, day.stet, promises.stet, sitting.stet, sizes.ste
 Nobody has listened to the sounds, or tried the page with a screen reader.
 
 ## Limits
+
+A tab that's still running the version just before winding back may be unable to save after a wind-back in another tab, until it's reloaded. It then says that saving failed, and the reload loses what it couldn't save.
 
 Each of these can undo a spoonful or a filling.
 
@@ -189,6 +193,7 @@ Each of these can undo a spoonful or a filling.
 |-|-|
 | rules/ | The game, with no vars or views. day.stet accepts or refuses each move, and routes.stet and choices.stet only propose them |
 | afternoon.stet, game.stet, picks.stet, saves.stet, showing.stet | The state: the afternoon, its clock, the order being made, what's saved and which dialog is open |
+| in_view.stet | What keeps the top bar and the orders off the keyboard's focus, on a small screen |
 | picture/ | The school, in SVG |
 | panels/, dialogs/ | The controls round it, the welcome and the report |
 | stories.stet and the words files | What the page says |

@@ -289,6 +289,21 @@ test "it won't put the flask down, or pass it to another room" {
   expect tab.texts(css(".teacher:has(.holding) strong")) == ["Ms Quill"]
 }
 
+test "for handing the flask back, someone in a passage counts as in the room that they'd left" {
+  tab = open_game()
+  load_flask(tab, "Mr Singh", 1)
+  tab.press_in("The classroom", "enter")
+  tab.click("Just go there")
+  send_on_foot(tab, "singh")
+  tab.click("Back to the pot, Mr Singh")
+  run_past(tab, "1:02")
+  tab.click("Stop the clock")
+  expect run(tab) == "1:06"
+  tab.click("Take flask, Dr Lin")
+  tab.click("Wind back to 1:02")
+  expect tab.texts(css(".teacher:has(.holding) strong")) == ["Mr Singh"] and soup(tab) == (8, 1)
+}
+
 test "it costs no stars, and leaves the best grades alone" {
   set_time_limit(120s)
   tab = open_game()
