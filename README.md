@@ -48,8 +48,8 @@ It left the rest open, and this is what was decided.
 These hold in any window from 320 pixels wide and 320 high.
 
 - On a small screen the page scrolls, with the top bar held above it and the routes below. Routes that don't all fit scroll under their heading and "Never mind", which stay put.
-- When the clock stops for a rescue, a small screen brings the spoonful up where the routes would be, for everyone who can have one. It stays until it's given, or is declined by "Not now", by Escape once the routes are closed, or by running the clock. It's then at the foot of the page. Winding back brings up any rescue that can be made at that minute.
-- A last call's spoonful is shown under its routes. If there's no room for other teachers' spoonfuls too, they scroll, and each is shown in its turn.
+- When the clock stops for a rescue, a small screen brings the spoonful up where the routes would be, for everyone who can have one, and hides the panel's question until a teacher is picked. It stays until it's given, or is declined by "Not now", by Escape once the routes are closed, or by running the clock. It's then at the foot of the page. Winding back brings up any rescue that can be made at that minute.
+- A last call's spoonful is shown under its routes. If there's no room for other teachers' spoonfuls too, they scroll, and each is shown in its turn. In a window no bigger than 500 by 360, "Take back the last order" is left out while both are up, though Z still works.
 - Whatever has the keyboard's focus is scrolled clear of the top bar, the routes, an offer and a dialog's buttons. If there's no room for both, the routes slide down until the focus moves on, and new routes or a rescue take the focus. A card that's taller than the room under the top bar is shown from its top.
 - A zoomed school follows the keyboard from room to room, and the news moves off the room that has the focus.
 - In high contrast, a trouble's row shows just the sizes that can fix it, and the picked trouble, card and route keep the theme's colors and get a thick edge.

@@ -38,7 +38,8 @@ main {
   .agenda { grid-area: agenda; margin: 0; padding: 8px }
   .orders { grid-area: orders; align-self: start; max-height: none; padding: 8px }
 
-  /* The routes, or a rescue's offer, leave some of the page showing, unless they'd have too little room themselves. */
+  /* The routes, or a rescue's offer, leave some of the page showing, unless they'd have too little
+     room themselves. app.stet sets how far they are from the foot. */
   .orders.docked {
     position: sticky;
     z-index: 2;
