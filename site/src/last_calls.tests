@@ -1,6 +1,6 @@
 import random
 import test_tabs { BrowserTab, css }
-import ./playing { choose_to_walk, open_game, pick, run, run_to, send_on_foot, take_up }
+import ./playing { choose_to_walk, news, open_game, pick, run, run_to, send_on_foot, take_up }
 import ./rules/cast { Who }
 import ./rules/samples { day_before_last_calls }
 import ./rules/school { Place }
@@ -65,6 +65,18 @@ test "taking back the first order leaves the second offer up" {
   expect heading(tab) == "Mr Singh → the staff room"
   tab.press("escape")
   expect heading(tab) == "Who'll see to it?"
+}
+
+test "a way out that's taken back isn't offered again, even by a reload, but the news still warns" {
+  warning = "Mr Singh is outgrowing the drain. It's now or never!"
+  tab = open_game()
+  send_on_foot(tab, "singh")
+  run_to(tab, "1:26")
+  choose_to_walk(tab)
+  tab.press("z")
+  expect heading(tab) == "Who'll see to it?" and news(tab) == [warning]
+  tab.reload()
+  expect heading(tab) == "Who'll see to it?" and news(tab) == [warning]
 }
 
 test "a way out that the player has found for themselves isn't offered again" {

@@ -1,5 +1,5 @@
 import test_tabs { css, wait }
-import ./playing { dispatch, open_game, pick, run }
+import ./playing { dispatch, open_game, pick, run, send_on_foot }
 
 with test_tabs
 
@@ -154,6 +154,19 @@ test "Never mind drops the picks, and sends nobody" {
   tab.click("Never mind")
   expect tab.texts(css(".orders h2")) == ["Who'll see to it?"]
   expect tab.texts(css(".doing")) == List.filled(6, "In the staff room")
+}
+
+test "with no trouble waiting, a teacher is asked where to go, and needn't move to stay put" {
+  tab = open_game()
+  send_on_foot(tab, "singh")
+  dispatch(tab, "pomfret")
+  expect tab.texts(css(".orders h2")) == ["All in hand"]
+  pick(tab, "lin")
+  expect tab.texts(css(".orders h2")) == ["Where should Dr Lin go?"]
+  tab.press_in("The staff room", "enter")
+  expect tab.texts(css(".prompt")) == ["That's where Dr Lin will be anyway."]
+  expect tab.count(css(".choice")) == 0
+  expect tab.texts(css(".who-lin .verdict")) == ["No need to move"]
 }
 
 test "a trouble that's past saving gives way to one that isn't" {

@@ -1,7 +1,7 @@
 import test_tabs { BrowserTab, css, wait }
 import ./looking { Screen, open_screen }
 import ./playing {
-  choose_to_walk, find_all, load_flask, news, open_game, run, run_to, send_on_foot, soup,
+  choose_to_walk, find_all, load_flask, news, open_game, pick, run, run_to, send_on_foot, soup,
 }
 
 with test_tabs
@@ -112,6 +112,33 @@ test "the clock stops only once for someone who's left stuck with the flask" {
   expect card(tab, "singh")[1] == "2 spoonfuls would free him"
   run_to(tab, "3:30")
   expect card(tab, "singh") == ["Stuck in the drain"] and tab.count(css(".offer")) == 0
+}
+
+test "the flask can be sent with too little in it, and its spoonful leaves them stuck" {
+  tab = open_game()
+  send_on_foot(tab, "singh")
+  run_to(tab, "2:08")
+  expect card(tab, "singh")[1] == "2 spoonfuls would free him"
+  tab.click("Spoonful for Miss Tuttle")
+  load_flask(tab, "Miss Tuttle", 1)
+  tab.click("Send the flask to Mr Singh")
+  choose_to_walk(tab)
+  run_to(tab, "2:17")
+  tab.click("Give Mr Singh a spoonful")
+  expect card(tab, "singh")[..2] == ["Stuck in the drain", "1 spoonful would free him"]
+}
+
+test "someone who's stuck is offered a spoonful first, unless a colleague has been picked" {
+  (his, hers) = ("Give Mr Singh a spoonful", "Give Miss Tuttle a spoonful")
+  tab = open_game()
+  load_flask(tab, "Mr Singh", 2)
+  send_on_foot(tab, "singh")
+  tab.press_in("The drain", "enter")
+  send_on_foot(tab, "tuttle")
+  run_to(tab, "1:57")
+  expect tab.texts(css(".spoons button")) == [his, hers]
+  pick(tab, "tuttle")
+  expect tab.texts(css(".spoons button")) == [hers, his]
 }
 
 test "sending the flask says why, if its holder can't get there" {

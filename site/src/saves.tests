@@ -87,6 +87,17 @@ test "a save with a time that no afternoon could have is set aside too" {
   expect tab.stored(:unsent, "soup.afternoon.unread") == saved.replace(original, damaged)
 }
 
+test "a save that's cut short is set aside, and the welcome opens on a new Monday" {
+  tab = open_game()
+  choose_day(tab, "monday")
+  saved = tab.stored(:unsent, "soup.afternoon") else panic("nothing was saved")
+  tab.store(:unsent, "soup.afternoon", saved[..90], is_heard: false)
+  tab.reload()
+  expect tab.is_visible("Something got into the soup")
+  tab.click("To the staff room")
+  expect tab.is_visible("Monday: Pea soup") and tab.texts(css("time")) == ["1:00"]
+}
+
 test "the clock doesn't run while a day is being chosen" {
   tab = open_game()
   tab.click("Run the clock")

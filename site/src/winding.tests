@@ -88,6 +88,15 @@ test "a run in which no minute passed doesn't count" {
   expect time(tab) == "1:00" and news(tab) == opening
 }
 
+test "a run in which no minute passed makes the orders final, and leaves nothing to wind back" {
+  tab = open_game()
+  send_on_foot(tab, "singh")
+  expect tab.is_visible("Take back the last order")
+  for _ in 0..2 { tab.press("r") }
+  expect time(tab) == "1:00" and not tab.is_visible("Take back the last order")
+  expect label(tab) == "Nothing to wind back"
+}
+
 test "it stops a running clock, but a refusal leaves one running" {
   tab = open_game()
   tab.click("Run the clock")

@@ -1,5 +1,5 @@
 import test_tabs { css }
-import ../playing { dispatch, load_flask, open_game, run_to, win_monday }
+import ../playing { choose_day, dispatch, load_flask, open_game, run_to, win_monday }
 
 with test_tabs
 
@@ -53,6 +53,17 @@ test "after the bell there's only the report, which can be closed and read again
   tab.click("Try Monday again")
   expect tab.texts(css(".tag")) == ["5", "4", "4", "3", "2", "1"]
   expect tab.texts(css(".orders h2")) == ["Who'll see to it?"]
+}
+
+test "pot luck's report offers another pot luck, but not the same one again" {
+  set_time_limit(120s)
+  tab = open_game()
+  choose_day(tab, "pot_luck")
+  run_to(tab, "3:30")
+  expect tab.texts(css("dialog > footer button")) == ["Close", "Play Pot luck"]
+  tab.click("Close")
+  expect tab.texts(css(".orders h2")) == ["School's out"]
+  expect tab.texts(css("#run")) == ["Read the report"]
 }
 
 test "the chart has each spoonful that was swallowed, even at 1:00, and none that was only poured" {
