@@ -1,9 +1,9 @@
 // The player's moves and the clock, with the news and the noises that they bring.
 import widgets/dialog
 import ./afternoon
+import ./offers
 import ./picks
 import ./rules/cast { Who }
-import ./rules/prospects
 import ./rules/report
 import ./rules/sitting { Move }
 import ./rules/status { News }
@@ -55,6 +55,7 @@ fn show_afresh() {
   @fraction = 0.0
   @bulletin = status.news(@today)
   picks.clear()
+  offers.follow(:afternoon_replaced)
 }
 
 pub fn toggle_clock() {
@@ -62,6 +63,7 @@ pub fn toggle_clock() {
   @is_running = true
   _ = afternoon.play(:start_clock)
   picks.clear()
+  offers.follow(:clock_started)
 }
 
 // Nothing is decided while the clock runs, so it's enough to save each time that it stops.
@@ -73,10 +75,11 @@ pub fn stop_clock() {
 pub fn give(order: [Duty]) {
   stop_clock()
   _ = afternoon.play(:order(order))
+  offers.follow(:orders_changed)
 }
 
 pub fn take_back() {
-  if afternoon.play(:take_back) == :made { picks.finish_order() }
+  if afternoon.play(:take_back) == :made { offers.follow(:orders_changed) }
 }
 
 // It doesn't stop the clock first, since that would save the minutes that are about to be undone,
@@ -90,8 +93,7 @@ pub fn wind_back() {
   @fraction = 0.0
   @bulletin = @bulletin_before_run
   picks.clear()
-  picks.offer_ways_out()
-  picks.urge_rescue()
+  offers.follow(:wound_back)
 }
 
 // While this runs, the page says why the clock can't be wound back.
@@ -115,7 +117,7 @@ pub action handle_soup(move: Move) {
 
   if outcome == :made and move is :spoonful(who) {
     announce_spoonful(who)
-    if prospects.has_last_call(before, who) { picks.offer_next_way_out() }
+    offers.follow(:spoonful_served(who, before))
   }
 }
 
@@ -169,8 +171,7 @@ fn pass_minute() {
   if @today.is_over() or status.needs_a_decision(@today) or has_rescue {
     stop_clock()
     @fraction = 0.0
-    picks.offer_ways_out()
-    if has_rescue { picks.urge_rescue() }
+    offers.follow(:clock_stopped_itself(has_rescue))
   }
 
   if @today.is_over() { ring_final_bell() }

@@ -3,6 +3,7 @@
 import browser
 import page
 import ./game
+import ./offers
 import ./picks
 
 // app.css has the same test.
@@ -19,7 +20,7 @@ var window_size = (0, 0)
 var came_by_keyboard = false
 
 // Whether the orders are held at the foot of a small screen.
-pub live is_docked = picks.preview is not none or picks.is_urging_rescue
+pub live is_docked = picks.preview is not none or offers.is_urging_rescue
 
 // How far they've slid off it, to make room for the focus.
 pub var tuck = 0.0
@@ -88,7 +89,7 @@ task follow_moves {
 // New routes or a rescue have to be seen, so they take the focus if there's no room for both.
 task follow_picks {
   run while @is_small and @is_docked
-  restart on picks.teacher, picks.goal, picks.is_urging_rescue
+  restart on picks.teacher, picks.goal, offers.is_urging_rescue
 
   await next_draw()
   @tuck = 0.0

@@ -1,6 +1,7 @@
 // The keyboard's shortcuts.
 import widgets/shortcuts
 import ./game
+import ./offers
 import ./picks
 import ./rules/cast { Who }
 import ./showing
@@ -31,7 +32,7 @@ pub fn press(event: KeyEvent) {
     :wind_back => game.wind_back()
     :take_back => game.take_back()
     :pick(who) => picks.choose_teacher(who)
-    :cancel => picks.never_mind()
+    :cancel => offers.follow(:never_mind)
     :help => showing.open(:welcome)
   }
 }

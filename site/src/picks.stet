@@ -1,5 +1,6 @@
 // The order that the player is putting together: who's to go, and where.
 import ./game
+import ./offers
 import ./rules/cast { Who }
 import ./rules/choices { Advice, Choice, Goal }
 import ./rules/mishaps { Mishap }
@@ -10,15 +11,6 @@ import ./rules/status
 pub var teacher: Who? = none
 var chosen_goal: Goal? = none
 var pointed_at: Choice? = none
-
-// Those who have had a last call this minute, but haven't yet been offered their way out.
-var still_to_offer: List<Who> = []
-
-// A rescue is pressed on the player from when the clock stops for it, until they decline it.
-var may_urge_rescue = false
-
-pub live is_urging_rescue =
-  @may_urge_rescue and Who.all.any(who => status.is_stuck_with_soup(game.today, who))
 
 // Until the player picks something else, it's the most urgent trouble that wants an answer.
 pub live goal = current_goal()
@@ -42,50 +34,8 @@ fn current_preview() -> Choice? {
 pub fn point_at(choice: Choice) { @pointed_at = choice }
 
 pub fn clear() {
-  @still_to_offer = []
-  decline_rescue()
-  move_on()
-}
-
-pub fn urge_rescue() { @may_urge_rescue = true }
-
-pub fn decline_rescue() { @may_urge_rescue = false }
-
-// The routes go first, and a rescue's offer only once they have.
-pub fn never_mind() {
-  if @advice is none { decline_rescue() }
-  move_on()
-}
-
-// Drops what's picked, and brings up the next last call if there is one.
-fn move_on() {
-  if is_showing_a_way_out() { @still_to_offer.retain(who => who != @teacher) }
   @teacher = none
   @chosen_goal = none
-  offer_next_way_out()
-}
-
-// After an order or a take-back, someone else's way out still wants its answer.
-pub fn finish_order() {
-  if not is_showing_a_way_out() { move_on() }
-}
-
-pub fn offer_ways_out() {
-  @still_to_offer = Who.all.filter(who => prospects.has_last_call(game.today, who))
-  offer_next_way_out()
-}
-
-// It doesn't replace a way out that's still waiting for its answer.
-pub fn offer_next_way_out() {
-  if is_showing_a_way_out() { return }
-  next = @still_to_offer.last_where(who => prospects.has_last_call(game.today, who)) else return
-  @still_to_offer.retain(who => who != next)
-  suggest_leaving(next)
-}
-
-fn is_showing_a_way_out() -> Bool {
-  who = @teacher else return false
-  prospects.has_last_call(game.today, who) and @goal == :go(prospects.refuge(game.today, who))
 }
 
 pub fn choose_teacher(who: Who) {
@@ -111,7 +61,7 @@ pub fn just_go_to(mishap: Mishap) {
   @chosen_goal = :go(mishap.place)
 }
 
-fn suggest_leaving(who: Who) {
+pub fn suggest_leaving(who: Who) {
   @teacher = who
   @chosen_goal = :go(prospects.refuge(game.today, who))
 }
@@ -127,8 +77,7 @@ pub fn suggest_sending(holder: Who, place: Place) {
 // The focus only goes on to the clock once there's no last call left to answer.
 pub fn send(choice: Choice) {
   game.give(choice.order)
-  finish_order()
-  Window.focus(if is_showing_a_way_out() { "orders" } else { "run" })
+  Window.focus(if offers.is_way_out_showing() { "orders" } else { "run" })
 }
 
 // If they can't walk back, this shows the lifts that there are, or the reason.

@@ -1,12 +1,11 @@
 // The panel where a route is chosen, and a teacher is sent on their way.
 import icons { Icon }
 import ../game
+import ../offers
 import ../order_words
 import ../picks
 import ../rules/cast { Who }
 import ../rules/choices { Advice, Choice, Goal }
-import ../rules/prospects
-import ../rules/status
 import ../words
 
 pub view Orders() {
@@ -18,7 +17,7 @@ pub view Orders() {
         <button
           class="ghost icon small dismiss"
           aria-label="Never mind"
-          on.click={picks.never_mind()}
+          on.click={offers.follow(:never_mind)}
         >
           <Icon name={icons.x}/>
         </button>
@@ -80,20 +79,16 @@ view Prompt(title: Str, text: Str) {
   <p class="prompt">{text}</p>
 }
 
-// They're all in the flask's room. If there isn't space for every button, the picked teacher's
-// comes first, and then those of the stuck.
+// Everyone who's offered a spoonful is in the flask's room.
 view Offer() {
-  live wanting = prospects.in_want_of_soup(game.today)
-    .sorted_by(who => (picks.teacher != who, not status.is_stuck(game.today, who)))
-
-  if @wanting.is_empty() { return }
+  if offers.spoonful_for.is_empty() { return }
   <div class="offer">
     <p class="prompt">"There's soup in the {game.today.flask_bound_for().label}."</p>
-    if picks.is_urging_rescue and picks.advice is none {
-      <button class="link not-now" on.click={picks.decline_rescue()}>"Not now"</button>
+    if offers.is_urging_rescue and picks.advice is none {
+      <button class="link not-now" on.click={offers.follow(:not_now)}>"Not now"</button>
     }
     <div class="spoons" key={picks.teacher}>
-      for who in @wanting {
+      for who in offers.spoonful_for {
         <button on.click={game.handle_soup(:spoonful(who))}>
           <Icon name={icons.soup}/>"Give {who.full_name()} a spoonful"
         </button>
