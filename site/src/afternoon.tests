@@ -4,10 +4,9 @@
 import json
 import test_tabs { BrowserTab, css, wait }
 import ./keys
-import ./playing { dispatch, open_game, pick, run, soup }
+import ./playing { dispatch, open_game, run, soup }
 import ./rules/day { Setup }
-import ./rules/samples { load_flask, run_until }
-import ./rules/steps { Duty }
+import ./rules/samples { load_flask, run_until, walk }
 import ./saves { Bookmark }
 
 with test_tabs
@@ -115,15 +114,15 @@ fn set_scene(tab: BrowserTab, scene: Scene) {
 // Mr Singh is stuck in the drain, and Ms Quill is at her last call in the loft with the flask.
 fn send_into_nooks(edit day: Day) {
   day = day.after([
-    Duty { who: :singh, task: :walk(:kitchen_door) },
-    Duty { who: :singh, task: :walk(:sink_pipe) },
+    walk(:singh, :kitchen_door),
+    walk(:singh, :sink_pipe),
   ])
   run_until(edit day, 5)
   day.serve(:quill)
   day = day.after([
-    Duty { who: :quill, task: :walk(:radiator_pipe) },
-    Duty { who: :quill, task: :walk(:library_door) },
-    Duty { who: :quill, task: :walk(:stovepipe) },
+    walk(:quill, :radiator_pipe),
+    walk(:quill, :library_door),
+    walk(:quill, :stovepipe),
   ])
   run_until(edit day, 31)
 }

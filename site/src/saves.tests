@@ -4,8 +4,7 @@ import ./playing {
   choose_day, dispatch, load_flask, open_game, pick, run, run_to, soup, win_monday,
 }
 import ./rules/mishaps { Trouble }
-import ./rules/samples { run_until, sample_day }
-import ./rules/steps { Duty }
+import ./rules/samples { run_until, sample_day, work }
 
 with test_tabs
 
@@ -397,7 +396,7 @@ test "a save only goes at a yes, and nothing in another tab touches an unsaved a
 
 // An afternoon with a minute to go, in which none, one or both of two troubles were fixed.
 fn nearly_over(fixed: Int) -> Day {
-  jobs = [Duty { who: :quill, task: :work(:copier) }, Duty { who: :tuttle, task: :work(:biscuit) }]
+  jobs = [work(:quill, :copier), work(:tuttle, :biscuit)]
   troubles = [
     Trouble { mishap: :copier, begins: 0, due: 20 },
     Trouble { mishap: :biscuit, begins: 0, due: 20 },

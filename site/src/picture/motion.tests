@@ -1,8 +1,7 @@
-import ../rules/samples { run_until, sample_day }
-import ../rules/steps { Duty }
+import ../rules/samples { carry, run_until, sample_day, walk }
 
 test "a walker goes from their spot to their spot, whichever way the passage is listed" {
-  var day = sample_day().after([Duty { who: :okafor, task: :walk(:kitchen_door) }])
+  var day = sample_day().after([walk(:okafor, :kitchen_door)])
   expect position(day, :okafor, 0.0) == spot(:okafor, :staff_room)
   day.tick()
   expect 100.0 < position(day, :okafor, 0.0).x < 250.0 and pose(day, :okafor) == :walking
@@ -11,7 +10,7 @@ test "a walker goes from their spot to their spot, whichever way the passage is 
 }
 
 test "a rider is on top of the carrier, and then gets down" {
-  var day = sample_day().after([Duty { who: :okafor, task: :carry(:staff_door, :tuttle) }])
+  var day = sample_day().after([carry(:okafor, :tuttle, :staff_door)])
   feet = position(day, :okafor, 0.5)
   expect position(day, :tuttle, 0.5) == Point { x: feet.x, y: feet.y - 86.0 }
   run_until(edit day, 2)

@@ -1,12 +1,7 @@
-import ./mishaps { Trouble }
-import ./samples { run_until, sample_day }
+import ./samples { day_with, run_until, sample_day, walk }
 
 fn summary(advice: Advice) -> List<(Who?, Int)> {
   advice.choices.map(choice => (choice.carrier, choice.ends))
-}
-
-fn day_with(mishap: Mishap, due: Int = 100) -> Day {
-  sample_day(troubles: [Trouble { mishap, begins: 0, due }])
 }
 
 test "a teacup can go by the pipe, the dumbwaiter or the stairs" {
@@ -31,7 +26,7 @@ test "a lift can be the only way to get there before growing" {
 }
 
 test "a carrier who's elsewhere comes to fetch the rider" {
-  day = sample_day().after([Duty { who: :pomfret, task: :walk(:kitchen_door) }])
+  day = sample_day().after([walk(:pomfret, :kitchen_door)])
   lift = best_lift(day, :pomfret, :tuttle, :go(:hall)) else panic("no lift")
   expect lift.steps.map(step => (step.starts, step.ends)) == [(2, 4), (4, 6)]
 }

@@ -1,10 +1,5 @@
-import ./cast { Who }
 import ./day { Day, Flask, Spill }
-import ./samples { load_flask, run_until, sample_day }
-import ./school { Passage }
-import ./steps { Duty }
-
-fn walk(who: Who, passage: Passage) -> Duty { Duty { who, task: :walk(passage) } }
+import ./samples { carry, load_flask, run_until, sample_day, walk }
 
 fn soup(day: Day) -> (Int, Int) { (day.pot(), day.flask.spoonfuls) }
 
@@ -56,7 +51,7 @@ test "the flask is no use to anyone while its holder has orders" {
 }
 
 test "the flask goes along on a lift, slows nobody, and can be shared where it ends up" {
-  lift = [Duty { who: :okafor, task: :carry(:staff_door, :quill) }]
+  lift = [carry(:okafor, :quill, :staff_door)]
   var day = sample_day()
   load_flask(edit day, :quill, 2)
   day = day.after(lift)

@@ -1,21 +1,7 @@
 import ./cast { Who }
 import ./day { Day, Refusal, Spill }
-import ./mishaps { Mishap, Trouble }
-import ./samples { run_until, sample_day }
-import ./school { Passage }
-import ./steps { Duty }
-
-fn walk(who: Who, passage: Passage) -> Duty { Duty { who, task: :walk(passage) } }
-
-fn work(who: Who, mishap: Mishap) -> Duty { Duty { who, task: :work(mishap) } }
-
-fn carry(who: Who, rider: Who, passage: Passage) -> Duty {
-  Duty { who, task: :carry(passage, rider) }
-}
-
-fn day_with(mishap: Mishap, due: Int = 100) -> Day {
-  sample_day(troubles: [Trouble { mishap, begins: 0, due }])
-}
+import ./mishaps { Trouble }
+import ./samples { carry, day_with, run_until, sample_day, walk, work }
 
 fn times(day: Day) -> List<(Int, Int)> { day.agenda.map(step => (step.starts, step.ends)) }
 

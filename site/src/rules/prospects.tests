@@ -1,6 +1,5 @@
 import ./mishaps { Trouble }
-import ./samples { load_flask, run_until, sample_day }
-import ./steps { Duty }
+import ./samples { load_flask, run_until, sample_day, walk }
 
 const keys: List<Trouble> = [Trouble { mishap: :keys, begins: 0, due: 40 }]
 
@@ -14,7 +13,7 @@ test "soup is counted across the pot and the flask, as far as that teacher could
   var day = sample_day(troubles: keys)
   load_flask(edit day, :quill, 2)
   expect prospect(day, :pomfret, :fix(:keys)) == :needs_soup(3)
-  day = day.after([Duty { who: :quill, task: :walk(:kitchen_door) }])
+  day = day.after([walk(:quill, :kitchen_door)])
   expect prospect(day, :pomfret, :fix(:keys)) == :refused(:wrong_size(5))
   expect prospect(day, :quill, :fix(:keys)) == :refused(:wrong_size(3))
   run_until(edit day, 4)
@@ -31,8 +30,8 @@ test "just before the bell, the way out of a nook only goes as far as the neares
   run_until(edit day, 120)
   for _ in 0..3 { day.serve(:lin) }
   day = day.after([
-    Duty { who: :lin, task: :walk(:kitchen_door) },
-    Duty { who: :lin, task: :walk(:sink_pipe) },
+    walk(:lin, :kitchen_door),
+    walk(:lin, :sink_pipe),
   ])
   expect refuge(day, :lin) == :staff_room
   run_until(edit day, 146)

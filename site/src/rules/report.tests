@@ -1,6 +1,5 @@
 import ./mishaps { Trouble }
-import ./samples { run_until, sample_day }
-import ./steps { Duty }
+import ./samples { carry, run_until, sample_day, walk, work }
 
 test "the grade goes by the share fixed, and the top one needs everybody out" {
   expect [12, 11, 9, 8, 6, 5, 0].map(fixed => grade_for(fixed, 12, 0).stars)
@@ -26,9 +25,9 @@ test "the history of sizes matches the sizes that were seen" (spoonfuls: List<(W
 
 test "everyone is mentioned for what they did" {
   var day = sample_day(troubles: [Trouble { mishap: :copier, begins: 0, due: 50 }]).after([
-    Duty { who: :quill, task: :work(:copier) },
-    Duty { who: :okafor, task: :carry(:staff_door, :singh) },
-    Duty { who: :tuttle, task: :walk(:crumb_run) },
+    work(:quill, :copier),
+    carry(:okafor, :singh, :staff_door),
+    walk(:tuttle, :crumb_run),
   ])
   day.serve(:lin)
   run_until(edit day, 150)

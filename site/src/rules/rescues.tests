@@ -4,13 +4,10 @@ import ./choices { advise }
 import ./day { Day, Rescue }
 import ./plain_rules { Soup, is_trapped }
 import ./report
-import ./samples { load_flask, random_day, run_until, sample_day }
-import ./school { Passage, Place }
+import ./samples { load_flask, random_day, run_until, sample_day, walk }
+import ./school { Place }
 import ./sitting { Move, Sitting }
 import ./status { News }
-import ./steps { Duty }
-
-fn walk(who: Who, passage: Passage) -> Duty { Duty { who, task: :walk(passage) } }
 
 // Runs the clock, and lists the minutes at which it would stop for someone who's stuck.
 fn stops_until(edit day: Day, minute: Int) -> List<Int> {

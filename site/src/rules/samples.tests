@@ -1,18 +1,31 @@
-// Small afternoons for the tests of the rules.
+// Small afternoons, and the duties that orders are made of, for the tests.
 import random
 import ./cast { Who }
 import ./choices { Choice, Goal, advise }
 import ./day { Day, Setup }
 import ./mishaps { Mishap, Trouble }
 import ./routes
-import ./school { Place }
+import ./school { Passage, Place }
 import ./sizes { Body }
 import ./status
+import ./steps { Duty }
 
 // Pomfret is size 5, Okafor 5, Lin 4, Quill 3, Singh 2 and Tuttle 1. They all grow at minute 30.
 pub fn sample_day(troubles: List<Trouble> = [], spoonfuls: Size = 3) -> Day {
   lunch = [5, 5, 4, 3, 2, 1].map(size => Body { size, since: 0 })
   Day(Setup { lunch, spoonfuls, troubles })
+}
+
+pub fn day_with(mishap: Mishap, due: Int = 100) -> Day {
+  sample_day(troubles: [Trouble { mishap, begins: 0, due }])
+}
+
+pub fn walk(who: Who, passage: Passage) -> Duty { Duty { who, task: :walk(passage) } }
+
+pub fn work(who: Who, mishap: Mishap) -> Duty { Duty { who, task: :work(mishap) } }
+
+pub fn carry(who: Who, rider: Who, passage: Passage) -> Duty {
+  Duty { who, task: :carry(passage, rider) }
 }
 
 pub fn run_until(edit day: Day, minute: Int) {
@@ -41,8 +54,8 @@ pub fn day_before_last_calls(rooms: [Place], holder: Who, early: List<Who> = [])
   load_flask(edit day, holder, day.size_of(holder))
   for who in Who.all {
     ways = advise(day, who, :go(rooms[Int(who)])).choices
-    walk = ways.first_where(way => way.carrier is none) else continue
-    day = day.after(walk.order) catch _ { panic("an order that was offered has been refused") }
+    on_foot = ways.first_where(way => way.carrier is none) else continue
+    day = day.after(on_foot.order) catch _ { panic("an order that was offered has been refused") }
   }
 
   run_until(edit day, 25)

@@ -1,8 +1,8 @@
 import random
 import ./choices { advise }
-import ./samples { random_day, random_goal, sample_day }
+import ./samples { random_day, random_goal, sample_day, walk }
 
-fn stroll(who: Who) -> Move { :order([Duty { who, task: :walk(:staff_door) }]) }
+fn stroll(who: Who) -> Move { :order([walk(who, :staff_door)]) }
 
 fn played(moves: [Move], from: Day = sample_day()) -> Sitting {
   var sitting = Sitting(:monday, from)
@@ -37,7 +37,7 @@ test "a move that the rules refuse isn't made" {
   expect played([]).after(:spoonful(:tuttle)) is none
   expect played([]).after(:fill_flask) is none
   expect played([stroll(:lin)]).after(:take_flask(:lin)) is none
-  expect played([]).after(:order([Duty { who: :lin, task: :walk(:crumb_run) }])) is none
+  expect played([]).after(:order([walk(:lin, :crumb_run)])) is none
 }
 
 fn run_for(minutes: Int) -> List<Move> { [Move.start_clock] + List.filled(minutes, Move.minute) }

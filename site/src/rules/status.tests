@@ -2,8 +2,7 @@ import random
 import ./choices { advise }
 import ./plain_rules { is_trapped }
 import ./prospects
-import ./samples { meddle, random_day, run_until, sample_day }
-import ./steps { Duty }
+import ./samples { meddle, random_day, run_until, sample_day, walk, work }
 
 // Plays to the final bell, and lists the minutes at which the clock would have stopped.
 fn stops(take day: Day) -> List<Int> {
@@ -30,24 +29,24 @@ test "a trouble is open from when it begins until it's due, and then it's missed
 
 test "a job that ends just as it's due is fixed, and not missed" {
   var day = sample_day(troubles: [Trouble { mishap: :copier, begins: 0, due: 8 }])
-    .after([Duty { who: :quill, task: :work(:copier) }])
+    .after([work(:quill, :copier)])
   expect ongoing(day).size == 1 and waiting(day).is_empty()
   run_until(edit day, 8)
   expect news(day) is [:fixed(_)] and missed_count(day) == 0
 }
 
 test "a teacher in a nook gets a last call, and is stuck a minute later" {
-  var day = sample_day().after([Duty { who: :tuttle, task: :walk(:crumb_run) }])
+  var day = sample_day().after([walk(:tuttle, :crumb_run)])
   expect stops(day) == [56]
   run_until(edit day, 56)
   expect news(day) == [News.last_call(:tuttle, :drain)] and not is_stuck(day, :tuttle)
-  _ = day.after([Duty { who: :tuttle, task: :walk(:sink_pipe) }])
+  _ = day.after([walk(:tuttle, :sink_pipe)])
   day.tick()
   expect news(day) == [News.stuck(:tuttle, :drain)] and is_stuck(day, :tuttle)
 }
 
 test "someone coming free only stops the clock while there's trouble waiting" {
-  stroll = [Duty { who: :okafor, task: :walk(:staff_door) }]
+  stroll = [walk(:okafor, :staff_door)]
   expect stops(sample_day().after(stroll)).is_empty()
   troubles = [
     Trouble { mishap: :noise, begins: 0, due: 20 },
@@ -110,10 +109,10 @@ test "nobody gets stuck without a last call or a warning on their route, and bot
 
 test "someone who's stuck can still do a job in their nook, and is told that they won't get out" {
   var day = sample_day(troubles: [Trouble { mishap: :goldfish, begins: 40, due: 60 }]).after([
-    Duty { who: :singh, task: :walk(:staff_door) },
-    Duty { who: :singh, task: :walk(:office_door) },
-    Duty { who: :singh, task: :walk(:speaking_tube) },
-    Duty { who: :singh, task: :walk(:tank_pipe) },
+    walk(:singh, :staff_door),
+    walk(:singh, :office_door),
+    walk(:singh, :speaking_tube),
+    walk(:singh, :tank_pipe),
   ])
   run_until(edit day, 40)
   expect is_stuck(day, :singh)
