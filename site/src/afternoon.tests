@@ -1,13 +1,12 @@
 // Only starting a day gives more soup. No claim can stop a new function in afternoon.stet from
 // putting an earlier afternoon back, so these tests look for a way to one. They find the controls
 // on the page and the keys in their list, so they also try any that are added later.
-import json
 import test_tabs { BrowserTab, css, wait }
 import ./keys
-import ./playing { dispatch, open_game, run, soup }
+import ./playing { dispatch, mute, open_game, run, soup }
 import ./rules/day { Setup }
 import ./rules/samples { load_flask, run_until, walk }
-import ./saves { Bookmark }
+import ./storing { saved_day, take_up }
 
 with test_tabs
 
@@ -61,7 +60,6 @@ type Scene =
   | served_after_run
   | drunk_after_run
 
-// This hands the page a Monday as another tab would, which is much quicker than a reload.
 fn set_scene(tab: BrowserTab, scene: Scene) {
   var day = Day(Weekday.monday.setup(0))
   if scene == :final_bell { run_until(edit day, 149) }
@@ -70,10 +68,8 @@ fn set_scene(tab: BrowserTab, scene: Scene) {
   if scene == :last_call { send_into_nooks(edit day) }
   if tab.count(css("dialog")) > 0 { tab.press("escape") }
   tab.set_storage_full(false)
-  tab.store(:local, "soup.muted", "true")
-  tab.store(:unsent, "soup.afternoon", none)
-  bookmark = Bookmark { weekday: :monday, day }
-  tab.store(:unsent, "soup.afternoon", "\{\"bookmark\":{json.encode(bookmark)}\}")
+  mute(tab)
+  take_up(tab, day)
 
   // Controls are found by their position, which a refusal that's left from the last try would
   // shift.
@@ -176,11 +172,6 @@ fn starts_a_day(name: Str) -> Bool {
       or name == "Play {day.label}"
       or name.starts_with("{day.label} {day.soup} soup")
   )
-}
-
-fn saved_day(tab: BrowserTab) -> Day? {
-  shelf = json.try_decode<Map<Text, Bookmark>>(try tab.stored(:unsent, "soup.afternoon"))
-  (try (try shelf).get("bookmark")).day
 }
 
 const tags = "button, a, summary, input"

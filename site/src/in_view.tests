@@ -1,9 +1,10 @@
 import test_tabs { css, role, wait }
 import ./looking { Screen, open_screen, windows }
-import ./playing { run, soup, take_up }
+import ./playing { run, soup }
 import ./rules/cast { Who }
 import ./rules/samples { day_before_last_calls }
 import ./rules/school { Place }
+import ./storing { take_up }
 
 with test_tabs
 

@@ -1,9 +1,10 @@
 import random
 import test_tabs { BrowserTab, css }
-import ./playing { choose_to_walk, news, open_game, pick, run, run_to, send_on_foot, take_up }
+import ./playing { choose_to_walk, news, open_game, pick, run, run_to, send_on_foot }
 import ./rules/cast { Who }
 import ./rules/samples { day_before_last_calls }
 import ./rules/school { Place }
+import ./storing { take_up }
 
 with test_tabs
 

@@ -1,5 +1,6 @@
 // What a player can see in a window of some size, for the page tests. These all need Chromium.
 import test_tabs { BoundingBox, BrowserTab, css, open_blank_tab, wait }
+import ./playing { enter_game }
 
 pub data Screen { tab: BrowserTab, width: Int, height: Int }
 
@@ -7,9 +8,7 @@ pub fn open_screen(width: Int, height: Int, has_touch: Bool = false) -> Screen {
   tab = open_blank_tab()
   if has_touch { tab.add_touch_screen() }
   tab.resize(width, height)
-  tab.visit("/")
-  tab.click("To the staff room")
-  tab.store(:local, "soup.muted", "true")
+  enter_game(tab)
   Screen { tab, width, height }
 }
 

@@ -1,23 +1,21 @@
 // What a player does, for the page tests.
-import json
-import test_tabs { BrowserTab, css, open_tab, wait }
-import ./rules/day { Day }
-import ./saves { Bookmark }
+import test_tabs { BrowserTab, css, open_blank_tab, wait }
 
-// The sound goes off, since the simulated browser has none, and Chromium is slower.
 pub fn open_game() -> BrowserTab {
-  tab = open_tab("/")
-  tab.click("To the staff room")
-  tab.store(:local, "soup.muted", "true")
+  tab = open_blank_tab()
+  enter_game(tab)
   tab
 }
 
-// Hands the page an afternoon, as another tab would.
-pub fn take_up(tab: BrowserTab, day: Day) {
-  bookmark = Bookmark { weekday: :monday, day }
-  tab.store(:unsent, "soup.afternoon", none)
-  tab.store(:unsent, "soup.afternoon", "\{\"bookmark\":{json.encode(bookmark)}\}")
+// Loads the page as a new player, and closes the welcome.
+pub fn enter_game(tab: BrowserTab) {
+  tab.visit("/")
+  tab.click("To the staff room")
+  mute(tab)
 }
+
+// The simulated browser has no sound, so a test that made any would need Chromium, which is slower.
+pub fn mute(tab: BrowserTab) { tab.store(:local, "soup.muted", "true") }
 
 pub fn choose_day(tab: BrowserTab, weekday: Str) {
   tab.click("Choose a day")

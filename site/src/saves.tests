@@ -1,10 +1,11 @@
 import random
 import test_tabs { BrowserTab, css, open_blank_tab, open_tab, wait }
 import ./playing {
-  choose_day, dispatch, load_flask, open_game, pick, run, run_to, soup, win_monday,
+  choose_day, dispatch, load_flask, mute, open_game, pick, run, run_to, soup, win_monday,
 }
 import ./rules/mishaps { Trouble }
 import ./rules/samples { run_until, sample_day, work }
+import ./storing { afternoon_key, grades_key, read_grades, read_save, save_of, take_up, write_save }
 
 with test_tabs
 
@@ -50,7 +51,7 @@ test "stars are saved once there's room again, beside those that another tab has
   tab.set_storage_full(true)
   run_to(tab, "3:30")
   tab.set_storage_full(false)
-  tab.store(:unsent, "soup.record", `{"stars":[["friday",2]]}`)
+  tab.store(:unsent, grades_key, `{"stars":[["friday",2]]}`)
   tab.click("Try Monday again")
   win_monday(tab)
   tab.reload()
@@ -62,10 +63,10 @@ test "stars are saved once there's room again, beside those that another tab has
 test "a save that breaks the rules is set aside, and Monday starts afresh" {
   tab = open_game()
   dispatch(tab, "tuttle")
-  saved = tab.stored(:unsent, "soup.afternoon") else panic("nothing was saved")
+  saved = read_save(tab) else panic("nothing was saved")
 
   // This would put a satchel-sized Miss Tuttle down the mouse hole.
-  tab.store(:unsent, "soup.afternoon", saved.replace(`"size":1`, `"size":3`))
+  write_save(tab, saved.replace(`"size":1`, `"size":3`))
   tab.reload()
   expect tab.texts(css(".who-tuttle .doing")) == ["In the staff room"]
 }
@@ -75,22 +76,22 @@ test "a save with a time that no afternoon could have is set aside too" {
     each((`"free_at":8`, `"free_at":9223372036854775807`), (`"due":30`, `"due":9007199254740991`))
   tab = open_game()
   dispatch(tab, "tuttle")
-  saved = tab.stored(:unsent, "soup.afternoon") else panic("nothing was saved")
-  tab.store(:unsent, "soup.afternoon", saved.replace(original, damaged), is_heard: false)
+  saved = read_save(tab) else panic("nothing was saved")
+  write_save(tab, saved.replace(original, damaged), is_heard: false)
   tab.reload()
   expect tab.texts(css(".when")) == ["In the drain, by 1:25", "In the classroom, by 1:30"]
   tab.click("To the staff room")
   expect tab.texts(css("time")) == ["1:00"] and pot(tab) == "9 spoonfuls"
   dispatch(tab, "tuttle")
   expect run(tab) == "1:08" and tab.is_visible("1 fixed, 0 missed")
-  expect tab.stored(:unsent, "soup.afternoon.unread") == saved.replace(original, damaged)
+  expect tab.stored(:unsent, "{afternoon_key}.unread") == saved.replace(original, damaged)
 }
 
 test "a save that's cut short is set aside, and the welcome opens on a new Monday" {
   tab = open_game()
   choose_day(tab, "monday")
-  saved = tab.stored(:unsent, "soup.afternoon") else panic("nothing was saved")
-  tab.store(:unsent, "soup.afternoon", saved[..90], is_heard: false)
+  saved = read_save(tab) else panic("nothing was saved")
+  write_save(tab, saved[..90], is_heard: false)
   tab.reload()
   expect tab.is_visible("Something got into the soup")
   tab.click("To the staff room")
@@ -155,21 +156,21 @@ test "a running clock stops for another tab's spoonful, and doesn't save over it
 test "a tab that slept through another's spoonful catches up, and doesn't save over it" {
   tab = open_game()
   dispatch(tab, "tuttle")
-  before = tab.stored(:unsent, "soup.afternoon")
+  before = read_save(tab)
   tab.click("Spoonful for Dr Lin")
-  after = tab.stored(:unsent, "soup.afternoon")
-  tab.store(:unsent, "soup.afternoon", before)
+  after = read_save(tab)
+  write_save(tab, before)
   tab.reload()
   expect pot(tab) == "9 spoonfuls"
 
-  tab.store(:unsent, "soup.afternoon", after, is_heard: false)
+  write_save(tab, after, is_heard: false)
   match each("order", "soup", "clock") {
     "order" => dispatch(tab, "pomfret")
     "soup" => tab.click("Spoonful for Ms Quill")
     else => _ = run(tab)
   }
 
-  expect pot(tab) == "8 spoonfuls" and tab.stored(:unsent, "soup.afternoon") == after
+  expect pot(tab) == "8 spoonfuls" and read_save(tab) == after
 }
 
 test "another tab's new day replaces this one's report and picks" {
@@ -272,16 +273,16 @@ test "the question about a spoonful goes when another tab replaces its afternoon
 
 test "a yes doesn't give up a save that the tab hasn't heard of" {
   tab = open_game()
-  monday = tab.stored(:unsent, "soup.afternoon")
+  monday = read_save(tab)
   choose_day(tab, "thursday")
-  thursday = tab.stored(:unsent, "soup.afternoon")
-  tab.store(:unsent, "soup.afternoon", monday)
+  thursday = read_save(tab)
+  write_save(tab, monday)
   tab.set_storage_full(true)
   tab.click("Spoonful for Dr Lin")
   tab.set_storage_full(false)
-  tab.store(:unsent, "soup.afternoon", thursday, is_heard: false)
+  write_save(tab, thursday, is_heard: false)
   tab.click("Play on without saving")
-  expect tab.stored(:unsent, "soup.afternoon") == thursday and pot(tab) == "8 spoonfuls"
+  expect read_save(tab) == thursday and pot(tab) == "8 spoonfuls"
   expect tab.is_visible("Thursday: Beetroot soup")
 }
 
@@ -382,10 +383,10 @@ test "a save only goes at a yes, and nothing in another tab touches an unsaved a
   for _ in 0..30 {
     turn = rng.below(2)
     (tab, other) = (players[turn].tab, players[1 - turn])
-    (saved, elsewhere) = (tab.stored(:unsent, "soup.afternoon"), progress(other.tab))
+    (saved, elsewhere) = (read_save(tab), progress(other.tab))
     act = if rng.below(3) == 0 { Act.soup } else { Act.all[rng.below(Act.all.size)] }
     agreed = act_and_agree(tab, act)
-    saved_now = tab.stored(:unsent, "soup.afternoon")
+    saved_now = read_save(tab)
 
     expect agreed or saved is none or saved_now is not none
     if other.is_unsaved { expect progress(other.tab) == elsewhere }
@@ -417,8 +418,7 @@ test "each bell with room saves that tab's best stars, and loses none of another
   for _ in 0..10 {
     (turn, day, fixed, is_full) = (rng.below(2), rng.below(6), rng.below(3), rng.below(3) == 0)
     tab = if turn == 0 { first } else { second }
-    bookmark = Bookmark { weekday: Weekday.all[day], day: nearly_over(fixed) }
-    tab.store(:unsent, "soup.afternoon", json.encode(Shelf { bookmark }))
+    take_up(tab, nearly_over(fixed), weekday: Weekday.all[day])
     tab.set_storage_full(is_full)
     expect run(tab) == "3:30"
     tab.set_storage_full(false)
@@ -428,7 +428,7 @@ test "each bell with room saves that tab's best stars, and loses none of another
       if not is_full { saved[i] = max(saved[i], stars) }
     }
 
-    kept = json.decode<Record>(tab.stored(:unsent, "soup.record") else `{}`)
+    kept = json.decode<Record>(read_grades(tab) else `{}`)
     expect Weekday.all.map(weekday => kept.stars.get(weekday) else 0) == saved
   }
 }
@@ -437,7 +437,7 @@ test "each bell with room saves that tab's best stars, and loses none of another
 fn one_spoonful_in() -> Text {
   var day = Day(Weekday.monday.setup(0))
   day.serve(:lin)
-  json.encode(Shelf { bookmark: Bookmark { weekday: :monday, day } })
+  save_of(day)
 }
 
 test "a save that comes back after a crash ends the greeting, but not help that was asked for" {
@@ -448,16 +448,16 @@ test "a save that comes back after a crash ends the greeting, but not help that 
     tab.click("How to play")
   }
 
-  tab.store(:unsent, "soup.afternoon", one_spoonful_in())
+  write_save(tab, one_spoonful_in())
   expect tab.is_visible("Something got into the soup") == is_asked_for
   expect pot(tab) == "8 spoonfuls"
 }
 
 fn open_with_earlier_saves() -> BrowserTab {
   tab = open_blank_tab()
-  tab.store(:local, "soup.afternoon", one_spoonful_in())
-  tab.store(:local, "soup.record", `{"stars":[["monday",3]]}`)
-  tab.store(:local, "soup.muted", "true")
+  tab.store(:local, afternoon_key, one_spoonful_in())
+  tab.store(:local, grades_key, `{"stars":[["monday",3]]}`)
+  mute(tab)
   tab.visit("/")
   tab
 }
@@ -515,7 +515,7 @@ test "an afternoon that was saved before there was a flask carries on, with one 
   tab = open_game()
   before_flasks = one_spoonful_in().replace(`,"flask":{"spoonfuls":0},"rescues":[]`, "")
   expect not before_flasks.contains("flask")
-  tab.store(:unsent, "soup.afternoon", before_flasks, is_heard: false)
+  write_save(tab, before_flasks, is_heard: false)
   tab.reload()
   expect soup(tab) == (8, 0) and holder(tab).is_empty()
   expect tab.texts(css(".who-lin .size")) == ["3 satchel"]
@@ -546,12 +546,12 @@ test "nothing is done with the flask that can't be saved, unless the player agre
 test "a tab that slept through a filling catches up, and doesn't pour it back" {
   tab = open_game()
   tab.click("Take flask, Ms Quill")
-  before = tab.stored(:unsent, "soup.afternoon")
+  before = read_save(tab)
   tab.click("Fill flask, Ms Quill")
-  after = tab.stored(:unsent, "soup.afternoon")
-  tab.store(:unsent, "soup.afternoon", before)
-  tab.store(:unsent, "soup.afternoon", after, is_heard: false)
+  after = read_save(tab)
+  write_save(tab, before)
+  write_save(tab, after, is_heard: false)
   expect soup(tab) == (9, 0)
   tab.click(each("Take flask, Dr Lin", "Fill flask, Ms Quill"))
-  expect soup(tab) == (8, 1) and tab.stored(:unsent, "soup.afternoon") == after
+  expect soup(tab) == (8, 1) and read_save(tab) == after
 }

@@ -3,6 +3,7 @@ import ./playing {
   choose_day, choose_to_walk, dispatch, load_flask, news, open_game, pick, run, run_to,
   send_on_foot, soup, win_monday,
 }
+import ./storing { read_grades, read_save, write_save }
 
 with test_tabs
 
@@ -13,10 +14,10 @@ fn label(tab: BrowserTab) -> Text { tab.texts(css(".wind-back")).join("") }
 // Tries to wind back in vain, and returns the reason that the page gives.
 fn refusal(tab: BrowserTab) -> Text {
   facts = css("time, .pot, .bulletin, .agenda, .orders, .roster, .run")
-  before = (tab.texts(facts), tab.stored(:unsent, "soup.afternoon"))
+  before = (tab.texts(facts), read_save(tab))
   expect tab.is_disabled(label(tab))
   tab.press("w")
-  expect (tab.texts(facts), tab.stored(:unsent, "soup.afternoon")) == before
+  expect (tab.texts(facts), read_save(tab)) == before
   tab.texts(css(".snag")).join("|")
 }
 
@@ -227,13 +228,13 @@ test "nor after another tab's save, even one that this tab slept through" {
   second.click("Spoonful for Dr Lin")
   expect label(first) == "Nothing to wind back" and refusal(first) == not_run_here
 
-  fed = first.stored(:unsent, "soup.afternoon")
+  fed = read_save(first)
   choose_day(first, "monday")
   expect run(first) == "1:20"
-  first.store(:unsent, "soup.afternoon", fed, is_heard: false)
+  write_save(first, fed, is_heard: false)
   first.click("Wind back to 1:00")
   expect time(first) == "1:20" and soup(first) == (8, 0) and first.is_visible(not_run_here)
-  expect first.stored(:unsent, "soup.afternoon") == fed
+  expect read_save(first) == fed
 }
 
 test "another tab hears of it even when it comes back to what was saved, and goes no further" {
@@ -318,14 +319,14 @@ test "it costs no stars, and leaves the best grades alone" {
   tab = open_game()
   expect run(tab) == "1:20"
   tab.press("w")
-  expect tab.stored(:unsent, "soup.record") is none
+  expect read_grades(tab) is none
   win_monday(tab)
   expect tab.count(css(".stamp .won")) == 3
-  best = tab.stored(:unsent, "soup.record")
+  best = read_grades(tab)
   tab.click("Close")
   tab.press("w")
   choose_day(tab, "monday")
   expect run(tab) == "1:20"
   tab.click("Wind back to 1:00")
-  expect best is not none and tab.stored(:unsent, "soup.record") == best
+  expect best is not none and read_grades(tab) == best
 }

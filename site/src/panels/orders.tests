@@ -1,10 +1,11 @@
 import random
 import test_tabs { BrowserTab, css }
 import ../looking { Screen, open_screen, windows }
-import ../playing { dispatch, find_all, pick, run, take_up }
+import ../playing { dispatch, find_all, pick, run }
 import ../rules/choices { Goal }
 import ../rules/samples { day_before_last_calls, random_day, random_goal, run_until }
 import ../rules/school { Place }
+import ../storing { read_save, take_up }
 
 with test_tabs
 
@@ -75,9 +76,9 @@ test "in any window, wherever it's scrolled, any routes can be read, reached and
     screen.scroll_page(scroll)
     expect tab.count(css(".choice")) > 0
     expect_routes_in_reach(screen)
-    saved = tab.stored(:unsent, "soup.afternoon")
+    saved = read_save(tab)
     screen.tap(".dismiss")
-    expect tab.count(css(".choice")) == 0 and tab.stored(:unsent, "soup.afternoon") == saved
+    expect tab.count(css(".choice")) == 0 and read_save(tab) == saved
   }
 }
 

@@ -1,14 +1,15 @@
 import test_tabs { BrowserTab, css }
 import ../playing { dispatch, load_flask, open_game, run, soup }
+import ../storing { read_save }
 
 with test_tabs
 
 // Presses a button that's refused, and returns the reason that the card gives.
 fn refusal(tab: BrowserTab, label: Str) -> Text {
-  before = tab.stored(:unsent, "soup.afternoon")
+  before = read_save(tab)
   expect tab.is_disabled(label)
   tab.press_in(label, "enter")
-  expect tab.stored(:unsent, "soup.afternoon") == before
+  expect read_save(tab) == before
   tab.texts(css(".why-not")).join("|")
 }
 

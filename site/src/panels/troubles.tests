@@ -1,12 +1,11 @@
 // Reads back every size range on the screen. The rules are proved against the same `least` and
 // `most`.
-import json
 import test_tabs { BrowserTab, css }
 import ../picture/layout
 import ../playing { open_game, pick }
 import ../rules/cast { Who }
 import ../rules/samples { sample_day }
-import ../saves { Bookmark }
+import ../storing { take_up }
 
 with test_tabs
 
@@ -17,14 +16,8 @@ fn open_with_every_mishap(begins: Int) -> BrowserTab {
 
 fn open_with(troubles: List<Trouble>) -> BrowserTab {
   tab = open_game()
-  load(tab, troubles)
+  take_up(tab, sample_day(troubles: troubles), weekday: :pot_luck)
   tab
-}
-
-fn load(tab: BrowserTab, troubles: List<Trouble>) {
-  bookmark = Bookmark { weekday: :pot_luck, day: sample_day(troubles: troubles) }
-  tab.store(:unsent, "soup.afternoon", "\{\"bookmark\":{json.encode(bookmark)}\}")
-  tab.reload()
 }
 
 fn range(mishap: Mishap) -> Text {
@@ -129,7 +122,7 @@ test "for each mishap, just going there offers what the room does when it has no
     offer(tab)
   })
 
-  load(tab, [])
+  take_up(tab, sample_day(), weekday: :pot_luck)
   pick(tab, who.name)
   for i, mishap in mishaps {
     tab.press_in("The {mishap.place.label}", "enter")
