@@ -1,5 +1,5 @@
 import test_tabs { css, open_tab, wait }
-import ./playing { open_game }
+import ./playing { news, open_game, pot, time }
 
 with test_tabs
 
@@ -14,25 +14,25 @@ test "the picture names every place, and marks each tight passage with its limit
 test "a spoonful takes one size off one teacher, and one spoonful out of the pot" {
   tab = open_game()
   expect tab.texts(css(".tag")) == ["5", "4", "4", "3", "2", "1"]
-  expect tab.texts(css(".spoonfuls")) == ["9 spoonfuls"]
+  expect pot(tab) == "9 spoonfuls"
   tab.click("Spoonful for Dr Lin")
   expect tab.texts(css(".tag")) == ["5", "4", "3", "3", "2", "1"]
   expect tab.texts(css(".who-lin .size")) == ["3 satchel"]
   expect tab.texts(css(".who-lin .growth")) == ["Size 4 at 1:30"]
-  expect tab.texts(css(".spoonfuls")) == ["8 spoonfuls"]
+  expect pot(tab) == "8 spoonfuls"
   expect tab.is_disabled("Spoonful for Miss Tuttle")
 }
 
 test "the clock waits to be run, stops itself for new trouble, and people grow as it goes" {
   tab = open_game()
   wait(5s)
-  expect tab.texts(css("time")) == ["1:00"]
+  expect time(tab) == "1:00"
   tab.click("Run the clock")
   wait(20s)
-  expect tab.texts(css("time")) == ["1:20"]
+  expect time(tab) == "1:20"
   tab.click("Run the clock")
   wait(20s)
-  expect tab.texts(css("time")) == ["1:36"]
+  expect time(tab) == "1:36"
   expect tab.texts(css(".tag")) == ["5", "5", "5", "4", "3", "2"]
 }
 
@@ -48,11 +48,10 @@ test "trouble that's left alone is missed, and the news says what came of it" {
   tab = open_game()
   tab.click("Run the clock")
   wait(20s)
-  expect tab.texts(css(".bulletin p"))
-    == ["Jammed bell! If it doesn't ring, nobody can ever go home."]
+  expect news(tab) == ["Jammed bell! If it doesn't ring, nobody can ever go home."]
   tab.click("Run the clock")
   wait(2s)
-  expect tab.texts(css(".bulletin p")) == ["The key is on its way to the sea."]
+  expect news(tab) == ["The key is on its way to the sea."]
   expect tab.texts(css(".tally")) == ["0 fixed, 1 missed"]
   expect tab.texts(css(".trouble strong")) == ["Noisy class", "Jammed bell"]
 }
@@ -97,7 +96,7 @@ test "the pot's level falls to nothing, and then nobody can have any" {
   }
 
   expect tab.attribute(css(".pot .soup"), "height") == "0"
-  expect tab.texts(css(".spoonfuls")) == ["0 spoonfuls"] and tab.count(css(".broth.gone")) == 1
+  expect pot(tab) == "0 spoonfuls" and tab.count(css(".broth.gone")) == 1
   expect tab.count(css(".spoon[aria-disabled=true]")) == 6
   expect tab.texts(css(".who-quill .verdict")) == ["Too big"]
 }

@@ -1,5 +1,7 @@
 import test_tabs { css, wait }
-import ./playing { dispatch, open_game, run }
+import ./playing {
+  choose_day, dispatch, find_all, heading, open_game, pick, pot, run, run_to, time,
+}
 
 with test_tabs
 
@@ -19,28 +21,27 @@ test "taking back never refills the pot, rewinds the clock or reaches another da
   dispatch(tab, "tuttle")
   tab.click("Spoonful for Dr Lin")
   tab.press("z")
-  expect tab.texts(css(".spoonfuls")) == ["8 spoonfuls"]
+  expect pot(tab) == "8 spoonfuls"
 
   dispatch(tab, "pomfret")
   expect tab.is_visible("Take back the last order")
   expect run(tab) == "1:20"
   expect not tab.is_visible("Take back the last order")
   tab.press("z")
-  expect tab.texts(css("time")) == ["1:20"]
+  expect time(tab) == "1:20"
 
   dispatch(tab, "singh")
-  tab.click("Choose a day")
-  tab.click(css(".tile.soup-friday"))
+  choose_day(tab, "friday")
   tab.press("z")
-  expect tab.texts(css("time")) == ["1:00"]
+  expect time(tab) == "1:00"
 }
 
 test "the keys pick a teacher, drop the pick, and run the clock" {
   tab = open_game()
   tab.press("6")
-  expect tab.texts(css(".orders h2")) == ["Miss Tuttle → Key down the drain"]
+  expect heading(tab) == "Miss Tuttle → Key down the drain"
   tab.press("escape")
-  expect tab.texts(css(".orders h2")) == ["Who'll see to it?"]
+  expect heading(tab) == "Who'll see to it?"
   tab.press("r")
   expect tab.is_visible("Stop the clock")
 }
@@ -65,10 +66,10 @@ test "no screen has a hint that only the pointer can bring up" {
   tab = open_game()
   dispatch(tab, "singh")
   match each("orders", "welcome", "timetable", "report") {
-    "orders" => playing.pick(tab, "tuttle")
+    "orders" => pick(tab, "tuttle")
     "welcome" => tab.click("How to play")
     "timetable" => tab.click("Choose a day")
-    else => playing.run_to(tab, "3:30")
+    else => run_to(tab, "3:30")
   }
 
   expect tab.count(css("main [title], main title")) == 0
@@ -83,14 +84,14 @@ test "Space picks the room that has the focus, and doesn't scroll the page" {
   before = tab.bounding_box("The landing")
   tab.press("space")
   wait(1s)
-  expect tab.texts(css(".orders h2")) == ["Who should go to the landing?"]
+  expect heading(tab) == "Who should go to the landing?"
   expect tab.bounding_box("The landing") == before
 }
 
 test "whatever acts as a button without being one answers Space as it does Enter" {
   set_time_limit(120s)
   tab = open_game()
-  buttons = playing.find_all(tab, "[role=button]:not(button)")
+  buttons = find_all(tab, "[role=button]:not(button)")
   expect buttons.size >= 16
   screens = ["enter", "space"].map(key => {
     tab.press("escape")

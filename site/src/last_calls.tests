@@ -1,14 +1,12 @@
 import random
 import test_tabs { BrowserTab, css }
-import ./playing { choose_to_walk, news, open_game, pick, run, run_to, send_on_foot }
+import ./playing { choose_to_walk, heading, news, open_game, pick, run, run_to, send_on_foot }
 import ./rules/cast { Who }
 import ./rules/samples { day_before_last_calls }
 import ./rules/school { Place }
 import ./storing { take_up }
 
 with test_tabs
-
-fn heading(tab: BrowserTab) -> Text { tab.texts(css(".orders h2")).join("") }
 
 // It's 1:26, with Mr Singh in the drain and Miss Tuttle in the burrow.
 fn open_at_two_last_calls() -> BrowserTab {

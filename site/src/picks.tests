@@ -1,12 +1,14 @@
 import test_tabs { css, wait }
-import ./playing { dispatch, open_game, pick, run, send_on_foot }
+import ./playing {
+  choose_day, dispatch, heading, news, open_game, pick, run, run_to, send_on_foot, time,
+}
 
 with test_tabs
 
 test "a teacher of the right size is offered routes, goes, and fixes the trouble" {
   tab = open_game()
   pick(tab, "tuttle")
-  expect tab.texts(css(".orders h2")) == ["Miss Tuttle → Key down the drain"]
+  expect heading(tab) == "Miss Tuttle → Key down the drain"
   expect tab.texts(css(".choice strong")) == ["By mouse hole", "By corridor and pipe"]
   expect tab.texts(css(".choice .directions")) == ["", "Via the kitchen."]
   expect tab.texts(css(".choice .ends")) == ["done at 1:08", "done at 1:16"]
@@ -38,7 +40,7 @@ test "a route is refused when the teacher fits now, but won't on reaching the pa
   wait(800ms)
   pick(tab, "tuttle")
   tab.click("The burrow")
-  expect tab.texts(css("time")) == ["1:22"]
+  expect time(tab) == "1:22"
   expect tab.texts(css(".choice strong")) == ["Carried by Mrs Pomfret"]
   expect tab.texts(css(".choice .directions"))[0] == "To the office, then by mouse hole."
   expect tab.texts(css(".choice .caution")) == ["Will be too big to get out again!"]
@@ -60,7 +62,7 @@ test "the last call stops the clock with a way out ready, and ignoring it leaves
   tab = open_game()
   dispatch(tab, "singh")
   expect [run(tab), run(tab), run(tab), run(tab)] == ["1:02", "1:10", "1:20", "1:26"]
-  expect tab.texts(css(".orders h2")) == ["Mr Singh → the staff room"]
+  expect heading(tab) == "Mr Singh → the staff room"
   expect tab.count(css(".choice")) > 0
   expect run(tab) == "1:36"
   expect tab.texts(css(".who-singh .doing")) == ["Stuck in the drain"]
@@ -72,14 +74,14 @@ test "two last calls in the same minute are both announced, and both can be answ
   dispatch(tab, "singh")
   tab.press_in("The burrow", "enter")
   dispatch(tab, "tuttle")
-  playing.run_to(tab, "1:26")
-  expect tab.texts(css(".bulletin p")) == [
+  run_to(tab, "1:26")
+  expect news(tab) == [
     "Mr Singh is outgrowing the drain. It's now or never!",
     "Miss Tuttle is outgrowing the burrow. It's now or never!",
   ]
   tab.click(css(".orders li:first-child .choice"))
   tab.click("Back to the pot, Mr Singh")
-  playing.run_to(tab, "1:50")
+  run_to(tab, "1:50")
   expect tab.texts(css(".who-singh .doing, .who-tuttle .doing"))
     == List.filled(2, "In the staff room")
 }
@@ -90,12 +92,12 @@ test "picking someone stops the clock, and running it drops a half-made order" {
   wait(1100ms)
   tab.click(css(".person.who-lin"))
   wait(5s)
-  expect tab.texts(css("time")) == ["1:03"]
-  expect tab.texts(css(".orders h2")) == ["Dr Lin → Key down the drain"]
+  expect time(tab) == "1:03"
+  expect heading(tab) == "Dr Lin → Key down the drain"
   tab.click("Run the clock")
-  expect tab.texts(css(".orders h2")) == ["Time passes…"]
+  expect heading(tab) == "Time passes…"
   tab.click("Stop the clock")
-  expect tab.texts(css(".orders h2")) == ["Who'll see to it?"]
+  expect heading(tab) == "Who'll see to it?"
 }
 
 test "each card says how its teacher is placed for the trouble, and soup changes that" {
@@ -152,7 +154,7 @@ test "Never mind drops the picks, and sends nobody" {
   pick(tab, "lin")
   tab.click("The gym")
   tab.click("Never mind")
-  expect tab.texts(css(".orders h2")) == ["Who'll see to it?"]
+  expect heading(tab) == "Who'll see to it?"
   expect tab.texts(css(".doing")) == List.filled(6, "In the staff room")
 }
 
@@ -160,9 +162,9 @@ test "with no trouble waiting, a teacher is asked where to go, and needn't move 
   tab = open_game()
   send_on_foot(tab, "singh")
   dispatch(tab, "pomfret")
-  expect tab.texts(css(".orders h2")) == ["All in hand"]
+  expect heading(tab) == "All in hand"
   pick(tab, "lin")
-  expect tab.texts(css(".orders h2")) == ["Where should Dr Lin go?"]
+  expect heading(tab) == "Where should Dr Lin go?"
   tab.press_in("The staff room", "enter")
   expect tab.texts(css(".prompt")) == ["That's where Dr Lin will be anyway."]
   expect tab.count(css(".choice")) == 0
@@ -182,7 +184,7 @@ test "trouble is seen brewing twenty minutes ahead, and someone can be sent to w
   expect tab.texts(css(".rumble")) == ["2–3 soon"]
   tab.click(css(".rumor"))
   dispatch(tab, "quill")
-  playing.run_to(tab, "1:20")
+  run_to(tab, "1:20")
   expect tab.texts(css(".rumor span")) == ["Something in the kitchen, at 1:36"]
   pick(tab, "quill")
   expect tab.texts(css(".choice strong")) == ["Right here"]
@@ -192,12 +194,11 @@ test "trouble is seen brewing twenty minutes ahead, and someone can be sent to w
 
 test "someone can be sent ahead of brewing trouble to a room that already has other trouble" {
   tab = open_game()
-  tab.click("Choose a day")
-  tab.click(css(".tile.soup-thursday"))
+  choose_day(tab, "thursday")
   expect tab.texts(css(".when")).has("In the hall, by 1:19")
   tab.click(css(".rumor", text: "Something in the hall, at 1:12 size 3–4"))
   pick(tab, "pomfret")
-  expect tab.texts(css(".orders h2")) == ["Mrs Pomfret → the hall"]
+  expect heading(tab) == "Mrs Pomfret → the hall"
   expect tab.texts(css(".choice strong")) == ["Carried by Mr Okafor", "By corridor"]
   tab.click(css(".orders li:last-child .choice"))
   expect tab.texts(css(".who-pomfret .doing")) == ["Free at 1:04, in the hall"]
@@ -206,10 +207,10 @@ test "someone can be sent ahead of brewing trouble to a room that already has ot
 test "answering the last call gets them out, and the news still names the nook" {
   tab = open_game()
   dispatch(tab, "singh")
-  playing.run_to(tab, "1:26")
+  run_to(tab, "1:26")
   tab.click(css(".orders li:first-child .choice"))
-  expect tab.texts(css(".bulletin p")) == ["Mr Singh is outgrowing the drain. It's now or never!"]
-  playing.run_to(tab, "1:36")
+  expect news(tab) == ["Mr Singh is outgrowing the drain. It's now or never!"]
+  run_to(tab, "1:36")
   expect tab.texts(css(".who-singh .doing")) == ["In the staff room"]
 }
 
@@ -234,7 +235,7 @@ test "someone who just goes there does no job until they're told to" {
   expect tab.texts(css(".who-singh .verdict, .who-tuttle .verdict"))
     == ["There at 1:05", "There at 1:03"]
   tab.click(css(".orders li:first-child .choice"))
-  playing.run_to(tab, "1:20")
+  run_to(tab, "1:20")
   expect tab.texts(css(".tally")) == ["0 fixed, 0 missed"]
   tab.click(css(".trouble.open", showing: "Key down the drain"))
   expect tab.texts(css(".who-tuttle .verdict")) == ["Done at 1:25"]
@@ -244,10 +245,10 @@ test "picking the trouble again goes back to fixing it" {
   tab = open_game()
   pick(tab, "tuttle")
   tab.click("Just go there")
-  expect tab.texts(css(".orders h2")) == ["Miss Tuttle → the drain"]
+  expect heading(tab) == "Miss Tuttle → the drain"
   expect not tab.is_visible("Just go there")
   tab.click(each(css(".trouble", showing: "Key"), css(".marker", text: "1–2"), "The drain"))
-  expect tab.texts(css(".orders h2")) == ["Miss Tuttle → Key down the drain"]
+  expect heading(tab) == "Miss Tuttle → Key down the drain"
   expect tab.texts(css(".who-tuttle .verdict")) == ["Done at 1:08"]
 }
 

@@ -1,4 +1,4 @@
-// What a player does, for the page tests.
+// What a player does and reads, for the page tests.
 import test_tabs { BrowserTab, css, open_blank_tab, wait }
 
 pub fn open_game() -> BrowserTab {
@@ -49,10 +49,30 @@ pub fn load_flask(tab: BrowserTab, name: Str, spoonfuls: Int) {
   for _ in 0..spoonfuls { tab.click("Fill flask, {name}") }
 }
 
+fn only_text(tab: BrowserTab, selector: Str) -> Text {
+  texts = tab.texts(css(selector))
+  expect texts.size == 1
+  texts[0]
+}
+
+pub fn time(tab: BrowserTab) -> Text { only_text(tab, "time") }
+
+// What the orders panel is asking, or whose routes it has.
+pub fn heading(tab: BrowserTab) -> Text { only_text(tab, ".orders h2") }
+
+pub fn pot(tab: BrowserTab) -> Text { only_text(tab, ".spoonfuls") }
+
 // What the top bar says is in the pot, and in the flask.
 pub fn soup(tab: BrowserTab) -> (Int, Int) {
   counts = tab.texts(css(".spoonfuls, .in-flask")).filter_map(text => text.cut(' ').0.to_int())
   (counts[0], counts[1])
+}
+
+// The names on the cards that say they have the flask.
+pub fn holder(tab: BrowserTab) -> List<Text> { tab.texts(css(".teacher:has(.holding) strong")) }
+
+pub fn who_can_have_soup(tab: BrowserTab) -> List<Text> {
+  tab.texts(css(".teacher:has(.spoon[aria-disabled=false]) strong"))
 }
 
 pub fn news(tab: BrowserTab) -> List<Text> { tab.texts(css(".bulletin p")) }
@@ -62,13 +82,13 @@ pub fn run(tab: BrowserTab) -> Text {
   tab.set_frame_rate(5)
   tab.click("Run the clock")
   while tab.is_visible("Stop the clock") { wait(1s) }
-  tab.texts(css("time")).join("")
+  time(tab)
 }
 
-// Runs the clock through each of its stops, until the one at `time`.
-pub fn run_to(tab: BrowserTab, time: Str) {
-  while run(tab) < time {}
-  expect tab.texts(css("time")) == [time]
+// Runs the clock through each of its stops, until the one at `stop`.
+pub fn run_to(tab: BrowserTab, stop: Str) {
+  while run(tab) < stop {}
+  expect time(tab) == stop
 }
 
 // Plays Monday with nothing missed, on two spoonfuls.

@@ -1,7 +1,8 @@
 import test_tabs { BrowserTab, css, wait }
 import ./looking { Screen, open_screen }
 import ./playing {
-  choose_to_walk, find_all, load_flask, news, open_game, pick, run, run_to, send_on_foot, soup,
+  choose_to_walk, find_all, heading, load_flask, news, open_game, pick, run, run_to, send_on_foot,
+  soup, time,
 }
 
 with test_tabs
@@ -27,7 +28,7 @@ test "the flask is sent to someone who's stuck, and a spoonful frees them" {
   expect card(tab, "singh")[2] == "The flask is empty"
   for _ in 0..2 { tab.click("Fill flask, Miss Tuttle") }
   tab.click("Send the flask to Mr Singh")
-  expect tab.texts(css(".orders h2")) == ["Miss Tuttle → the drain"]
+  expect heading(tab) == "Miss Tuttle → the drain"
   expect tab.texts(css(".choice .ends")).last() == "there at 1:45"
   choose_to_walk(tab)
   expect card(tab, "singh")[2] == "The flask is already bound here"
@@ -79,8 +80,7 @@ test "a crouton who's stuck with the flask waits to grow, and then frees herself
     tab.click("Run the clock")
     wait(800ms)
     tab.click("Stop the clock")
-    expect tab.texts(css("time")) == ["1:28"]
-      and news(tab) == ["Miss Tuttle is stuck in the burrow."]
+    expect time(tab) == "1:28" and news(tab) == ["Miss Tuttle is stuck in the burrow."]
     expect card(tab, "tuttle")
       == ["Stuck in the burrow", "Big enough for soup at 1:30", "The flask's holder is stuck"]
   }
@@ -238,7 +238,7 @@ test "a rescue that's declined gets out of the way, and comes back if the clock 
   }
 
   expect tab.bounding_box(css(".orders")).y > 640.0 and tab.is_visible("Give Mr Singh a spoonful")
-  if tab.texts(css("time")) == ["1:27"] { expect run(tab) == "1:36" }
+  if time(tab) == "1:27" { expect run(tab) == "1:36" }
   tab.click("Wind back to 1:27")
   screen.tap(spoonful_offered)
   expect news(tab).has("Mr Singh freed himself in the drain!")

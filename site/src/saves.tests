@@ -1,7 +1,8 @@
 import random
 import test_tabs { BrowserTab, css, open_blank_tab, open_tab, wait }
 import ./playing {
-  choose_day, dispatch, load_flask, mute, open_game, pick, run, run_to, soup, win_monday,
+  choose_day, dispatch, heading, holder, load_flask, mute, news, open_game, pick, pot, run, run_to,
+  soup, time, who_can_have_soup, win_monday,
 }
 import ./rules/mishaps { Trouble }
 import ./rules/samples { run_until, sample_day, work }
@@ -13,24 +14,22 @@ test "a reload carries on with the same orders, and doesn't refill the pot" {
   tab = open_game()
   tab.click("Spoonful for Dr Lin")
   tab.reload()
-  expect tab.texts(css(".spoonfuls")) == ["8 spoonfuls"]
+  expect pot(tab) == "8 spoonfuls"
   dispatch(tab, "tuttle")
   tab.reload()
   expect run(tab) == "1:08"
   tab.reload()
-  expect tab.texts(css("time")) == ["1:08"] and tab.is_visible("1 fixed, 0 missed")
+  expect time(tab) == "1:08" and tab.is_visible("1 fixed, 0 missed")
   expect tab.texts(css(".tag")) == ["5", "4", "3", "3", "2", "1"]
 }
 
 test "pot luck is the same afternoon after a reload, and another when it's chosen again" {
   tab = open_game()
-  tab.click("Choose a day")
-  tab.click(css(".tile.soup-pot_luck"))
+  choose_day(tab, "pot_luck")
   troubles = tab.texts(css(".trouble"))
   tab.reload()
   expect tab.is_visible("Pot luck: Unidentified soup") and tab.texts(css(".trouble")) == troubles
-  tab.click("Choose a day")
-  tab.click(css(".tile.soup-pot_luck"))
+  choose_day(tab, "pot_luck")
   expect tab.texts(css(".trouble")) != troubles
 }
 
@@ -81,7 +80,7 @@ test "a save with a time that no afternoon could have is set aside too" {
   tab.reload()
   expect tab.texts(css(".when")) == ["In the drain, by 1:25", "In the classroom, by 1:30"]
   tab.click("To the staff room")
-  expect tab.texts(css("time")) == ["1:00"] and pot(tab) == "9 spoonfuls"
+  expect time(tab) == "1:00" and pot(tab) == "9 spoonfuls"
   dispatch(tab, "tuttle")
   expect run(tab) == "1:08" and tab.is_visible("1 fixed, 0 missed")
   expect tab.stored(:unsent, "{afternoon_key}.unread") == saved.replace(original, damaged)
@@ -95,7 +94,7 @@ test "a save that's cut short is set aside, and the welcome opens on a new Monda
   tab.reload()
   expect tab.is_visible("Something got into the soup")
   tab.click("To the staff room")
-  expect tab.is_visible("Monday: Pea soup") and tab.texts(css("time")) == ["1:00"]
+  expect tab.is_visible("Monday: Pea soup") and time(tab) == "1:00"
 }
 
 test "the clock doesn't run while a day is being chosen" {
@@ -104,7 +103,7 @@ test "the clock doesn't run while a day is being chosen" {
   tab.click("Choose a day")
   wait(5s)
   tab.click("Back to Monday")
-  expect tab.texts(css("time")) == ["1:00"]
+  expect time(tab) == "1:00"
 }
 
 test "the game goes on when the browser has no room to save it" {
@@ -113,8 +112,6 @@ test "the game goes on when the browser has no room to save it" {
   dispatch(tab, "tuttle")
   expect run(tab) == "1:08"
 }
-
-fn pot(tab: BrowserTab) -> Text { tab.texts(css(".spoonfuls")).join("") }
 
 // Two tabs that are both on Monday at 1:00, with Miss Tuttle sent for the key.
 fn open_two_tabs() -> (BrowserTab, BrowserTab) {
@@ -147,7 +144,7 @@ test "a running clock stops for another tab's spoonful, and doesn't save over it
   first.click("Run the clock")
   wait(1s)
   second.click("Spoonful for Dr Lin")
-  expect first.is_visible("Run the clock") and first.texts(css("time")) == ["1:00"]
+  expect first.is_visible("Run the clock") and time(first) == "1:00"
   expect run(first) == "1:08"
   second.reload()
   expect pot(second) == "8 spoonfuls" and second.is_visible("1 fixed, 0 missed")
@@ -181,13 +178,11 @@ test "another tab's new day replaces this one's report and picks" {
   second.click("Read the report")
   second.click("Play Tuesday")
   expect first.count(css("dialog")) == 0 and first.is_visible("Tuesday: Tomato soup")
-  expect first.texts(css(".bulletin p")) == second.texts(css(".bulletin p"))
+  expect news(first) == news(second)
 
   pick(first, "lin")
-  second.click(
-    "Spoonful for {second.texts(css(".teacher:has(.spoon[aria-disabled=false]) strong"))[0]}"
-  )
-  expect first.texts(css(".orders h2")) == ["Who'll see to it?"]
+  second.click("Spoonful for {who_can_have_soup(second)[0]}")
+  expect heading(first) == "Who'll see to it?"
 }
 
 test "a spoonful that can't be saved isn't served, so a reload has none to put back" {
@@ -222,7 +217,7 @@ test "playing on without saving gives up the old save, so its fuller pot can't c
   dispatch(tab, "lin")
   expect run(tab) == "1:08" and pot(tab) == "6 spoonfuls"
   tab.reload()
-  expect tab.is_visible("Something got into the soup") and tab.texts(css("time")) == ["1:00"]
+  expect tab.is_visible("Something got into the soup") and time(tab) == "1:00"
 }
 
 test "another tab gives up that afternoon too, and takes it up again once it's saved" {
@@ -240,7 +235,7 @@ test "another tab's Monday doesn't replace an afternoon that's being played with
   expect run(first) == "1:08"
   first.set_storage_full(false)
   second.click("Spoonful for Ms Quill")
-  expect pot(first) == "6 spoonfuls" and first.texts(css("time")) == ["1:08"]
+  expect pot(first) == "6 spoonfuls" and time(first) == "1:08"
 
   // Nor does it save over that Monday.
   first.click("Spoonful for Mrs Pomfret")
@@ -257,7 +252,7 @@ test "agreeing to lose one afternoon doesn't give up the save of a later one" {
   tab.set_storage_full(true)
   expect run(tab) == "1:25"
   tab.reload()
-  expect tab.is_visible("Friday: Leftover soup") and tab.texts(css("time")) == ["1:11"]
+  expect tab.is_visible("Friday: Leftover soup") and time(tab) == "1:11"
 }
 
 test "the question about a spoonful goes when another tab replaces its afternoon" {
@@ -311,9 +306,7 @@ test "whatever two tabs and the storage do, the pot only falls, and by the spoon
     deed = Deed.all[rng.below(Deed.all.size)]
     match deed {
       :spoonful => if tab.count(css(".spoon[aria-disabled=false]")) > 0 {
-        tab.click(
-          "Spoonful for {tab.texts(css(".teacher:has(.spoon[aria-disabled=false]) strong"))[0]}"
-        )
+        tab.click("Spoonful for {who_can_have_soup(tab)[0]}")
         if is_full { tab.click("Leave it in the pot") } else { left -= 1 }
       }
       :order => {
@@ -352,10 +345,7 @@ fn progress(tab: BrowserTab) -> List<Text> { tab.texts(css("time, .spoonfuls, .t
 // Returns whether they were asked to play on without saving, to which they always agree.
 fn act_and_agree(tab: BrowserTab, act: Act) -> Bool {
   match act {
-    :soup => if tab.texts(css(".teacher:has(.spoon[aria-disabled=false]) strong")).first()
-        is some(name) {
-      tab.click("Spoonful for {name}")
-    }
+    :soup => if who_can_have_soup(tab).first() is some(name) { tab.click("Spoonful for {name}") }
     :tick => {
       tab.press("r")
       wait(400ms)
@@ -489,8 +479,6 @@ test "playing on without saving gives up an earlier version's save too" {
   tab.reload()
   expect tab.is_visible("Something got into the soup")
 }
-
-fn holder(tab: BrowserTab) -> List<Text> { tab.texts(css(".teacher:has(.holding) strong")) }
 
 test "the flask ends take-backs, and is the same after a reload and in a second tab" {
   first = open_game()

@@ -1,5 +1,5 @@
-import test_tabs { css }
-import ./playing { dispatch, open_game, run }
+import test_tabs
+import ./playing { dispatch, open_game, pot, run }
 
 with test_tabs
 
@@ -13,5 +13,5 @@ test "sound stays off over a reload, and the game plays the same with it on" {
   tab.click("Spoonful for Dr Lin")
   dispatch(tab, "tuttle")
   expect [run(tab), run(tab)] == ["1:08", "1:20"]
-  expect tab.texts(css(".spoonfuls")) == ["7 spoonfuls"] and tab.is_visible("Turn sound off")
+  expect pot(tab) == "7 spoonfuls" and tab.is_visible("Turn sound off")
 }

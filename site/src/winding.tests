@@ -1,13 +1,11 @@
 import test_tabs { BrowserTab, css, open_tab, wait }
 import ./playing {
-  choose_day, choose_to_walk, dispatch, load_flask, news, open_game, pick, run, run_to,
-  send_on_foot, soup, win_monday,
+  choose_day, choose_to_walk, dispatch, heading, holder, load_flask, news, open_game, pick, run,
+  run_to, send_on_foot, soup, time, win_monday,
 }
 import ./storing { read_grades, read_save, write_save }
 
 with test_tabs
-
-fn time(tab: BrowserTab) -> Text { tab.texts(css("time")).join("") }
 
 fn label(tab: BrowserTab) -> Text { tab.texts(css(".wind-back")).join("") }
 
@@ -57,7 +55,7 @@ test "a last call that was run past is offered again, and the report forgets who
   expect tab.texts(css(".trouble strong")) == ["Noisy class", "Jammed bell"]
   expect tab.texts(css(".rumor span")) == ["Something in the kitchen, at 1:36"]
   expect news(tab) == ["Mr Singh is outgrowing the drain. It's now or never!"]
-  expect tab.texts(css(".orders h2")) == ["Mr Singh → the staff room"]
+  expect heading(tab) == "Mr Singh → the staff room"
   expect tab.texts(css(".choice .ends")).last() == "there at 1:34"
   choose_to_walk(tab)
   run_to(tab, "3:30")
@@ -296,7 +294,7 @@ test "it won't put the flask down, or pass it to another room" {
   expect refusal(tab) == "Ms Quill has to take the flask back first"
   tab.click("Take flask, Ms Quill")
   tab.click("Wind back to 1:23")
-  expect tab.texts(css(".teacher:has(.holding) strong")) == ["Ms Quill"]
+  expect holder(tab) == ["Ms Quill"]
 }
 
 test "for handing the flask back, someone in a passage counts as in the room that they'd left" {
@@ -311,7 +309,7 @@ test "for handing the flask back, someone in a passage counts as in the room tha
   expect run(tab) == "1:06"
   tab.click("Take flask, Dr Lin")
   tab.click("Wind back to 1:02")
-  expect tab.texts(css(".teacher:has(.holding) strong")) == ["Mr Singh"] and soup(tab) == (8, 1)
+  expect holder(tab) == ["Mr Singh"] and soup(tab) == (8, 1)
 }
 
 test "it costs no stars, and leaves the best grades alone" {

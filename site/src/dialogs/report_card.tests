@@ -1,5 +1,7 @@
 import test_tabs { css }
-import ../playing { choose_day, dispatch, load_flask, open_game, run_to, win_monday }
+import ../playing {
+  choose_day, dispatch, heading, load_flask, open_game, pick, run_to, time, win_monday,
+}
 
 with test_tabs
 
@@ -21,7 +23,7 @@ test "a perfect Monday is outstanding, and leads on to Tuesday" {
   expect tab.attribute(css("dialog .who-tuttle [role=img] circle[cx='8']"), "cy") == "33"
 
   tab.click("Play Tuesday")
-  expect tab.count(css("dialog")) == 0 and tab.texts(css("time")) == ["1:00"]
+  expect tab.count(css("dialog")) == 0 and time(tab) == "1:00"
   expect tab.is_visible("Tuesday: Tomato soup") and tab.is_visible("0 fixed, 0 missed")
 }
 
@@ -46,13 +48,13 @@ test "after the bell there's only the report, which can be closed and read again
   run_to(tab, "3:30")
   tab.click("Close")
   expect tab.is_disabled("Spoonful for Dr Lin")
-  playing.pick(tab, "lin")
+  pick(tab, "lin")
   tab.click("The gym")
   expect tab.count(css(".choice")) == 0
   tab.click("Read the report")
   tab.click("Try Monday again")
   expect tab.texts(css(".tag")) == ["5", "4", "4", "3", "2", "1"]
-  expect tab.texts(css(".orders h2")) == ["Who'll see to it?"]
+  expect heading(tab) == "Who'll see to it?"
 }
 
 test "pot luck's report offers another pot luck, but not the same one again" {
@@ -62,7 +64,7 @@ test "pot luck's report offers another pot luck, but not the same one again" {
   run_to(tab, "3:30")
   expect tab.texts(css("dialog > footer button")) == ["Close", "Play Pot luck"]
   tab.click("Close")
-  expect tab.texts(css(".orders h2")) == ["School's out"]
+  expect heading(tab) == "School's out"
   expect tab.texts(css("#run")) == ["Read the report"]
 }
 

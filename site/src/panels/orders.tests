@@ -1,7 +1,7 @@
 import random
 import test_tabs { BrowserTab, css }
 import ../looking { Screen, open_screen, windows }
-import ../playing { dispatch, find_all, pick, run }
+import ../playing { dispatch, find_all, heading, pick, run }
 import ../rules/choices { Goal }
 import ../rules/samples { day_before_last_calls, random_day, random_goal, run_until }
 import ../rules/school { Place }
@@ -25,7 +25,7 @@ test "on a phone on its side, the routes can be read, reached and put away" {
   screen = open_screen(width, height, has_touch: true)
   tab = screen.tab
   tab.tap(css(".who-singh .pick"))
-  expect tab.texts(css(".orders h2")) == ["Mr Singh → Key down the drain"]
+  expect heading(tab) == "Mr Singh → Key down the drain"
   expect tab.texts(css(".choice .ends")) == ["done at 1:10", "done at 1:11", "done at 1:14"]
   expect_routes_in_reach(screen)
   screen.tap(".dismiss")
@@ -108,7 +108,7 @@ test "in any window, wherever it's scrolled, everyone the clock stops for gets a
     screen.scroll_page(F64(rng.below(3) * 500))
     expect run(tab) == "1:26"
     for who in Who.all[stuck..count].reversed() {
-      expect tab.texts(css(".orders h2")) == ["{who.full_name()} → the staff room"]
+      expect heading(tab) == "{who.full_name()} → the staff room"
       expect screen.shows(".orders h2") and screen.shows(".orders li:first-child .choice")
       expect shows_spoonful(screen, who)
       screen.tap(if rng.below(2) == 0 { ".dismiss" } else { ".orders li:first-child .choice" })

@@ -1,5 +1,5 @@
 import test_tabs { BrowserTab, css }
-import ../playing { dispatch, load_flask, open_game, run, soup }
+import ../playing { dispatch, holder, load_flask, open_game, pick, run, soup, who_can_have_soup }
 import ../storing { read_save }
 
 with test_tabs
@@ -24,7 +24,7 @@ test "the flask is taken, filled up to the holder's size, handed on and drunk fr
 
   load_flask(tab, "Ms Quill", 1)
   expect soup(tab) == (6, 3) and tab.count(css(".why-not")) == 0
-  expect tab.texts(css(".teacher:has(.holding) strong")) == ["Ms Quill"]
+  expect holder(tab) == ["Ms Quill"]
   tab.click("Spoonful for Dr Lin")
   expect soup(tab) == (5, 3)
   tab.click("Spoonful for Ms Quill")
@@ -35,7 +35,7 @@ test "soup that has travelled is counted on the card, and can be had once the wa
   tab = open_game()
   load_flask(tab, "Ms Quill", 2)
   tab.click("The kitchen")
-  playing.pick(tab, "quill")
+  pick(tab, "quill")
   tab.click(css(".choice", showing: "By corridor"))
   expect refusal(tab, "Spoonful for Ms Quill")
     == "Soup is only for someone who's free, at the pot or the flask"
@@ -67,8 +67,7 @@ test "once the pot is empty everyone drinks from the flask, unless its holder ha
 
   // They're all too small to take four spoonfuls, until Mrs Pomfret has had one.
   tab.click("Take back the last order")
-  expect tab.texts(css(".teacher:has(.spoon[aria-disabled=false]) strong"))
-    == ["Mrs Pomfret", "Dr Lin", "Ms Quill", "Mr Singh"]
+  expect who_can_have_soup(tab) == ["Mrs Pomfret", "Dr Lin", "Ms Quill", "Mr Singh"]
   expect refusal(tab, "Take flask, Ms Quill") == "Ms Quill can only hold 3 spoonfuls at size 3"
   tab.click("Spoonful for Mrs Pomfret")
   tab.click("Take flask, Ms Quill")

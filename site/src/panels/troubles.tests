@@ -2,7 +2,7 @@
 // `most`.
 import test_tabs { BrowserTab, css }
 import ../picture/layout
-import ../playing { open_game, pick }
+import ../playing { heading, open_game, pick }
 import ../rules/cast { Who }
 import ../rules/samples { sample_day }
 import ../storing { take_up }
@@ -100,7 +100,7 @@ test "each warning, in the list or the picture, picks its room whatever else is 
         }
       )
     )
-    expect tab.texts(css(".orders h2")) == ["Who should go to the {mishap.place.label}?"]
+    expect heading(tab) == "Who should go to the {mishap.place.label}?"
   }
 }
 
@@ -117,7 +117,7 @@ test "for each mishap, just going there offers what the room does when it has no
   pick(tab, who.name)
   offers = mishaps.map(mishap => {
     tab.click(css(".trouble", showing: mishap.title))
-    expect tab.texts(css(".orders h2")) == ["{who.full_name()} → {mishap.title}"]
+    expect heading(tab) == "{who.full_name()} → {mishap.title}"
     tab.click("Just go there")
     offer(tab)
   })
