@@ -294,40 +294,50 @@ test "a tab whose save has failed still hears of another's spoonful" {
   expect pot(first) == "8 spoonfuls" and pot(second) == "8 spoonfuls"
 }
 
-type Deed = spoonful | order | take_back | tick | reload | fill_storage | free_storage
+type Deed = spoonful | order | take_back | tick | new_day | reload | fill_storage | free_storage
+
+fn perform(tab: BrowserTab, deed: Deed) {
+  match deed {
+    :spoonful => if who_can_have_soup(tab).first() is some(name) {
+      tab.click("Spoonful for {name}")
+    }
+    :order => {
+      // Two clicks on a room in no time at all would zoom in, so this uses the keyboard.
+      tab.press_in("The staff room", "enter")
+      pick(tab, "tuttle")
+      if tab.count(css(".choice")) == 0 { tab.press_in("The kitchen", "enter") }
+      tab.click(css(".orders li:first-child .choice"))
+    }
+    :take_back => tab.press("z")
+    :tick => {
+      tab.press("r")
+      wait(400ms)
+      tab.press("r")
+    }
+    :new_day => choose_day(tab, "monday")
+    :reload => tab.reload()
+    :fill_storage | :free_storage => tab.set_storage_full(deed == :fill_storage)
+  }
+}
 
 test "whatever two tabs and the storage do, the pot only falls, and by the spoonfuls served" {
   set_time_limit(120s)
+  deeds = Deed.all.filter(deed => deed != :new_day)
   (first, second) = open_two_tabs()
   var left = 9, is_full = false
   var rng = random.new(each(0..4))
   for _ in 0..40 {
-    tab = if rng.below(2) == 0 { first } else { second }
-    deed = Deed.all[rng.below(Deed.all.size)]
-    match deed {
-      :spoonful => if tab.count(css(".spoon[aria-disabled=false]")) > 0 {
-        tab.click("Spoonful for {who_can_have_soup(tab)[0]}")
-        if is_full { tab.click("Leave it in the pot") } else { left -= 1 }
-      }
-      :order => {
-        // Two clicks on a room in no time at all would zoom in, so this uses the keyboard.
-        tab.press_in("The staff room", "enter")
-        pick(tab, "tuttle")
-        if tab.count(css(".choice")) == 0 { tab.press_in("The kitchen", "enter") }
-        tab.click(css(".orders li:first-child .choice"))
-      }
-      :take_back => tab.press("z")
-      :tick => {
-        tab.press("r")
-        wait(400ms)
-        tab.press("r")
-      }
-      :reload => tab.reload()
-      :fill_storage | :free_storage => {
-        is_full = deed == :fill_storage
-        first.set_storage_full(is_full)
-        second.set_storage_full(is_full)
-      }
+    (tab, other) = if rng.below(2) == 0 { (first, second) } else { (second, first) }
+    deed = deeds[rng.below(deeds.size)]
+    asks_for_soup = deed == :spoonful and not who_can_have_soup(tab).is_empty()
+    perform(tab, deed)
+    if deed is :fill_storage | :free_storage {
+      perform(other, deed)
+      is_full = deed == :fill_storage
+    }
+
+    if asks_for_soup {
+      if is_full { tab.click("Leave it in the pot") } else { left -= 1 }
     }
 
     expected = left.with_noun("spoonful", "spoonfuls")
@@ -338,27 +348,12 @@ test "whatever two tabs and the storage do, the pot only falls, and by the spoon
 // One of two tabs, and what its player has been told.
 data Player { tab: BrowserTab, is_unsaved: Bool = false }
 
-type Act = soup | tick | new_day | reload | fill_storage | free_storage
-
 fn progress(tab: BrowserTab) -> List<Text> { tab.texts(css("time, .spoonfuls, .tag")) }
 
 // Returns whether they were asked to play on without saving, to which they always agree.
-fn act_and_agree(tab: BrowserTab, act: Act) -> Bool {
-  match act {
-    :soup => if who_can_have_soup(tab).first() is some(name) { tab.click("Spoonful for {name}") }
-    :tick => {
-      tab.press("r")
-      wait(400ms)
-      tab.press("r")
-    }
-    :new_day => choose_day(tab, "monday")
-    :reload => {
-      tab.reload()
-      if tab.is_visible("To the staff room") { tab.click("To the staff room") }
-    }
-    :fill_storage | :free_storage => tab.set_storage_full(act == :fill_storage)
-  }
-
+fn perform_and_agree(tab: BrowserTab, deed: Deed) -> Bool {
+  perform(tab, deed)
+  if deed == :reload and tab.is_visible("To the staff room") { tab.click("To the staff room") }
   is_asked = tab.is_visible("Play on without saving")
   if is_asked { tab.click("Play on without saving") }
   is_asked
@@ -366,6 +361,7 @@ fn act_and_agree(tab: BrowserTab, act: Act) -> Bool {
 
 test "a save only goes at a yes, and nothing in another tab touches an unsaved afternoon" {
   set_time_limit(120s)
+  deeds = Deed.all.filter(deed => deed is not :order | :take_back)
   (first, second) = open_two_tabs()
   var players = [Player { tab: first }, Player { tab: second }]
   var rng = random.new(each(0..4))
@@ -374,13 +370,13 @@ test "a save only goes at a yes, and nothing in another tab touches an unsaved a
     turn = rng.below(2)
     (tab, other) = (players[turn].tab, players[1 - turn])
     (saved, elsewhere) = (read_save(tab), progress(other.tab))
-    act = if rng.below(3) == 0 { Act.soup } else { Act.all[rng.below(Act.all.size)] }
-    agreed = act_and_agree(tab, act)
+    deed = if rng.below(3) == 0 { Deed.spoonful } else { deeds[rng.below(deeds.size)] }
+    agreed = perform_and_agree(tab, deed)
     saved_now = read_save(tab)
 
     expect agreed or saved is none or saved_now is not none
     if other.is_unsaved { expect progress(other.tab) == elsewhere }
-    if act is :new_day | :reload or saved_now != saved { players[turn].is_unsaved = false }
+    if deed is :new_day | :reload or saved_now != saved { players[turn].is_unsaved = false }
     if agreed { players[turn].is_unsaved = true }
   }
 }
