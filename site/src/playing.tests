@@ -1,5 +1,5 @@
 // What a player does and reads, for the page tests.
-import test_tabs { BrowserTab, css, open_blank_tab, wait }
+import test_tabs { BrowserTab, css, open_blank_tab, open_tab, wait }
 
 pub fn open_game() -> BrowserTab {
   tab = open_blank_tab()
@@ -12,6 +12,13 @@ pub fn enter_game(tab: BrowserTab) {
   tab.visit("/")
   tab.click("To the staff room")
   mute(tab)
+}
+
+// Two tabs that are both on Monday at 1:00, with Miss Tuttle sent for the key.
+pub fn open_two_tabs() -> (BrowserTab, BrowserTab) {
+  first = open_game()
+  dispatch(first, "tuttle")
+  (first, open_tab("/"))
 }
 
 // The simulated browser has no sound, so a test that made any would need Chromium, which is slower.

@@ -21,6 +21,13 @@ pub fn save_of(day: Day, weekday: Weekday = :monday) -> Text {
   "\{\"bookmark\":{json.encode(Bookmark { weekday, day })}\}"
 }
 
+// Monday at 1:00, after a spoonful for Dr Lin.
+pub fn one_spoonful_in() -> Text {
+  var day = Day(Weekday.monday.setup(0))
+  day.serve(:lin)
+  save_of(day)
+}
+
 pub fn saved_day(tab: BrowserTab) -> Day? {
   shelf = json.try_decode<Map<Text, Bookmark>>(try read_save(tab))
   (try (try shelf).get("bookmark")).day
