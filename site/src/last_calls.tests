@@ -1,12 +1,64 @@
 import random
 import test_tabs { BrowserTab, css }
-import ./playing { choose_to_walk, heading, news, open_game, pick, run, run_to, send_on_foot }
+import ./playing {
+  choose_to_walk, dispatch, heading, news, open_game, pick, run, run_to, send_on_foot,
+}
 import ./rules/cast { Who }
 import ./rules/samples { day_before_last_calls }
 import ./rules/school { Place }
 import ./storing { take_up }
 
 with test_tabs
+
+test "the last call stops the clock with a way out ready, and ignoring it leaves them stuck" {
+  tab = open_game()
+  dispatch(tab, "singh")
+  expect [run(tab), run(tab), run(tab), run(tab)] == ["1:02", "1:10", "1:20", "1:26"]
+  expect heading(tab) == "Mr Singh → the staff room"
+  expect tab.count(css(".choice")) > 0
+  expect run(tab) == "1:36"
+  expect tab.texts(css(".who-singh .doing")) == ["Stuck in the drain"]
+  expect tab.count(css(".figure.stuck")) == 1
+}
+
+test "answering the last call gets them out, and the news still names the nook" {
+  tab = open_game()
+  dispatch(tab, "singh")
+  run_to(tab, "1:26")
+  tab.click(css(".orders li:first-child .choice"))
+  expect news(tab) == ["Mr Singh is outgrowing the drain. It's now or never!"]
+  run_to(tab, "1:36")
+  expect tab.texts(css(".who-singh .doing")) == ["In the staff room"]
+}
+
+test "a way out that's taken back isn't offered again, even by a reload, but the news still warns" {
+  warning = "Mr Singh is outgrowing the drain. It's now or never!"
+  tab = open_game()
+  send_on_foot(tab, "singh")
+  run_to(tab, "1:26")
+  choose_to_walk(tab)
+  tab.press("z")
+  expect heading(tab) == "Who'll see to it?" and news(tab) == [warning]
+  tab.reload()
+  expect heading(tab) == "Who'll see to it?" and news(tab) == [warning]
+}
+
+test "two last calls in the same minute are both announced, and both can be answered" {
+  tab = open_game()
+  dispatch(tab, "singh")
+  tab.press_in("The burrow", "enter")
+  dispatch(tab, "tuttle")
+  run_to(tab, "1:26")
+  expect news(tab) == [
+    "Mr Singh is outgrowing the drain. It's now or never!",
+    "Miss Tuttle is outgrowing the burrow. It's now or never!",
+  ]
+  tab.click(css(".orders li:first-child .choice"))
+  tab.click("Back to the pot, Mr Singh")
+  run_to(tab, "1:50")
+  expect tab.texts(css(".who-singh .doing, .who-tuttle .doing"))
+    == List.filled(2, "In the staff room")
+}
 
 // It's 1:26, with Mr Singh in the drain and Miss Tuttle in the burrow.
 fn open_at_two_last_calls() -> BrowserTab {
@@ -64,18 +116,6 @@ test "taking back the first order leaves the second offer up" {
   expect heading(tab) == "Mr Singh → the staff room"
   tab.press("escape")
   expect heading(tab) == "Who'll see to it?"
-}
-
-test "a way out that's taken back isn't offered again, even by a reload, but the news still warns" {
-  warning = "Mr Singh is outgrowing the drain. It's now or never!"
-  tab = open_game()
-  send_on_foot(tab, "singh")
-  run_to(tab, "1:26")
-  choose_to_walk(tab)
-  tab.press("z")
-  expect heading(tab) == "Who'll see to it?" and news(tab) == [warning]
-  tab.reload()
-  expect heading(tab) == "Who'll see to it?" and news(tab) == [warning]
 }
 
 test "a way out that the player has found for themselves isn't offered again" {

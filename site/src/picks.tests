@@ -1,7 +1,5 @@
 import test_tabs { css, wait }
-import ./playing {
-  choose_day, dispatch, heading, news, open_game, pick, run, run_to, send_on_foot, time,
-}
+import ./playing { choose_day, dispatch, heading, open_game, pick, run, run_to, send_on_foot, time }
 
 with test_tabs
 
@@ -56,34 +54,6 @@ test "someone a size too small can be sent ahead, to wait and grow" {
   pick(tab, "tuttle")
   expect tab.texts(css(".choice .ends"))[0] == "done at 1:37"
   expect tab.texts(css(".choice .caution"))[0] == "Waits until 1:30 to grow to size 2."
-}
-
-test "the last call stops the clock with a way out ready, and ignoring it leaves them stuck" {
-  tab = open_game()
-  dispatch(tab, "singh")
-  expect [run(tab), run(tab), run(tab), run(tab)] == ["1:02", "1:10", "1:20", "1:26"]
-  expect heading(tab) == "Mr Singh → the staff room"
-  expect tab.count(css(".choice")) > 0
-  expect run(tab) == "1:36"
-  expect tab.texts(css(".who-singh .doing")) == ["Stuck in the drain"]
-  expect tab.count(css(".figure.stuck")) == 1
-}
-
-test "two last calls in the same minute are both announced, and both can be answered" {
-  tab = open_game()
-  dispatch(tab, "singh")
-  tab.press_in("The burrow", "enter")
-  dispatch(tab, "tuttle")
-  run_to(tab, "1:26")
-  expect news(tab) == [
-    "Mr Singh is outgrowing the drain. It's now or never!",
-    "Miss Tuttle is outgrowing the burrow. It's now or never!",
-  ]
-  tab.click(css(".orders li:first-child .choice"))
-  tab.click("Back to the pot, Mr Singh")
-  run_to(tab, "1:50")
-  expect tab.texts(css(".who-singh .doing, .who-tuttle .doing"))
-    == List.filled(2, "In the staff room")
 }
 
 test "picking someone stops the clock, and running it drops a half-made order" {
@@ -202,16 +172,6 @@ test "someone can be sent ahead of brewing trouble to a room that already has ot
   expect tab.texts(css(".choice strong")) == ["Carried by Mr Okafor", "By corridor"]
   tab.click(css(".orders li:last-child .choice"))
   expect tab.texts(css(".who-pomfret .doing")) == ["Free at 1:04, in the hall"]
-}
-
-test "answering the last call gets them out, and the news still names the nook" {
-  tab = open_game()
-  dispatch(tab, "singh")
-  run_to(tab, "1:26")
-  tab.click(css(".orders li:first-child .choice"))
-  expect news(tab) == ["Mr Singh is outgrowing the drain. It's now or never!"]
-  run_to(tab, "1:36")
-  expect tab.texts(css(".who-singh .doing")) == ["In the staff room"]
 }
 
 test "someone can just go to a room that has trouble, which stays open for anyone" {
