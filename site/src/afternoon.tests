@@ -10,7 +10,9 @@ import ./storing { saved_day, take_up }
 
 with test_tabs
 
-test "U doesn't put a spoonful back" {
+// The game has no U key, so the tests below never press it. It's where an undo would most likely be
+// added, and this would catch one that went round the list in keys.stet.
+test "U, which isn't one of the game's keys, doesn't undo a spoonful" {
   tab = open_game()
   tab.click("Spoonful for Dr Lin")
   tab.press("u")
@@ -23,24 +25,24 @@ test "no control or key gives more soup, unless it starts a day" {
   try_everything(open_game(), scene, depth: if scene == :served { 3 } else { 2 })
 }
 
-test "nor does one pour the flask back, or put a spoonful back in it" {
+test "no control or key pours the flask back, or puts a spoonful back in it" {
   set_time_limit(10m)
   try_everything(open_game(), each(Scene.filled, :last_call), depth: 2)
 }
 
-test "nor does one that undoes a run of the clock, with the soup that came after it" {
+test "no control or key undoes a run of the clock along with the soup that came after it" {
   set_time_limit(10m)
   try_everything(open_game(), each(Scene.served_after_run, :drunk_after_run), depth: 1)
 }
 
-test "nor does one that only a phone shows" {
+test "no control that only a phone shows gives more soup" {
   set_time_limit(10m)
   tab = open_game()
   tab.resize(360, 740)
   try_everything(tab, :served, depth: 1)
 }
 
-test "nor does one bring back what another remembered before the spoonful" {
+test "no control or key brings back an afternoon that another remembered before a spoonful" {
   set_time_limit(10m)
   tab = open_game()
   try_everything(tab, :untouched, depth: 1)

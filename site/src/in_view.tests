@@ -59,7 +59,7 @@ fn await_rescue(screen: Screen) {
   take_up(screen.tab, day_before_last_calls(rooms, :pomfret, early: [:pomfret]))
 }
 
-test "nor is it hidden by routes or a rescue that come up over it, or lost when they go" {
+test "the focus isn't hidden by routes or a rescue that come up over it, or lost when they go" {
   set_time_limit(5m)
   (width, height) = each(windows)
   screen = open_screen(width, height)
@@ -97,7 +97,7 @@ fn focus_at_the_foot(screen: Screen, control: Str) {
   screen.scroll_page(box.y + box.height - F64(screen.height))
 }
 
-test "nor when the screen is turned on its side, and back" {
+test "the focus stays in view when the screen is turned on its side, and back" {
   screen = open_screen(360, 740)
   screen.tab.press("5")
   focus_at_the_foot(screen, "Spoonful for Dr Lin")
@@ -109,7 +109,7 @@ test "nor when the screen is turned on its side, and back" {
   }
 }
 
-test "nor by the news, where that lies over the school" {
+test "the focus isn't hidden by the news, where that lies over the school" {
   set_time_limit(120s)
   (width, height) = each((1081, 561), (1280, 620), (1280, 800))
   tab = open_screen(width, height).tab
@@ -122,7 +122,7 @@ test "nor by the news, where that lies over the school" {
   }
 }
 
-test "nor by the buttons at the foot of a dialog" {
+test "the focus isn't hidden by the buttons at the foot of a dialog" {
   set_time_limit(120s)
   (width, height) = each((320, 320), (740, 360), (360, 640), (1081, 561))
   screen = open_screen(width, height)

@@ -87,7 +87,7 @@ test "two last calls in one minute are offered their ways out in turn" {
   send_both_out(open_at_two_last_calls())
 }
 
-test "both can be declined, and winding back offers both again" {
+test "two ways out can both be declined, and winding back offers both again" {
   tab = open_at_two_last_calls()
   tab.click("Never mind")
   expect heading(tab) == "Mr Singh → the staff room"
@@ -108,7 +108,7 @@ test "the keyboard goes from one way out to the next, and only then to the clock
   expect heading(tab) == "Who'll see to it?" and tab.is_focused("Run the clock")
 }
 
-test "taking back the first order leaves the second offer up" {
+test "taking back one teacher's way out leaves the next one's offer up" {
   tab = open_at_two_last_calls()
   choose_to_walk(tab)
   tab.press("z")

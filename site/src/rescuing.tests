@@ -199,7 +199,7 @@ test "when the clock stops for a rescue, the spoonful can be tapped without scro
   expect tab.texts(css(".who-tuttle .size")) == ["1 crouton"] and soup(tab) == (8, 0)
 }
 
-test "so can one that the flask has come for, and it doesn't keep the player from the cards" {
+test "a rescue that the flask has come for is in view on a phone, and leaves the cards in reach" {
   set_time_limit(120s)
   screen = open_screen(360, 640, has_touch: true)
   tab = screen.tab

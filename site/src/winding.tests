@@ -62,7 +62,7 @@ test "a last call that was run past is offered again, and the report forgets who
   expect tab.texts(css(".totals dd")) == ["1 of 9", "9 of 9", "0"]
 }
 
-test "orders given since the run are dropped, and the same run comes out the same" {
+test "winding back drops the orders given since the run, and the same run comes out the same" {
   tab = open_game()
   expect run(tab) == "1:20"
   first_time = tab.screen()
@@ -76,7 +76,7 @@ test "orders given since the run are dropped, and the same run comes out the sam
   expect run(tab) == "1:20" and tab.screen() == first_time
 }
 
-test "a run in which no minute passed doesn't count" {
+test "winding back passes over a run in which no minute passed" {
   tab = open_game()
   opening = news(tab)
   expect run(tab) == "1:20"
@@ -96,7 +96,7 @@ test "a run in which no minute passed makes the orders final, and leaves nothing
   expect label(tab) == "Nothing to wind back"
 }
 
-test "it stops a running clock, but a refusal leaves one running" {
+test "winding back stops a running clock, but a refusal leaves one running" {
   tab = open_game()
   tab.click("Run the clock")
   expect refusal(tab) == "The clock hasn't run yet today" and tab.is_visible("Stop the clock")
@@ -108,7 +108,7 @@ test "it stops a running clock, but a refusal leaves one running" {
   expect time(tab) == "1:00" and tab.is_visible("Run the clock")
 }
 
-test "older news comes back too, but a last call that was answered isn't offered again" {
+test "winding back brings back older news, but not the offer for a last call that was answered" {
   tab = open_game()
   send_on_foot(tab, "singh")
   run_to(tab, "1:26")
@@ -124,7 +124,7 @@ test "older news comes back too, but a last call that was answered isn't offered
   expect news(tab) == last_call and tab.count(css(".choice")) == 0
 }
 
-test "the reason is a tooltip too, and goes by itself after a press" {
+test "the reason for not winding back is a tooltip, and a press shows it for a few seconds" {
   tab = open_game()
   tab.focus("Nothing to wind back")
   expect tab.attribute("Nothing to wind back", "data-tip") == "The clock hasn't run yet today"
@@ -134,7 +134,7 @@ test "the reason is a tooltip too, and goes by itself after a press" {
   expect tab.count(css(".snag")) == 0
 }
 
-test "the help lists its key, which does nothing behind a dialog" {
+test "the help lists the key for winding back, which does nothing behind a dialog" {
   tab = open_game()
   expect run(tab) == "1:20"
   tab.click("How to play")
@@ -175,7 +175,7 @@ fn run_by_touch(tab: BrowserTab) -> Text {
   time(tab)
 }
 
-test "a second tab follows it, and so does a reload" {
+test "a second tab follows a wind-back, and so does a reload" {
   first = open_game()
   second = open_tab("/")
   if each(false, true) {
@@ -208,7 +208,7 @@ test "there's nothing to wind back after a reload, after the bell or on a new da
   expect label(tab) == "Nothing to wind back" and refusal(tab) == "The clock hasn't run yet today"
 }
 
-test "nor after another tab's save, even one that this tab slept through" {
+test "there's nothing to wind back after another tab's save, even one that this tab slept through" {
   first = open_game()
   expect run(first) == "1:20"
   second = open_tab("/")
@@ -224,7 +224,7 @@ test "nor after another tab's save, even one that this tab slept through" {
   expect read_save(first) == fed
 }
 
-test "another tab hears of it even when it comes back to what was saved, and goes no further" {
+test "another tab hears of a wind-back to the very afternoon that was saved, and goes no further" {
   first = open_game()
   expect run(first) == "1:20"
   second = open_tab("/")
@@ -239,7 +239,7 @@ test "another tab hears of it even when it comes back to what was saved, and goe
   expect time(first) == "1:20" and first.is_visible("Run the clock")
 }
 
-test "like a take-back, it goes ahead when it can't be saved" {
+test "a wind-back goes ahead when it can't be saved, as a take-back does" {
   tab = open_game()
   expect run(tab) == "1:20"
   tab.set_storage_full(true)
@@ -249,7 +249,7 @@ test "like a take-back, it goes ahead when it can't be saved" {
   expect time(tab) == "1:20"
 }
 
-test "it won't bring soup back, but the next run can be wound back with that soup still spent" {
+test "winding back won't bring soup back, but the next run can be undone with that soup still spent" {
   (button, left) = each(
     ("Spoonful for Dr Lin", (7, 1)),
     ("Spoonful for Ms Quill", (8, 0)),
@@ -267,7 +267,7 @@ test "it won't bring soup back, but the next run can be wound back with that sou
   expect time(tab) == "1:20" and soup(tab) == left
 }
 
-test "it won't put the flask down, or pass it to another room" {
+test "winding back won't put the flask down, or pass it to another room" {
   tab = open_game()
   expect run(tab) == "1:20"
   tab.click("Take flask, Ms Quill")
@@ -301,7 +301,7 @@ test "for handing the flask back, someone in a passage counts as in the room tha
   expect holder(tab) == ["Mr Singh"] and soup(tab) == (8, 1)
 }
 
-test "it costs no stars, and leaves the best grades alone" {
+test "winding back costs no stars, and leaves the best grades alone" {
   set_time_limit(120s)
   tab = open_game()
   expect run(tab) == "1:20"

@@ -40,7 +40,7 @@ test "on a phone on its side, the routes can be read, reached and put away" {
   expect tab.count(css(".choice")) == 0 and tab.is_visible("Take back the last order")
 }
 
-test "so can six routes on a small upright phone" {
+test "on a small upright phone, six routes can be read, reached and put away" {
   set_time_limit(120s)
   screen = open_screen(375, 553, has_touch: true)
   screen.tab.press_in("The library", "enter")

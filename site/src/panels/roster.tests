@@ -81,7 +81,7 @@ test "the keyboard can take the flask and fill it, without moving the focus" {
   expect soup(tab) == (7, 2) and tab.is_focused("Fill flask, Dr Lin")
 }
 
-test "so can a finger on a phone, and it's told why it can't fill any more" {
+test "a finger can take the flask and fill it on a phone, and is told why it can't fill any more" {
   tab = open_game()
   tab.resize(360, 740)
   tab.tap("Take flask, Miss Tuttle")

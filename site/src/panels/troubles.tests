@@ -52,7 +52,7 @@ test "each mishap's row, marker and prompt show the range that the rules use" {
   }
 }
 
-test "a refusal gives the same range" {
+test "each mishap's refusal gives the range that the rules use" {
   set_time_limit(120s)
   tab = open_with_every_mishap(begins: 0)
   pick(tab, "pomfret")
@@ -66,7 +66,7 @@ test "a refusal gives the same range" {
   }
 }
 
-test "so does each mishap while it's brewing" {
+test "each mishap's warning shows the range that the rules use, while it's brewing" {
   tab = open_with_every_mishap(begins: 20)
   expect tab.texts(css(".rumor")) == Mishap.all.map(
     mishap => "Something in the {mishap.place.label}, at 1:20 size {range(mishap)}"

@@ -149,7 +149,7 @@ test "the flask, rescues and the stops for them agree with the plain rules" (see
   _ = play_beside_the_plain_rules(Int(seed))
 }
 
-test "those afternoons do have rescues, both of colleagues and of the holder" {
+test "the afternoons that are played at random do have rescues, of colleagues and of the holder" {
   set_time_limit(120s)
   var rescues = List<Rescue>()
   for seed in 0..500 { rescues.append(play_beside_the_plain_rules(seed)) }

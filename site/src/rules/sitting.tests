@@ -26,7 +26,7 @@ test "soup and the clock make the orders final" {
   expect played([stroll(:lin), move]).after(:take_back) is none
 }
 
-test "so do taking and filling the flask, which a take-back leaves alone" {
+test "taking and filling the flask make the orders final, and a take-back leaves them alone" {
   move = each(Move.take_flask(:singh), :fill_flask)
   expect not played([:take_flask(:quill), stroll(:lin), move]).can_take_back()
   expect played([:take_flask(:quill), move, stroll(:lin), :take_back])
@@ -70,7 +70,7 @@ test "a run in which no minute passed doesn't count, but it still made the order
   expect not played([stroll(:lin)] + run_for(0) + run_for(2) + [:wind_back]).can_take_back()
 }
 
-test "it only goes back one run, until the clock has run again" {
+test "winding back only goes back one run, until the clock has run again" {
   wound = run_for(2) + run_for(3) + [:wind_back]
   expect snag(wound) == :wound_back and snag(wound + run_for(0)) == :wound_back
   expect winds_back_to(wound, run_for(1))
@@ -81,7 +81,7 @@ test "there's nothing to wind back on a new day, in one that's taken up, or afte
   expect Sitting(:monday, played(run_for(2)).day).why_no_winding() == :not_run_here
 }
 
-test "it never brings soup back, to the pot or the flask, but earlier soup is no obstacle" {
+test "winding back never returns soup to the pot or the flask, but earlier soup is no obstacle" {
   loaded: List<Move> = [:take_flask(:quill), :fill_flask]
   spent: List<Move> = each(
     [Move.spoonful(:lin)],
@@ -94,7 +94,7 @@ test "it never brings soup back, to the pot or the flask, but earlier soup is no
   expect winds_back_to(loaded + run_for(2) + spent, run_for(2))
 }
 
-test "the flask isn't put back on the table, and only goes back between two people in one room" {
+test "winding back never puts the flask down, and only returns it between two people in one room" {
   expect snag(run_for(2) + [:take_flask(:lin)]) == :flask_is_taken
 
   held: List<Move> = [:take_flask(:quill)]

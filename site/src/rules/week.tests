@@ -25,14 +25,14 @@ test "each dealt day of the week can be played with nothing missed and nobody st
   expect_winnable(recipe, seed)
 }
 
-test "so can pot luck" {
+test "25 pot lucks can each be played with nothing missed and nobody stuck" {
   (recipe, seed) = Weekday.pot_luck.recipe(each(0..25)) else panic("no recipe")
   expect_winnable(recipe, seed)
 }
 
 type Luck = Int where 0 <= it < 1_000_000
 
-test "and so can any pot luck that the page might draw" (luck: Luck) {
+test "any pot luck that the page might draw can be won with nothing missed" (luck: Luck) {
   set_time_limit(120s)
   (recipe, seed) = Weekday.pot_luck.recipe(luck) else panic("no recipe")
   expect_winnable(recipe, seed)

@@ -70,7 +70,7 @@ test "playing on without saving gives up the old save, so its fuller pot can't c
   expect tab.is_visible("Something got into the soup") and time(tab) == "1:00"
 }
 
-test "another tab gives up that afternoon too, and takes it up again once it's saved" {
+test "another tab drops an afternoon whose save is given up, and takes it up again once it's saved" {
   (first, second) = open_two_tabs()
   play_on_without_saving(first)
   expect second.texts(css(".doing")) == List.filled(6, "In the staff room")

@@ -52,7 +52,7 @@ test "a save that breaks the rules is set aside, and Monday starts afresh" {
   expect tab.texts(css(".who-tuttle .doing")) == ["In the staff room"]
 }
 
-test "a save with a time that no afternoon could have is set aside too" {
+test "a save with a time that no afternoon could have is set aside" {
   (original, damaged) =
     each((`"free_at":8`, `"free_at":9223372036854775807`), (`"due":30`, `"due":9007199254740991`))
   tab = open_game()
