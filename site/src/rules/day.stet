@@ -1,5 +1,6 @@
-// One afternoon, as it's played. It only changes by a spoonful, an order, a minute passing, or the
-// flask being taken or filled.
+// One afternoon: what it's made of, what's always true of it, and how a minute passes. The only
+// other ways to change one are in this module's parts, which serve soup, take and fill the flask,
+// and book orders.
 import json { Json }
 import ./cast { Who }
 import ./mishaps { Mishap, Trouble }
@@ -7,6 +8,8 @@ import ./school { Passage, Place }
 import ./sizes { Body, Stature }
 import ./status
 import ./steps { Duty, Step }
+
+part soup, flask, orders
 
 pub const final_bell = 150
 pub const staff_count = 6
@@ -41,27 +44,6 @@ pub data Rescue { holder: Who, freed: Who, place: Place, minute: Int }
 
 // A job that's been finished, and how big the teacher was by then.
 pub data Fix { who: Who, mishap: Mishap, minute: Int, size: Stature }
-
-pub type Refusal =
-  | too_tight(passage: Passage, size: Stature, minute: Int)
-  | wrong_size(size: Stature)
-  | too_late(minute: Int)
-  | too_heavy
-  | elsewhere
-  | not_needed
-
-// Why soup can't be served, or the flask can't be taken or filled.
-pub type Spill =
-  | pot_empty
-  | not_at_the_pot
-  | small_enough
-  | school_is_out
-  | has_orders(Who)
-  | flask_elsewhere
-  | already_held
-  | on_the_table
-  | far_from_the_pot
-  | too_much(who: Who, size: Stature)
 
 pub type Day {
   pub readonly setup: Setup,
@@ -193,275 +175,7 @@ pub fn Day.size_of(self, who: Who) -> Stature { @teacher(who).body.size_at(@now)
 
 pub fn Day.is_free(self, who: Who) -> Bool { @teacher(who).free_at <= @now }
 
-// What's in the pot and the flask together.
-pub fn Day.soup_left(self) -> Int { @setup.spoonfuls - @servings.size }
-
-pub fn Day.pot(self) -> Int { @soup_left() - @flask.spoonfuls }
-
-// Where the flask will be, once its holder's orders run out.
-pub fn Day.flask_bound_for(self) -> Place {
-  @teacher(@flask.holder else return :staff_room).bound_for
-}
-
 pub fn Day.is_over(self) -> Bool { @now == final_bell }
-
-// The flask's holder, if they have orders. Nobody can use the flask until those run out.
-fn Day.busy_holder(self) -> Who? {
-  holder = try @flask.holder
-  if @is_free(holder) { none } else { holder }
-}
-
-// Whether a spoonful for this teacher would come from the flask, and not from the pot.
-pub fn Day.drinks_from_flask(self, who: Who) -> Bool {
-  place = @teacher(who).bound_for
-  if @flask.spoonfuls == 0 or @busy_holder() is not none or @flask_bound_for() != place {
-    return false
-  }
-
-  @flask.holder == who or place != :staff_room or @pot() == 0
-}
-
-// Why this teacher can't have a spoonful now. Someone with orders can't, since a job that they've
-// taken on might then be too big for them.
-pub fn Day.why_no_soup(self, who: Who) -> Spill? {
-  if @is_over() { return :school_is_out }
-  if @soup_left() == 0 { return :pot_empty }
-  if not @is_free(who) { return :not_at_the_pot }
-  is_at_the_pot = @teacher(who).bound_for == :staff_room
-  if not @drinks_from_flask(who) and not (is_at_the_pot and @pot() > 0) {
-    if @flask.spoonfuls > 0 and @busy_holder() is some(holder) { return :has_orders(holder) }
-    return if is_at_the_pot { :pot_empty } else { :not_at_the_pot }
-  }
-
-  if @size_of(who) == sizes.smallest { return :small_enough }
-  none
-}
-
-// They're in this place now, with no orders.
-pub spec fn Day.is_idle_in(self, who: Who, place: Place) -> Bool {
-  @teacher(who).free_at <= @now and @teacher(who).bound_for == place
-}
-
-// They're in the flask's room, and neither they nor its holder has orders.
-pub spec fn Day.is_at_the_flask(self, who: Who) -> Bool {
-  holder = @flask.holder else return @is_idle_in(who, :staff_room)
-  @is_idle_in(who, @teacher(holder).bound_for) and @is_idle_in(holder, @teacher(who).bound_for)
-}
-
-// Gives a teacher a spoonful, which also starts their half hour of growing afresh.
-pub fn Day.serve(edit self, who: Who) {
-  spec has_the_pot = old @is_idle_in(who, :staff_room) and old @pot() > 0
-  spec has_the_flask = old @is_at_the_flask(who) and old @flask.spoonfuls > 0
-  claim succeeds == ((has_the_pot or has_the_flask) and old @size_of(who) > 1 and not @is_over())
-  claim if fails { identical(self, old self) }
-  claim if succeeds { @size_of(who) == old @size_of(who) - 1 }
-
-  // Given the choice, the holder drinks from the flask, and anyone else from the pot.
-  claim if succeeds {
-    if has_the_flask and (old @flask.holder == who or not has_the_pot) {
-      @flask.spoonfuls == old @flask.spoonfuls - 1 and @pot() == old @pot()
-    } else {
-      @flask.spoonfuls == old @flask.spoonfuls and @pot() == old @pot() - 1
-    }
-  }
-
-  // Their half hour starts now, and they stay where they are.
-  claim if succeeds {
-    @teacher(who)
-        == Teacher { ..old @teacher(who), body: Body { size: @size_of(who), since: @now } }
-      and @servings == old @servings + [Serving { who, minute: @now, size: @size_of(who) }]
-  }
-
-  // It's a rescue exactly when it frees them.
-  claim if status.is_stuck(old self, who) and not status.is_stuck(self, who) {
-    @flask.holder is some(holder)
-      and @rescues
-        == old @rescues
-          + [Rescue { holder, freed: who, place: @teacher(who).bound_for, minute: @now }]
-  } else {
-    @rescues == old @rescues
-  }
-
-  claim every other: Who { other == who or @teacher(other) == old @teacher(other) }
-  claim @now == old @now and @setup == old @setup and @flask.holder == old @flask.holder
-  claim @agenda == old @agenda and @fixes == old @fixes
-
-  if @why_no_soup(who) is some(spill) { fail spill }
-  was_stuck = status.is_stuck(self, who)
-  size: Stature = @size_of(who) - 1
-  if @drinks_from_flask(who) { @flask.spoonfuls -= 1 }
-  @staff[Int(who)].body = Body { size, since: @now }
-  @servings.push(Serving { who, minute: @now, size })
-  if was_stuck and not status.is_stuck(self, who) {
-    holder = @flask.holder else panic("nobody gets stuck at the pot")
-    @rescues.push(Rescue { holder, freed: who, place: @teacher(who).bound_for, minute: @now })
-  }
-}
-
-pub fn Day.why_no_taking(self, who: Who) -> Spill? {
-  if @is_over() { return :school_is_out }
-  if @flask.holder == who { return :already_held }
-  if not @is_free(who) { return :has_orders(who) }
-  if @busy_holder() is some(holder) { return :has_orders(holder) }
-  if @teacher(who).bound_for != @flask_bound_for() { return :flask_elsewhere }
-  if @flask.spoonfuls > @size_of(who) { return :too_much(who, @size_of(who)) }
-  none
-}
-
-// Has a teacher take the flask, from the table or from its holder.
-pub fn Day.take_flask(edit self, who: Who) {
-  spec is_in_reach = old @is_at_the_flask(who) and old @flask.holder != who
-  claim succeeds == (is_in_reach and @flask.spoonfuls <= @size_of(who) and not @is_over())
-  claim if fails { identical(self, old self) }
-  claim if succeeds {
-    @flask == Flask { holder: who, spoonfuls: old @flask.spoonfuls }
-  }
-
-  claim only_the_flask_differs(old self, self)
-
-  if @why_no_taking(who) is some(spill) { fail spill }
-  @flask.holder = who
-}
-
-pub fn Day.why_no_filling(self) -> Spill? {
-  if @is_over() { return :school_is_out }
-  holder = @flask.holder else return :on_the_table
-  if not @is_free(holder) { return :has_orders(holder) }
-  if @teacher(holder).bound_for != :staff_room { return :far_from_the_pot }
-  if @pot() == 0 { return :pot_empty }
-  if @flask.spoonfuls >= @size_of(holder) { return :too_much(holder, @size_of(holder)) }
-  none
-}
-
-// Has the holder move one spoonful from the pot to the flask.
-pub fn Day.fill_flask(edit self) {
-  spec has_room = old @flask.holder is some(holder)
-    and old @is_idle_in(holder, :staff_room)
-    and old @flask.spoonfuls < old @size_of(holder)
-  claim succeeds == (has_room and old @pot() > 0 and not @is_over())
-  claim if fails { identical(self, old self) }
-  claim if succeeds {
-    @flask.spoonfuls == old @flask.spoonfuls + 1 and @pot() == old @pot() - 1
-  }
-
-  claim @flask.holder == old @flask.holder and only_the_flask_differs(old self, self)
-
-  if @why_no_filling() is some(spill) { fail spill }
-  @flask.spoonfuls += 1
-}
-
-pub spec fn only_the_flask_differs(before: Day, after: Day) -> Bool {
-  before.setup == after.setup
-    and before.now == after.now
-    and before.staff == after.staff
-    and before.agenda == after.agenda
-    and before.servings == after.servings
-    and before.fixes == after.fixes
-    and before.rescues == after.rescues
-}
-
-// The trouble, if it has come to light and nobody has been sent to it yet, and there's still time.
-pub fn Day.unclaimed(self, mishap: Mishap) -> Trouble? {
-  if @agenda.any(step => step.task == :work(mishap)) { return none }
-  @setup.troubles.first_where(it => it.mishap == mishap and it.begins <= @now < it.due)
-}
-
-// Works out when and where a duty would be done, after whatever its teachers already have to do.
-// Someone who's too small for a job waits beside it until they've grown.
-fn Day.schedule(self, duty: Duty) -> Step {
-  (teacher, companion) = (@teacher(duty.who), @teacher(duty.task.rider() else duty.who))
-  from = teacher.bound_for
-  if companion.bound_for != from { fail Refusal.elsewhere }
-  ready = max(@now, max(teacher.free_at, companion.free_at))
-  (to, starts, minutes) = match duty.task {
-    :walk(passage) | :carry(passage, _) => {
-      (
-        passage.leads_from(from) else fail Refusal.elsewhere,
-        ready,
-        passage.minutes(teacher.body, ready),
-      )
-    }
-    :work(mishap) => (from, teacher.body.reaches(mishap.least, ready), mishap.minutes)
-  }
-
-  Step { who: duty.who, task: duty.task, from, to, starts, ends: starts + minutes }
-}
-
-// Fails with the reason, if this step can't be taken.
-fn Day.check(self, step: Step) {
-  body = @teacher(step.who).body
-  last_size = body.size_at(step.ends)
-  if step.task.passage() is some(passage) and not passage.fits(last_size) {
-    minute = body.reaches(passage.kind.limit + 1, step.starts)
-    fail Refusal.too_tight(passage, body.size_at(minute), minute)
-  }
-
-  if step.task.rider() is some(rider) {
-    if not step.keeps_carrying_gap(body, @teacher(rider).body) { fail Refusal.too_heavy }
-  }
-
-  if step.task is :work(mishap) {
-    if step.from != mishap.place { fail Refusal.elsewhere }
-    trouble = @unclaimed(mishap) else fail Refusal.not_needed
-    if last_size > mishap.most { fail Refusal.wrong_size(last_size) }
-    if step.ends > trouble.due { fail Refusal.too_late(step.ends) }
-  }
-
-  if step.ends > final_bell { fail Refusal.too_late(step.ends) }
-}
-
-fn Day.book(edit self, duty: Duty) {
-  // A step carries on from where its teachers were, so nobody skips a passage or does two things at
-  // once.
-  claim if succeeds {
-    spec step = @agenda[@agenda.size - 1]
-    @agenda == old @agenda + [step] and step.starts >= @now and every who: Who {
-      if step.involves(who) {
-        step.from == old @teacher(who).bound_for
-          and step.starts >= old @teacher(who).free_at
-          and @teacher(who)
-            == Teacher { body: old @teacher(who).body, bound_for: step.to, free_at: step.ends }
-      } else {
-        @teacher(who) == old @teacher(who)
-      }
-    }
-  }
-
-  step = @schedule(duty)
-  @check(step)
-  @staff[Int(step.who)].bound_for = step.to
-  @staff[Int(step.who)].free_at = step.ends
-  @staff[Int(step.companion())].bound_for = step.to
-  @staff[Int(step.companion())].free_at = step.ends
-  @agenda.push(step)
-}
-
-// The afternoon as it would be with this order given. It fails if any duty has to be refused.
-// Otherwise each duty becomes a step that's still to come, which Day's own claims then cover.
-pub fn Day.after(self, order: [Duty]) -> Day {
-  claim if succeeds {
-    result.now == @now
-      and result.setup == @setup
-      and result.servings == @servings
-      and result.fixes == @fixes
-      and result.flask == @flask
-      and result.rescues == @rescues
-      and every who: Who { result.teacher(who).body == @teacher(who).body }
-  }
-
-  claim if succeeds {
-    result.agenda.size == @agenda.size + order.size
-      and result.agenda[..@agenda.size] == @agenda
-      and every i, duty in order {
-        spec step = result.agenda[@agenda.size + i]
-        step.who == duty.who and step.task == duty.task and step.ends > step.starts >= @now
-      }
-  }
-
-  var next = copy self
-  for duty in order { next.book(duty) }
-  next
-}
 
 // Lets a minute pass, and finishes the jobs that end with it.
 pub fn Day.tick(edit self) {

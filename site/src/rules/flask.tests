@@ -1,4 +1,3 @@
-import ./day { Day, Flask, Spill }
 import ./samples { carry, load_flask, run_until, sample_day, walk }
 
 fn soup(day: Day) -> (Int, Int) { (day.pot(), day.flask.spoonfuls) }

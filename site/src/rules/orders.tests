@@ -1,6 +1,3 @@
-import ./cast { Who }
-import ./day { Day, Refusal, Spill }
-import ./mishaps { Trouble }
 import ./samples { carry, day_with, run_until, sample_day, walk, work }
 
 fn times(day: Day) -> List<(Int, Int)> { day.agenda.map(step => (step.starts, step.ends)) }
@@ -76,15 +73,6 @@ test "a carrier is in the same room as the rider, and at least two sizes bigger"
   expect day.after([
     walk(:lin, :staff_door), carry(:lin, :tuttle, :office_door),
   ]) fails Refusal.elsewhere
-}
-
-test "there's no soup for someone who's on their way back, until they arrive" {
-  var day = sample_day().after([walk(:okafor, :staff_door), walk(:okafor, :staff_door)])
-  run_until(edit day, 3)
-  expect day.serve(:okafor) fails Spill.not_at_the_pot
-  day.tick()
-  day.serve(:okafor)
-  expect day.size_of(:okafor) == 4
 }
 
 test "nothing can be ordered that would end after the final bell" {
