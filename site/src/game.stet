@@ -44,7 +44,7 @@ task follow_other_tabs {
   loop {
     await until saves.is_overtaken
     @is_running = false
-    handle_soup.stop()
+    use_pot_or_flask.stop()
     afternoon.resume()
     show_afresh()
     if showing.sheet is some(:greeting | :report) { showing.close() }
@@ -104,7 +104,7 @@ pub action explain_winding() {
 }
 
 // Serves a spoonful, or takes or fills the flask.
-pub action handle_soup(move: Move) {
+pub action use_pot_or_flask(move: Move) {
   skip if running
 
   stop_clock()

@@ -39,7 +39,7 @@ pub fn remedy(day: Day, who: Who) -> Text {
 pub fn spill(reason: Spill) -> Text {
   match reason {
     :pot_empty => "The pot is empty"
-    :not_at_the_pot => "Soup is only for someone who's free, at the pot or the flask"
+    :busy_or_away => "Soup is only for someone who's free, at the pot or the flask"
     :small_enough => "Any smaller and we'd lose them"
     :school_is_out => "School is over"
     :has_orders(who) => "{who.full_name()} has orders, so the flask has to wait"

@@ -89,7 +89,7 @@ view Offer() {
     }
     <div class="spoons" key={picks.teacher}>
       for who in offers.spoonful_for {
-        <button on.click={game.handle_soup(:spoonful(who))}>
+        <button on.click={game.use_pot_or_flask(:spoonful(who))}>
           <Icon name={icons.soup}/>"Give {who.full_name()} a spoonful"
         </button>
       }

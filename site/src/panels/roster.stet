@@ -109,7 +109,7 @@ view SoupButton(kind: Literal, label: Str, move: Move, spill: Spill?, children: 
     aria-disabled={spill is not none}
     on.click={
       @refused = spill.map(_ => Text(label))
-      if spill is none { game.handle_soup(move) }
+      if spill is none { game.use_pot_or_flask(move) }
     }
   >
     children()

@@ -44,7 +44,7 @@ test "the flask is no use to anyone while its holder has orders" {
   expect day.serve(:lin) fails Spill.has_orders(:pomfret)
   expect day.take_flask(:lin) fails Spill.has_orders(:pomfret)
   expect day.fill_flask() fails Spill.has_orders(:pomfret)
-  expect day.serve(:pomfret) fails Spill.not_at_the_pot
+  expect day.serve(:pomfret) fails Spill.busy_or_away
   run_until(edit day, 4)
   day.serve(:lin)
 }

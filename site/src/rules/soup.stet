@@ -4,9 +4,11 @@ part of day
 // Why soup can't be served, or the flask can't be taken or filled.
 pub type Spill =
   | pot_empty
-  | not_at_the_pot
+  // Whoever wants a spoonful has orders, or has no soup in their room.
+  | busy_or_away
   | small_enough
   | school_is_out
+  // The flask has to wait for its holder, or for whoever would take it.
   | has_orders(Who)
   | flask_elsewhere
   | already_held
@@ -34,11 +36,11 @@ pub fn Day.drinks_from_flask(self, who: Who) -> Bool {
 pub fn Day.why_no_soup(self, who: Who) -> Spill? {
   if @is_over() { return :school_is_out }
   if @soup_left() == 0 { return :pot_empty }
-  if not @is_free(who) { return :not_at_the_pot }
+  if not @is_free(who) { return :busy_or_away }
   is_at_the_pot = @teacher(who).bound_for == :staff_room
   if not @drinks_from_flask(who) and not (is_at_the_pot and @pot() > 0) {
     if @flask.spoonfuls > 0 and @busy_holder() is some(holder) { return :has_orders(holder) }
-    return if is_at_the_pot { :pot_empty } else { :not_at_the_pot }
+    return if is_at_the_pot { :pot_empty } else { :busy_or_away }
   }
 
   if @size_of(who) == sizes.smallest { return :small_enough }

@@ -27,7 +27,7 @@ test "the pot runs out, and stays empty" {
 test "there's no soup for someone who's on their way back, until they arrive" {
   var day = sample_day().after([walk(:okafor, :staff_door), walk(:okafor, :staff_door)])
   run_until(edit day, 3)
-  expect day.serve(:okafor) fails Spill.not_at_the_pot
+  expect day.serve(:okafor) fails Spill.busy_or_away
   day.tick()
   day.serve(:okafor)
   expect day.size_of(:okafor) == 4
