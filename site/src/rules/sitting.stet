@@ -161,7 +161,6 @@ pub fn Sitting.after(self, move: Move) -> Sitting? {
   }
 
   claim if result is some(next) { next.weekday == @weekday and is_fair(@day, move, next.day) }
-  claim if result is some(next) { next.day.pot() <= @day.pot() }
   claim if result is some(next) and move != :wind_back { next.day.now >= @day.now }
   claim if result is some(next) and move is not :order(_) | :take_back | :wind_back {
     not next.can_take_back()
