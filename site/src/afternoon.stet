@@ -23,9 +23,8 @@ pub fn start(weekday: Weekday) {
   save()
 }
 
-// A move is `overtaken` if another tab has made one first, and a move with the soup or the flask
-// is `unsaved` if a reload would undo it.
-pub type Outcome = made | refused | overtaken | unsaved
+// A move is `refused` by the rules, and `held_up` if it has to be saved and can't be.
+pub type Outcome = made | refused | held_up(saves.Obstacle)
 
 pub fn play(move: Move) -> Outcome {
   claim (result == :refused) == ((old @current).after(move) is none)
@@ -49,11 +48,11 @@ fn record(move: Move, next: Sitting) -> Outcome {
 
   // Winding back a running clock comes to the very afternoon that's already saved.
   stamp = if move == :wind_back { some(Random.below(1_000_000_000)) } else { none }
-  match saves.keep(next.weekday, next.day, stamp: stamp) {
-    :kept | :forgotten => :made
-    :overtaken => :overtaken
-    :no_room => if move is :spoonful(_) | :take_flask(_) | :fill_flask { :unsaved } else { :made }
-  }
+  obstacle = saves.keep(next.weekday, next.day, stamp: stamp) else return :made
+
+  // With no room, a reload will undo the move. Only the soup and the flask mustn't be put back.
+  is_for_good = move is :spoonful(_) | :take_flask(_) | :fill_flask
+  if obstacle == :no_room and not is_for_good { :made } else { :held_up(obstacle) }
 }
 
 pub fn save() { _ = saves.keep(@current.weekday, @current.day) }

@@ -110,7 +110,7 @@ pub action use_pot_or_flask(move: Move) {
   stop_clock()
   before = @today
   var outcome = afternoon.play(move)
-  if outcome == :unsaved and await agrees_to_play_unsaved(move) {
+  if outcome == :held_up(:no_room) and await agrees_to_play_unsaved(move) {
     saves.give_up()
     outcome = afternoon.play(move)
   }

@@ -4,6 +4,8 @@ import storage
 import ./rules/day { Day }
 import ./rules/week { Weekday }
 
+part earlier_saves
+
 // Other tabs only notice a save that differs from the last. A `stamp` makes sure that it does.
 pub data Bookmark { weekday: Weekday, day: Day, stamp: Int? = none }
 Bookmark is Json
@@ -22,72 +24,88 @@ const record_key = "soup.record"
 live shelf = storage.slot(shelf_key, Shelf {}, area: :unsent)
 live record = storage.slot(record_key, Record {}, area: :unsent)
 
-// Earlier versions saved in `:local`. Their grades still count, and so does their afternoon until
-// there's something on the shelf.
-live earlier_record = storage.slot(record_key, Record {}, area: :local)
-
 // A slot whose save has failed no longer hears of other tabs' saves. So the shelf is written
-// through its slot, but read as text.
-live watcher = storage.watch(shelf_key, on.outside_change: look())
+// through its slot, but watched and read as text.
+live watcher = storage.watch(shelf_key, on.outside_change: look_for_another_tabs_save())
 
 // What was on the shelf when this tab last read or wrote it.
-var seen = stored()
+var last_seen = stored()
 
-// Whether another tab has saved since then, so that this one has to take up that afternoon.
-pub var is_overtaken = false
+// How this tab's afternoon stands with the saved one.
+type Standing =
+  // No other tab has saved since `last_seen`.
+  | in_step
+  // Another tab has, so this one has to take up that afternoon before it saves again.
+  | overtaken
+  // The player has agreed to play on without saving. This tab has the only copy, which no other
+  // tab's save may replace. That lasts until the afternoon is saved again, or a new one is started.
+  | given_up
 
-// Whether the player has agreed to play on without saving. That lasts until the afternoon is saved
-// again or replaced. Until then this tab has the only copy, which no other tab's save may replace.
-var is_given_up = false
+var standing = Standing.in_step
 
-fn stored() -> Text? {
-  Storage.get(:unsent, shelf_key) else try Storage.get(:local, shelf_key)
+pub live is_overtaken = @standing == :overtaken
+
+fn stored() -> Text? { Storage.get(:unsent, shelf_key) else try earlier_afternoon() }
+
+fn has_another_tab_saved() -> Bool { stored() != @last_seen }
+
+fn look_for_another_tabs_save() {
+  if @standing == :given_up { return }
+  @standing = if has_another_tab_saved() { :overtaken } else { :in_step }
 }
 
-fn look() { @is_overtaken = stored() != @seen and not @is_given_up }
-
+// Accepts whatever is on the shelf now, which `bookmark` then reads.
 pub fn catch_up() {
-  @seen = stored()
-  @is_overtaken = false
-  @is_given_up = false
+  @last_seen = stored()
+  @standing = :in_step
 }
 
-pub fn bookmark() -> Bookmark? { json.try_decode<Shelf>(try @seen)?.bookmark }
+pub fn bookmark() -> Bookmark? { json.try_decode<Shelf>(try @last_seen)?.bookmark }
 
-// The save has to go before soup is served without one, since it has more soup in it. Removing it
-// takes no room. If another tab has saved since, it isn't the one that the player was asked about.
-pub fn give_up() {
-  look()
-  if @is_overtaken { return }
-  _ = Storage.set(:local, shelf_key, none)
-  _ = Storage.set(:unsent, shelf_key, none)
+// Why a reload would bring back some other save, and not the afternoon that was to be kept.
+pub type Obstacle = overtaken | no_room
 
-  // A crash can bring back what was in `:local`, so an empty shelf is left to hide it.
-  _ = Storage.set(:unsent, shelf_key, json.encode(Shelf {}))
-  catch_up()
-  @is_given_up = true
-}
+// Saves an afternoon, or returns what's in the way. It never saves over another tab's moves, and
+// looks for them first, since a tab that was asleep isn't told of them.
+pub fn keep(weekday: Weekday, day: Day, stamp: Int? = none) -> Obstacle? {
+  look_for_another_tabs_save()
+  match @standing {
+    :in_step => if shelve(Bookmark { weekday, day, stamp }) { none } else { :no_room }
+    :overtaken => :overtaken
 
-// After `overtaken` or `no_room`, an earlier save is still there.
-pub type Saving = kept | forgotten | overtaken | no_room
-
-// It never saves over another tab's moves. It looks for them first, since a tab that was asleep
-// isn't told of them.
-pub fn keep(weekday: Weekday, day: Day, stamp: Int? = none) -> Saving {
-  look()
-  if @is_overtaken { return :overtaken }
-  if @is_given_up and stored() != @seen { return :forgotten }
-  @shelf.set(Shelf { bookmark: Bookmark { weekday, day, stamp } })
-  if @shelf.has_failed {
-    return if @is_given_up { :forgotten } else { :no_room }
+    // It's saved if it can be. If not, the player has agreed to lose it, so that's no obstacle.
+    :given_up => {
+      if not has_another_tab_saved() { _ = shelve(Bookmark { weekday, day, stamp }) }
+      none
+    }
   }
+}
 
+// Returns whether there was room.
+fn shelve(take latest: Bookmark) -> Bool {
+  @shelf.set(Shelf { bookmark: latest })
+  if @shelf.has_failed { return false }
   catch_up()
-  :kept
+  true
+}
+
+// The save has to go before soup is served without one, since it has more soup in it. If another
+// tab has saved since, it isn't the one that the player was asked about.
+pub fn give_up() {
+  look_for_another_tabs_save()
+  if @standing == :overtaken { return }
+  erase_earlier_afternoon()
+
+  // An empty shelf hides an earlier version's save, which a crash could bring back. There may be no
+  // room even for that, so this version's save is removed first.
+  _ = Storage.set(:unsent, shelf_key, none)
+  _ = Storage.set(:unsent, shelf_key, json.encode(Shelf {}))
+  @last_seen = stored()
+  @standing = :given_up
 }
 
 pub fn best_stars(weekday: Weekday) -> Int {
-  max(@record.value.stars.get(weekday) else 0, @earlier_record.value.stars.get(weekday) else 0)
+  max(@record.value.stars.get(weekday) else 0, earlier_stars(weekday))
 }
 
 // Once a save has failed, the slot's `change` never saves again if another tab has saved since. So
