@@ -37,7 +37,7 @@ claim before Storage.set(_, _, text) { text is not none or dialog.confirm return
 view Page() {
   <main
     class="light soup-{game.weekday.name}"
-    style.--bar="{in_view.bar_height}px"
+    style.--bar-height="{in_view.bar_height}px"
     on.keydown={keys.press(event)}
     on.focusin={in_view.note_focus()}
     on.focusout={in_view.note_focus()}

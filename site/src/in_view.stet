@@ -1,18 +1,19 @@
-// On a small screen the top bar and the orders lie over the page. This keeps them off the
-// keyboard's focus.
+// On a small screen the top bar and the docked orders lie over the page. This keeps them off the
+// keyboard's focus. Every length is in pixels, and a position is measured down from the window's
+// top.
 import browser
 import page
 import ./game
 import ./offers
 import ./picks
 
-// app.css has the same test.
+// The only other copy of this test is in app.css, which has all the styles that depend on it.
 const small_screen = "(max-width: 1080px), (max-height: 560px)"
 
 // The keyboard's focus, when it's on something that scrolls with the page.
 const focus_on_page = "main :focus-visible:not(.top *, .docked *, dialog, dialog *)"
 
-// Room for the ring round it, in pixels.
+// Room for the ring round it.
 const ring = 5.0
 
 var is_small = false
@@ -22,10 +23,12 @@ var came_by_keyboard = false
 // Whether the orders are held at the foot of a small screen.
 pub live is_docked = picks.preview is not none or offers.is_urging_rescue
 
-// How far they've slid off it, to make room for the focus.
+// How far the dock has slid down off the screen. It's 0 unless the focus is too tall to fit between
+// the top bar and the dock.
 pub var tuck = 0.0
 
-// It depends on the font and on where the words wrap, so the styles can't know it.
+// The top bar's height depends on the font and on where the words wrap, so the styles can't know
+// it.
 pub var bar_height = 0.0
 
 task watch_window {
@@ -58,23 +61,33 @@ fn focus_box() -> page.Rect? {
   page.rect(".magnified:has(.target:focus-visible)") else try page.rect(focus_on_page)
 }
 
+// Scrolls the focus into the clear strip between the top bar and the dock, by as little as will do.
 fn show_focus() {
   @tuck = 0.0
   focus = focus_box() else return
-  top = @bar_height + ring
-  bottom = max(top_of_dock() - ring, top + focus.height)
-  @tuck = bottom + ring - top_of_dock()
-  window.scroll_by(top: focus.y - max(top, min(focus.y, bottom - focus.height)))
+  (strip_top, strip_bottom) = (@bar_height + ring, top_of_dock() - ring)
+
+  // If the strip is too short, the dock gives way by the difference.
+  @tuck = max(0.0, focus.height - (strip_bottom - strip_top))
+  lowest_y = strip_bottom + @tuck - focus.height
+  wanted_y = max(strip_top, min(focus.y, lowest_y))
+  window.scroll_by(top: focus.y - wanted_y)
 }
 
-fn top_of_dock() -> F64 {
-  F64(@window_size.1) - (page.rect(".docked")?.height else 0.0)
-}
+fn window_height() -> F64 { F64(@window_size.1) }
 
-// Someone who clicked on a thing and has scrolled away isn't taken back to it for pressing a key.
-fn is_focus_wanted() -> Bool {
+// That's before any tuck. With nothing docked, it's the foot of the window.
+fn top_of_dock() -> F64 { window_height() - (page.rect(".docked")?.height else 0.0) }
+
+// The page follows a focus that the keyboard put there. One that came by a click is only followed
+// if the dock is covering it, so that a key doesn't take someone back to what they've scrolled away
+// from.
+fn should_follow_focus() -> Bool {
   focus = focus_box() else return false
-  @came_by_keyboard or top_of_dock() - focus.height < focus.y < F64(@window_size.1)
+  if @came_by_keyboard { return true }
+  is_above_dock = focus.y + focus.height <= top_of_dock()
+  is_below_window = focus.y >= window_height()
+  not is_above_dock and not is_below_window
 }
 
 // The cards, the orders and the window can all change size while the focus stays where it is.
@@ -83,7 +96,7 @@ task follow_moves {
   restart on game.today, @is_docked, @window_size
 
   await next_draw()
-  if is_focus_wanted() { show_focus() }
+  if should_follow_focus() { show_focus() }
 }
 
 // New routes or a rescue have to be seen, so they take the focus if there's no room for both.
@@ -93,6 +106,6 @@ task follow_picks {
 
   await next_draw()
   @tuck = 0.0
-  if is_focus_wanted() { show_focus() }
+  if should_follow_focus() { show_focus() }
   if @tuck > 0.0 { Window.focus("orders") }
 }

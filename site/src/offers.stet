@@ -23,6 +23,9 @@ pub live spoonful_for = prospects.in_want_of_soup(game.today)
 pub live is_urging_rescue =
   @may_urge_rescue and Who.all.any(who => status.is_stuck_with_soup(game.today, who))
 
+// It's being urged with no routes above it, so Escape or "Not now" would decline it.
+pub live is_rescue_alone = @is_urging_rescue and picks.advice is none
+
 // What has just happened. `before` is the afternoon as it was until then.
 pub type Cue =
   | afternoon_replaced

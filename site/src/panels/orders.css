@@ -3,13 +3,19 @@ section > * { flex: none; margin-block: 0 }
 header { display: flex; align-items: start; justify-content: space-between; margin: -6px -6px -6px 0 }
 header h2 { margin: 0; padding-block: 6px }
 
-/* The padding is for the ring round whatever has the focus. */
+/* app.css limits the panel's height. The heading and the take-back keep theirs, and these two scroll.
+   Their padding is for the ring round whatever has the focus. */
 .question, .spoons { display: grid; grid-auto-rows: max-content; margin: -4px; padding: 4px; overflow-y: auto; scroll-padding: 4px }
-.question { flex: 0 1000 auto; gap: 8px }
 
-/* However many spoonfuls are on offer, the first route still shows. */
-section:has(.spoons > * + *) { --first-route: 6.75rem }
-.question:has(.choice, .just-go, .refusal) { min-height: var(--first-route, 3.75rem) }
+/* The question shrinks 1000 times as readily as the offer. So in effect the routes scroll first, and
+   the spoonfuls only once the question is as low as it may go. */
+.question { flex: 0 1000 auto; gap: 8px }
+.question:has(.choice, .just-go, .refusal) { min-height: var(--question-least) }
+
+/* That's one route's height, which leaves room for a lone spoonful. Several spoonfuls can scroll, so
+   the question then keeps enough for its prompt and the whole of its first route. */
+section { --one-route: 3.75rem; --question-least: var(--one-route) }
+section:has(.spoons > * + *) { --question-least: 6.75rem }
 
 h2 { font-size: 1.02rem; line-height: 1.45 }
 h2 b { padding: 2px 7px; background: var(--coat); border-radius: 6px; color: white; white-space: nowrap }
@@ -46,7 +52,10 @@ li { margin: 0 }
 
 .offer { flex: initial; display: grid; grid-template: auto minmax(0, 1fr) / 1fr auto; align-items: center; min-height: 0; padding-top: 8px; border-top: 1px solid #ffffff40 }
 .offer .prompt, .not-now { margin-bottom: 6px }
+
+/* Only a docked rescue is in anyone's way, so app.css shows this on a small screen. */
 .not-now { display: none; min-height: 24px; color: var(--custard); font-size: 0.85rem }
+
 .spoons { grid-area: 2 / 1 / auto / -1; align-self: stretch; grid-template-columns: repeat(auto-fit, minmax(8rem, 1fr)); gap: 6px }
 .spoons button { padding: 2px 8px; line-height: 1.15; white-space: normal; background: color-mix(in srgb, var(--soup) 45%, white); border: 0; color: var(--ink); font-size: 0.88rem; font-weight: 700 }
 .just-go { justify-self: start; border: 1px solid currentColor; color: var(--paper); font-size: 0.85rem }
@@ -54,27 +63,20 @@ li { margin: 0 }
 .dismiss { flex: none; color: var(--paper) }
 .dismiss:hover, .just-go:hover { background: #ffffff24 }
 
-/* On a small screen a rescue comes up by itself, as just its offer. app.css has the same test. */
-@media (max-width: 1080px), (max-height: 560px) {
-  .not-now { display: block }
-  section:has(.not-now) > .question { display: none }
-  .offer:has(.not-now) { padding-top: 0; border-top: 0 }
-}
-
-/* In a low window, the room goes to what can be pressed. */
+/* In a low window, the room goes to what can be pressed, and the routes have no prompt. */
 @media (max-height: 460px) {
   section { gap: 6px; padding: 6px 8px; border-width: 2px }
   h2 { font-size: 0.9rem }
   ol { grid-template-columns: repeat(auto-fit, minmax(min(19rem, 100%), 1fr)) }
   li { display: grid }
   section:has(.choice) .prompt { display: none }
-  .question { --first-route: 3.75rem }
+  .question { --question-least: var(--one-route) }
   .offer { padding-top: 0; border-top: 0 }
   .spoons { gap: 4px }
   .spoons button { min-height: 36px; gap: 4px; padding-inline: 4px; font-size: 0.8rem }
 }
 
-/* There's only room for this again once the routes or the offer have gone. */
+/* There's no room for the take-back under both an offer and the routes, which the header begins. */
 @media (max-width: 500px) and (max-height: 360px) {
   header ~ .offer ~ .take-back { display: none }
 }

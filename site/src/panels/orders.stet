@@ -82,9 +82,9 @@ view Prompt(title: Str, text: Str) {
 // Everyone who's offered a spoonful is in the flask's room.
 view Offer() {
   if offers.spoonful_for.is_empty() { return }
-  <div class="offer">
+  <div class="offer" class.rescue-alone={offers.is_rescue_alone}>
     <p class="prompt">"There's soup in the {game.today.flask_bound_for().label}."</p>
-    if offers.is_urging_rescue and picks.advice is none {
+    if offers.is_rescue_alone {
       <button class="link not-now" on.click={offers.follow(:not_now)}>"Not now"</button>
     }
     <div class="spoons" key={picks.teacher}>
