@@ -1,7 +1,19 @@
 import test_tabs { css, open_tab, wait }
-import ./playing { news, open_game, pot, time }
+import ./playing { news, open_game, pick, pot, run, time }
 
 with test_tabs
+
+test "Monday's first job goes as README.md shows" {
+  tab = open_game()
+  expect tab.texts(css(".trouble[aria-pressed=true] strong")) == ["Key down the drain"]
+  expect tab.is_visible("It needs size 1–2, for 5 minutes. Pick a teacher.")
+  pick(tab, "tuttle")
+  route = ".orders li:first-child .choice"
+  expect tab.texts(css("{route} :is(strong, .ends)")) == ["By mouse hole", "done at 1:08"]
+  tab.click(css(route))
+  expect run(tab) == "1:08" and tab.is_visible("1 fixed, 0 missed")
+  expect news(tab) == ["Miss Tuttle surfaced with the key, smelling of adventure."]
+}
 
 test "the picture names every place, and marks each tight passage with its limit" {
   tab = open_game()
