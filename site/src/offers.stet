@@ -10,7 +10,7 @@ import ./rules/status
 // Those who have had a last call this minute, but haven't yet been offered their way out.
 var queue: List<Who> = []
 
-// This is set when the clock stops for a rescue or is wound back, until the player declines.
+// Whether a rescue is to be urged on the player, if there's one to make.
 var may_urge_rescue = false
 
 // A spoonful is on offer for as long as someone who's stuck or at their last call can have one.
@@ -18,8 +18,7 @@ var may_urge_rescue = false
 pub live spoonful_for = prospects.in_want_of_soup(game.today)
   .sorted_by(who => (picks.teacher != who, not status.is_stuck(game.today, who)))
 
-// Urging a rescue brings its spoonful into view on a small screen. It ends by itself once no such
-// spoonful can be given.
+// Urging a rescue brings its spoonful into view on a small screen.
 pub live is_urging_rescue =
   @may_urge_rescue and Who.all.any(who => status.is_stuck_with_soup(game.today, who))
 
